@@ -1,0 +1,21 @@
+# Notes
+
+## Open questions
+- **Is a younger transaction wounded for a request that is only queued?** SPEC.md says that
+  wound-wait "covers queued requests", and leaves the queues to the builder. Here they are ordered
+  by age, so a younger request waits behind an older one, and an older one goes ahead of a younger
+  one without wounding it. It is wounded only if it *holds* something in the way. A first-come
+  queue would have to abort it, and gain nothing.
+- **Does a request that won't wait wound anyone?** Here it doesn't. With a timeout of zero or less,
+  it is granted or times out at once, so nobody's abort could help it.
+
+## What must always hold
+1. Two transactions never hold conflicting locks, even when one holds an ancestor of the other's
+   resource.
+2. Nobody is stuck in a deadlock. I only wait for someone older, or for someone who was told to
+   abort and is waiting for nothing.
+3. I never wait when nothing is in my way.
+4. Nobody younger can abort me or get ahead of me, and that stays so when I retry.
+5. I keep a lock until I release it, even if I'm wounded or my upgrade times out.
+6. Each request that I don't withdraw gets exactly one answer: granted, timed out or must abort.
+7. I'm only told to abort if I hold something that an older transaction asked for.

@@ -1,0 +1,3 @@
+// A lock table for nested resources.
+
+pub module
