@@ -1,0 +1,17 @@
+test "a resource is forgotten with its last mark" {
+  var marks = Marks()
+  for owner in [1, 1, 2] { marks.add(["a"], :shared, owner) }
+  expect marks.count(["a"], :shared, 1) == 2
+  for owner in [1, 2, 1] { marks.remove(["a"], :shared, owner) }
+  expect marks.by_mode.all(marked => marked.is_empty())
+}
+
+test "the youngest owner is found within the limit" {
+  var marks = Marks()
+  for owner in [5, 1, 3] { marks.add(["a"], :shared, owner) }
+  expect marks.youngest(["a"], :shared, 0, none) == 5
+  expect marks.youngest(["a"], :shared, 5, none) == 3
+  expect marks.youngest(["a"], :shared, 3, 5) == 1
+  expect marks.youngest(["a"], :shared, 0, 1) is none
+  expect marks.youngest(["a"], :exclusive, 0, none) is none
+}
