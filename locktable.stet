@@ -1,7 +1,13 @@
-// A lock table for nested resources.
+// A lock table for nested resources, such as a database's tables and rows or a tree of folders.
+//
+// It never blocks and reads no clock. Each call returns events, which say who was granted a lock,
+// timed out or must abort, and the caller passes them on. A call that fails changes nothing.
 
 pub module
 
+import ./core/arbiter { Arbiter, Notice }
+import ./core/lock_tree { Lock }
+import ./core/marks
 import ./core/modes
 import ./core/resources
 
@@ -10,5 +16,94 @@ pub type Mode = modes.Mode
 pub type Resource = resources.Resource
 pub type ClimbingPath = resources.ClimbingPath
 
+// The caller's own number for a transaction.
+pub type Id = Int
+
+// When a transaction first started, by any counter or clock, so a lower number is older.
+pub type Age = marks.Age
+
+// A transaction has one request at a time, so its id says which request an event is about.
+pub type Event = granted(Id)
+
+pub type Status = running | waiting
+
+pub type Refusal = id_in_use | age_in_use | unknown_transaction | already_waiting
+
+pub Refusal is Shown {
+  fn text(self) -> Text {
+    match self {
+      :id_in_use => "a transaction with that id has begun and not finished"
+      :age_in_use => "another transaction has that age"
+      :unknown_transaction => "that transaction hasn't begun, or has finished"
+      :already_waiting => "that transaction is already waiting for a lock"
+    }
+  }
+}
+
+pub type LockTable { ages: Map<Id, Age>, ids: Map<Age, Id>, arbiter: Arbiter }
+
 // Turns a path such as "src/lib/" into a resource. It drops empty names and ".", and refuses "..".
 pub fn parse_path(path: Str) -> Resource fails ClimbingPath { resources.parse_path(path) }
+
+pub fn LockTable.new() -> LockTable { LockTable { ages: Map(), ids: Map(), arbiter: Arbiter() } }
+
+// Adds a transaction. Its id and its age can be used again once it has finished.
+pub fn LockTable.begin(edit self, id: Id, age: Age) fails Refusal {
+  if @ages.has(id) { fail :id_in_use }
+  if @ids.has(age) { fail :age_in_use }
+  @ages[id] = age
+  @ids[age] = id
+}
+
+// Asks for a lock on a resource and all that is below it, or upgrades a shared lock to an exclusive
+// one. The answer is an event, from this call or a later one.
+pub fn LockTable.request(edit self, id: Id, resource: [Text], access: Access) -> List<Event>
+    fails Refusal {
+  owner = @age_of(id)
+  if @status(id) == :waiting { fail :already_waiting }
+
+  var notices = List<Notice>()
+  @arbiter.request(Lock { owner, resource, access }, edit notices)
+  @events(notices)
+}
+
+// Ends a transaction, whether it committed or aborted. This releases its locks and withdraws its
+// request.
+pub fn LockTable.finish(edit self, id: Id) -> List<Event> fails Refusal {
+  owner = @age_of(id)
+  @ages.swap_remove(id)
+  @ids.swap_remove(owner)
+  @arbiter.release_all(owner)
+
+  var notices = List<Notice>()
+  @arbiter.grant_ready(edit notices)
+  @events(notices)
+}
+
+// Returns none if the transaction hasn't begun, or has finished.
+pub fn LockTable.status(self, id: Id) -> Status? {
+  owner = try @ages.get(id)
+  if @arbiter.queue.get(owner) is not none { :waiting } else { :running }
+}
+
+// Returns the lock that a transaction was granted on just this resource, and not on an ancestor.
+pub fn LockTable.held(self, id: Id, resource: [Text]) -> Access? {
+  @arbiter.held.get(try @ages.get(id), resource)
+}
+
+// Returns all the modes that a transaction has on a resource, with its intention locks. Shared
+// together with intention exclusive is what databases call SIX.
+pub fn LockTable.modes(self, id: Id, resource: [Text]) -> List<Mode> {
+  owner = @ages.get(id) else return []
+  @arbiter.held.modes(owner, resource)
+}
+
+fn LockTable.age_of(self, id: Id) -> Age fails Refusal {
+  @ages.get(id) else fail :unknown_transaction
+}
+
+fn LockTable.events(self, notices: [Notice]) -> List<Event> {
+  notices.map(notice => match notice {
+    :granted(age) => Event.granted(@ids[age])
+  })
+}

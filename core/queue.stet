@@ -12,15 +12,14 @@ pub fn Queue.get(self, owner: Age) -> read Lock? { @requests.get(owner) }
 
 // Adds a request, in place of any that its owner has.
 pub fn Queue.put(edit self, take lock: Lock) {
-  _ = @remove(lock.owner)
+  @remove(lock.owner)
   @wanted.put(lock)
   @requests[lock.owner] = lock
 }
 
-pub fn Queue.remove(edit self, owner: Age) -> Lock? {
-  lock = try @requests.swap_remove(owner)
+pub fn Queue.remove(edit self, owner: Age) {
+  @requests.swap_remove(owner)
   @wanted.remove_all(owner)
-  lock
 }
 
 // Returns the transaction just ahead of a request: the youngest one that is older, and is waiting

@@ -1,0 +1,67 @@
+// The rules: who gets a lock, and who waits.
+//
+// A request is granted whole, with the intention locks on its ancestors, or not at all. So one that
+// waits holds nothing new, and there is nothing to undo if it's given up.
+
+import ./lock_tree { Lock, LockTree }
+import ./marks { Age }
+import ./queue { Queue }
+import ./wakeups { Wakeups }
+
+pub type Notice = granted(Age)
+
+pub type Arbiter { pub readonly held: LockTree, pub readonly queue: Queue, wakeups: Wakeups }
+
+pub fn Arbiter.new() -> Arbiter {
+  Arbiter { held: LockTree(), queue: Queue(), wakeups: Wakeups() }
+}
+
+// Grants a lock or queues the request. Its owner mustn't be waiting.
+pub fn Arbiter.request(edit self, take lock: Lock, edit notices: List<Notice>) {
+  blocker = @blocker(lock) else {
+    @grant(lock, edit notices)
+    return
+  }
+
+  @wakeups.sleep(lock.owner, blocker)
+  @queue.put(lock)
+}
+
+// Drops a transaction's request and all of its locks.
+pub fn Arbiter.release_all(edit self, owner: Age) {
+  @withdraw(owner)
+  @held.remove_all(owner)
+}
+
+// Drops a transaction's request, if it has one.
+pub fn Arbiter.withdraw(edit self, owner: Age) {
+  @queue.remove(owner)
+  @wakeups.forget(owner)
+  @wakeups.wake_sleepers_on(owner)
+}
+
+// Grants each waiting request that has nothing in its way any more, oldest first.
+pub fn Arbiter.grant_ready(edit self, edit notices: List<Notice>) {
+  while @wakeups.next() is some(waiter) {
+    lock = copy @queue.get(waiter) else panic("only a waiting transaction is woken")
+    if @blocker(lock) is some(blocker) {
+      @wakeups.sleep(waiter, blocker)
+    } else {
+      // Whoever sleeps on this request is just as blocked by the lock, so it can sleep on.
+      @queue.remove(waiter)
+      @grant(lock, edit notices)
+    }
+  }
+}
+
+// Returns a transaction that is in a request's way. The one just ahead in the queue comes first, so
+// that a long line for one resource forms a chain, and each release wakes only the next in it.
+fn Arbiter.blocker(self, lock: Lock) -> Age? {
+  @queue.rival_ahead(lock) else @held.youngest_rival(lock)
+}
+
+fn Arbiter.grant(edit self, lock: Lock, edit notices: List<Notice>) {
+  // Asking for less than one has doesn't give anything up.
+  if @held.get(lock.owner, lock.resource) != :exclusive { @held.put(lock) }
+  notices.push(:granted(lock.owner))
+}

@@ -1,0 +1,98 @@
+// Transactions 1 to 9 have begun, and 1 is the oldest.
+fn new_table() -> LockTable {
+  var locks = LockTable()
+  for id in 1..=9 { locks.begin(id, age: id * 10) }
+  locks
+}
+
+fn LockTable.share(edit self, id: Id, path: Str) -> List<Event> {
+  @request(id, parse_path(path), :shared)
+}
+
+fn LockTable.own(edit self, id: Id, path: Str) -> List<Event> {
+  @request(id, parse_path(path), :exclusive)
+}
+
+test "readers share a resource, and a writer waits for the last of them" {
+  var locks = new_table()
+  expect locks.share(1, "a") == [:granted(1)]
+  expect locks.share(2, "a") == [:granted(2)]
+  expect locks.own(3, "a").is_empty() and locks.status(3) == :waiting
+  expect locks.finish(2).is_empty()
+  expect locks.finish(1) == [:granted(3)]
+  expect locks.held(3, ["a"]) == :exclusive and locks.status(3) == :running
+}
+
+test "writers of different rows hold off a reader of their table" {
+  var locks = new_table()
+  expect locks.own(1, "db/t/1") == [:granted(1)]
+  expect locks.own(2, "db/t/2") == [:granted(2)]
+  expect locks.modes(1, ["db", "t"]) == [:intention_exclusive]
+  expect locks.share(3, "db/t").is_empty() and locks.modes(3, ["db"]).is_empty()
+  expect locks.finish(1).is_empty()
+  expect locks.finish(2) == [:granted(3)]
+  expect locks.modes(3, ["db"]) == [:intention_shared]
+}
+
+test "a reader of a table can write a row, while others read the other rows" {
+  var locks = new_table()
+  _ = locks.share(1, "t")
+  expect locks.own(1, "t/1") == [:granted(1)]
+  expect locks.modes(1, ["t"]) == [:intention_exclusive, :shared]
+  expect locks.share(2, "t/2") == [:granted(2)]
+  expect locks.share(3, "t/1").is_empty() and locks.share(4, "t").is_empty()
+  expect locks.own(5, "t/3").is_empty()
+}
+
+test "a younger reader can't pass a waiting writer, unless they don't conflict" {
+  var locks = new_table()
+  _ = locks.share(1, "t/1")
+  _ = locks.own(2, "t")
+  expect locks.share(3, "t/1").is_empty() and locks.share(4, "t/2").is_empty()
+  expect locks.share(5, "u") == [:granted(5)]
+  expect locks.finish(2) == [:granted(3), :granted(4)]
+}
+
+test "waiters are served oldest first, in whatever order they came" {
+  var locks = new_table()
+  for id in [1, 4, 2, 3] { _ = locks.own(id, "a") }
+  for id in 1..=3 { expect locks.finish(id) == [:granted(id + 1)] }
+}
+
+test "an upgrade waits for the other readers, and keeps its shared lock meanwhile" {
+  var locks = new_table()
+  for id in [1, 2] { _ = locks.share(id, "a") }
+  expect locks.own(2, "a").is_empty() and locks.held(2, ["a"]) == :shared
+  expect locks.finish(1) == [:granted(2)] and locks.held(2, ["a"]) == :exclusive
+}
+
+test "asking for less than one holds is granted, and weakens nothing" {
+  var locks = new_table()
+  for id in [1, 2] { _ = locks.own(id, "a") }
+  expect locks.share(1, "a") == [:granted(1)] and locks.held(1, ["a"]) == :exclusive
+}
+
+test "a name with a slash in it is one name" {
+  var locks = new_table()
+  _ = locks.own(1, "a")
+  expect locks.request(2, ["a/b"], :exclusive) == [:granted(2)]
+}
+
+test "ids and ages are distinct among the transactions that haven't finished" {
+  var locks = new_table()
+  expect locks.begin(1, age: 5) fails :id_in_use
+  expect locks.begin(50, age: 10) fails :age_in_use
+  _ = locks.finish(1)
+  expect locks.status(1) is none
+  expect locks.finish(1) fails :unknown_transaction
+  expect locks.own(1, "a") fails :unknown_transaction
+  locks.begin(50, age: 10)
+  locks.begin(1, age: 5)
+}
+
+test "a transaction waits for one lock at a time" {
+  var locks = new_table()
+  for id in [1, 2] { _ = locks.own(id, "a") }
+  expect locks.share(2, "b") fails :already_waiting
+  expect locks.finish(1) == [:granted(2)]
+}
