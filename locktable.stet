@@ -23,11 +23,13 @@ pub type Id = Int
 pub type Age = marks.Age
 
 // A transaction has one request at a time, so its id says which request an event is about.
-pub type Event = granted(Id)
+// A transaction is told once that it must abort. That answers any request that it was waiting on,
+// and it keeps its locks until the caller has undone its work and calls `restart` or `finish`.
+pub type Event = granted(Id) | must_abort(Id)
 
-pub type Status = running | waiting
+pub type Status = running | waiting | wounded
 
-pub type Refusal = id_in_use | age_in_use | unknown_transaction | already_waiting
+pub type Refusal = id_in_use | age_in_use | unknown_transaction | already_waiting | wounded
 
 pub Refusal is Shown {
   fn text(self) -> Text {
@@ -36,6 +38,7 @@ pub Refusal is Shown {
       :age_in_use => "another transaction has that age"
       :unknown_transaction => "that transaction hasn't begun, or has finished"
       :already_waiting => "that transaction is already waiting for a lock"
+      :wounded => "that transaction was told to abort, and has to restart or finish"
     }
   }
 }
@@ -56,15 +59,24 @@ pub fn LockTable.begin(edit self, id: Id, age: Age) fails Refusal {
 }
 
 // Asks for a lock on a resource and all that is below it, or upgrades a shared lock to an exclusive
-// one. The answer is an event, from this call or a later one.
+// one. The answer is an event, from this call or a later one. Younger transactions that hold
+// something in the way are told to abort.
 pub fn LockTable.request(edit self, id: Id, resource: [Text], access: Access) -> List<Event>
     fails Refusal {
   owner = @age_of(id)
   if @status(id) == :waiting { fail :already_waiting }
+  if @status(id) == :wounded { fail :wounded }
 
   var notices = List<Notice>()
   @arbiter.request(Lock { owner, resource, access }, edit notices)
-  @events(notices)
+  @settle(notices)
+}
+
+// Starts a transaction again after an abort. It loses its locks, its request and its wound, but
+// keeps its age, so those who began after it can never abort it.
+pub fn LockTable.restart(edit self, id: Id) -> List<Event> fails Refusal {
+  @arbiter.release_all(@age_of(id))
+  @settle([])
 }
 
 // Ends a transaction, whether it committed or aborted. This releases its locks and withdraws its
@@ -74,15 +86,13 @@ pub fn LockTable.finish(edit self, id: Id) -> List<Event> fails Refusal {
   @ages.swap_remove(id)
   @ids.swap_remove(owner)
   @arbiter.release_all(owner)
-
-  var notices = List<Notice>()
-  @arbiter.grant_ready(edit notices)
-  @events(notices)
+  @settle([])
 }
 
 // Returns none if the transaction hasn't begun, or has finished.
 pub fn LockTable.status(self, id: Id) -> Status? {
   owner = try @ages.get(id)
+  if @arbiter.wounded.has(owner) { return :wounded }
   if @arbiter.queue.get(owner) is not none { :waiting } else { :running }
 }
 
@@ -102,8 +112,11 @@ fn LockTable.age_of(self, id: Id) -> Age fails Refusal {
   @ages.get(id) else fail :unknown_transaction
 }
 
-fn LockTable.events(self, notices: [Notice]) -> List<Event> {
+// Ends a call, by granting what it has made free and reporting all that happened.
+fn LockTable.settle(edit self, take notices: List<Notice>) -> List<Event> {
+  @arbiter.grant_ready(edit notices)
   notices.map(notice => match notice {
     :granted(age) => Event.granted(@ids[age])
+    :must_abort(age) => Event.must_abort(@ids[age])
   })
 }

@@ -96,3 +96,90 @@ test "a transaction waits for one lock at a time" {
   expect locks.share(2, "b") fails :already_waiting
   expect locks.finish(1) == [:granted(2)]
 }
+
+test "an older transaction wounds a younger holder, which keeps its lock until it restarts" {
+  var locks = new_table()
+  _ = locks.own(2, "a")
+  expect locks.share(1, "a") == [:must_abort(2)]
+  expect locks.status(2) == :wounded and locks.held(2, ["a"]) == :exclusive
+  expect locks.status(1) == :waiting
+  expect locks.share(2, "b") fails :wounded
+  expect locks.restart(2) == [:granted(1)]
+  expect locks.share(2, "b") == [:granted(2)]
+}
+
+test "only the younger holders that are in the way are wounded, and each just once" {
+  var locks = new_table()
+  for (id, path) in [(1, "t/1"), (4, "t/2"), (4, "t/3"), (5, ""), (6, "u")] {
+    _ = locks.share(id, path)
+  }
+
+  expect locks.own(3, "t") == [:must_abort(5), :must_abort(4)]
+  expect locks.own(2, "t").is_empty()
+  expect locks.status(1) == :running and locks.status(6) == :running
+}
+
+test "locks that are taken in opposite orders don't deadlock" {
+  var locks = new_table()
+  _ = locks.own(1, "a")
+  _ = locks.own(2, "b")
+  expect locks.own(2, "a").is_empty()
+  expect locks.own(1, "b") == [:must_abort(2)]
+  expect locks.finish(2) == [:granted(1)]
+}
+
+test "two readers that both upgrade don't deadlock" {
+  var locks = new_table()
+  for id in [1, 2] { _ = locks.share(id, "a") }
+  expect locks.own(2, "a").is_empty()
+  expect locks.own(1, "a") == [:must_abort(2)]
+  expect locks.held(2, ["a"]) == :shared
+  expect locks.restart(2) == [:granted(1)]
+}
+
+test "a cycle through a queued request is broken too" {
+  var locks = new_table()
+  _ = locks.share(1, "a")
+  _ = locks.own(3, "b")
+  _ = locks.own(2, "a")
+  expect locks.share(3, "a").is_empty()  // It's only behind the request of 2, which waits for 1.
+  expect locks.own(1, "b") == [:must_abort(3)]
+  expect locks.finish(3) == [:granted(1)]
+}
+
+test "an older request passes a younger one that is only queued" {
+  var locks = new_table()
+  _ = locks.share(1, "a")
+  _ = locks.own(3, "a")
+  expect locks.share(2, "a") == [:granted(2)] and locks.status(3) == :waiting
+}
+
+test "a wounded transaction's request is dropped, and those behind it go on" {
+  var locks = new_table()
+  _ = locks.share(2, "a")
+  _ = locks.own(3, "b")
+  _ = locks.own(3, "a")
+  _ = locks.share(4, "a")
+  expect locks.own(1, "b") == [:must_abort(3), :granted(4)]
+  expect locks.finish(2).is_empty() and locks.finish(4).is_empty()
+}
+
+test "a retry keeps its age, so it wins against those that began since" {
+  var locks = new_table()
+  _ = locks.own(2, "a")
+  _ = locks.own(1, "a")
+  _ = locks.restart(2)
+  locks.begin(0, age: 100)
+  _ = locks.own(0, "b")
+  expect locks.own(2, "b") == [:must_abort(0)]
+}
+
+test "ages can be any numbers" {
+  var locks = LockTable()
+  locks.begin(1, age: Int.max_value())
+  locks.begin(2, age: Int.min_value())
+  _ = locks.own(1, "")
+  expect locks.own(2, "") == [:must_abort(1)]
+  expect locks.restart(1) == [:granted(2)]
+  expect locks.own(1, "").is_empty()
+}

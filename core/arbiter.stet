@@ -1,4 +1,4 @@
-// The rules: who gets a lock, and who waits.
+// The rules: who gets a lock, who waits and who must abort.
 //
 // A request is granted whole, with the intention locks on its ancestors, or not at all. So one that
 // waits holds nothing new, and there is nothing to undo if it's given up.
@@ -8,15 +8,21 @@ import ./marks { Age }
 import ./queue { Queue }
 import ./wakeups { Wakeups }
 
-pub type Notice = granted(Age)
+pub type Notice = granted(Age) | must_abort(Age)
 
-pub type Arbiter { pub readonly held: LockTree, pub readonly queue: Queue, wakeups: Wakeups }
-
-pub fn Arbiter.new() -> Arbiter {
-  Arbiter { held: LockTree(), queue: Queue(), wakeups: Wakeups() }
+pub type Arbiter {
+  pub readonly held: LockTree,
+  pub readonly queue: Queue,
+  pub readonly wounded: Set<Age>,
+  wakeups: Wakeups,
 }
 
-// Grants a lock or queues the request. Its owner mustn't be waiting.
+pub fn Arbiter.new() -> Arbiter {
+  Arbiter { held: LockTree(), queue: Queue(), wounded: Set(), wakeups: Wakeups() }
+}
+
+// Grants a lock, or else queues the request and wounds the younger holders in its way. Its owner
+// mustn't be waiting or wounded.
 pub fn Arbiter.request(edit self, take lock: Lock, edit notices: List<Notice>) {
   blocker = @blocker(lock) else {
     @grant(lock, edit notices)
@@ -24,13 +30,15 @@ pub fn Arbiter.request(edit self, take lock: Lock, edit notices: List<Notice>) {
   }
 
   @wakeups.sleep(lock.owner, blocker)
+  @wound_younger_rivals(lock, edit notices)
   @queue.put(lock)
 }
 
-// Drops a transaction's request and all of its locks.
+// Drops a transaction's request and all of its locks, which heals any wound.
 pub fn Arbiter.release_all(edit self, owner: Age) {
   @withdraw(owner)
   @held.remove_all(owner)
+  @wounded.swap_remove(owner)
 }
 
 // Drops a transaction's request, if it has one.
@@ -58,6 +66,20 @@ pub fn Arbiter.grant_ready(edit self, edit notices: List<Notice>) {
 // that a long line for one resource forms a chain, and each release wakes only the next in it.
 fn Arbiter.blocker(self, lock: Lock) -> Age? {
   @queue.rival_ahead(lock) else @held.youngest_rival(lock)
+}
+
+// A request only has to do this once. While it waits, no younger one can get a lock in its way.
+fn Arbiter.wound_younger_rivals(edit self, lock: Lock, edit notices: List<Notice>) {
+  var limit: Age? = none
+  while @held.youngest_rival(lock, older_than: limit) is some(rival) and rival > lock.owner {
+    limit = rival
+    if @wounded.has(rival) { continue }
+
+    // It keeps its locks, but stops waiting, so that no cycle of waits can pass through it.
+    @withdraw(rival)
+    @wounded.add(rival)
+    notices.push(:must_abort(rival))
+  }
 }
 
 fn Arbiter.grant(edit self, lock: Lock, edit notices: List<Notice>) {
