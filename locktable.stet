@@ -23,9 +23,13 @@ pub type Id = Int
 pub type Age = marks.Age
 
 // A transaction has one request at a time, so its id says which request an event is about.
-// A transaction is told once that it must abort. That answers any request that it was waiting on,
-// and it keeps its locks until the caller has undone its work and calls `restart` or `finish`.
-pub type Event = granted(Id) | must_abort(Id)
+pub type Event =
+  | granted(Id)
+  // The request is dropped, and the transaction keeps what it held.
+  | timed_out(Id)
+  // This is sent once, and answers any request that was waiting. The transaction keeps its locks
+  // until the caller has undone its work and calls `restart` or `finish`.
+  | must_abort(Id)
 
 pub type Status = running | waiting | wounded
 
@@ -61,32 +65,53 @@ pub fn LockTable.begin(edit self, id: Id, age: Age) fails Refusal {
 // Asks for a lock on a resource and all that is below it, or upgrades a shared lock to an exclusive
 // one. The answer is an event, from this call or a later one. Younger transactions that hold
 // something in the way are told to abort.
-pub fn LockTable.request(edit self, id: Id, resource: [Text], access: Access) -> List<Event>
-    fails Refusal {
+//
+// With no timeout it waits as long as it takes. With one of zero or less it's answered at once, and
+// wounds nobody.
+pub fn LockTable.request(
+  edit self,
+  id: Id,
+  resource: [Text],
+  access: Access,
+  now: MonotonicTime,
+  timeout: Duration? = none,
+) -> List<Event> fails Refusal {
   owner = @age_of(id)
   if @status(id) == :waiting { fail :already_waiting }
   if @status(id) == :wounded { fail :wounded }
 
   var notices = List<Notice>()
-  @arbiter.request(Lock { owner, resource, access }, edit notices)
-  @settle(notices)
+  @arbiter.expire(now, edit notices)
+  @arbiter.request(
+    Lock { owner, resource, access },
+    timeout.map(wait => now + wait),
+    now,
+    edit notices,
+  )
+  @settle(notices, now)
 }
+
+// Times out the requests whose deadlines have come, as every call that is given the time does.
+pub fn LockTable.advance(edit self, now: MonotonicTime) -> List<Event> { @settle([], now) }
+
+// Returns when `advance` next has something to do.
+pub fn LockTable.next_deadline(self) -> MonotonicTime? { (try @arbiter.queue.first_due()).0 }
 
 // Starts a transaction again after an abort. It loses its locks, its request and its wound, but
 // keeps its age, so those who began after it can never abort it.
-pub fn LockTable.restart(edit self, id: Id) -> List<Event> fails Refusal {
+pub fn LockTable.restart(edit self, id: Id, now: MonotonicTime) -> List<Event> fails Refusal {
   @arbiter.release_all(@age_of(id))
-  @settle([])
+  @settle([], now)
 }
 
 // Ends a transaction, whether it committed or aborted. This releases its locks and withdraws its
 // request.
-pub fn LockTable.finish(edit self, id: Id) -> List<Event> fails Refusal {
+pub fn LockTable.finish(edit self, id: Id, now: MonotonicTime) -> List<Event> fails Refusal {
   owner = @age_of(id)
   @ages.swap_remove(id)
   @ids.swap_remove(owner)
   @arbiter.release_all(owner)
-  @settle([])
+  @settle([], now)
 }
 
 // Returns none if the transaction hasn't begun, or has finished.
@@ -112,11 +137,14 @@ fn LockTable.age_of(self, id: Id) -> Age fails Refusal {
   @ages.get(id) else fail :unknown_transaction
 }
 
-// Ends a call, by granting what it has made free and reporting all that happened.
-fn LockTable.settle(edit self, take notices: List<Notice>) -> List<Event> {
+// Ends a call, and reports all that happened in it. Timeouts come first, so that nothing is granted
+// after its deadline.
+fn LockTable.settle(edit self, take notices: List<Notice>, now: MonotonicTime) -> List<Event> {
+  @arbiter.expire(now, edit notices)
   @arbiter.grant_ready(edit notices)
   notices.map(notice => match notice {
     :granted(age) => Event.granted(@ids[age])
+    :timed_out(age) => Event.timed_out(@ids[age])
     :must_abort(age) => Event.must_abort(@ids[age])
   })
 }

@@ -1,3 +1,5 @@
+const start = MonotonicTime.distant_past() + 24h
+
 // Transactions 1 to 9 have begun, and 1 is the oldest.
 fn new_table() -> LockTable {
   var locks = LockTable()
@@ -5,12 +7,12 @@ fn new_table() -> LockTable {
   locks
 }
 
-fn LockTable.share(edit self, id: Id, path: Str) -> List<Event> {
-  @request(id, parse_path(path), :shared)
+fn LockTable.share(edit self, id: Id, path: Str, timeout: Duration? = none) -> List<Event> {
+  @request(id, parse_path(path), :shared, start, timeout)
 }
 
-fn LockTable.own(edit self, id: Id, path: Str) -> List<Event> {
-  @request(id, parse_path(path), :exclusive)
+fn LockTable.own(edit self, id: Id, path: Str, timeout: Duration? = none) -> List<Event> {
+  @request(id, parse_path(path), :exclusive, start, timeout)
 }
 
 test "readers share a resource, and a writer waits for the last of them" {
@@ -18,8 +20,8 @@ test "readers share a resource, and a writer waits for the last of them" {
   expect locks.share(1, "a") == [:granted(1)]
   expect locks.share(2, "a") == [:granted(2)]
   expect locks.own(3, "a").is_empty() and locks.status(3) == :waiting
-  expect locks.finish(2).is_empty()
-  expect locks.finish(1) == [:granted(3)]
+  expect locks.finish(2, start).is_empty()
+  expect locks.finish(1, start) == [:granted(3)]
   expect locks.held(3, ["a"]) == :exclusive and locks.status(3) == :running
 }
 
@@ -29,8 +31,8 @@ test "writers of different rows hold off a reader of their table" {
   expect locks.own(2, "db/t/2") == [:granted(2)]
   expect locks.modes(1, ["db", "t"]) == [:intention_exclusive]
   expect locks.share(3, "db/t").is_empty() and locks.modes(3, ["db"]).is_empty()
-  expect locks.finish(1).is_empty()
-  expect locks.finish(2) == [:granted(3)]
+  expect locks.finish(1, start).is_empty()
+  expect locks.finish(2, start) == [:granted(3)]
   expect locks.modes(3, ["db"]) == [:intention_shared]
 }
 
@@ -50,20 +52,20 @@ test "a younger reader can't pass a waiting writer, unless they don't conflict" 
   _ = locks.own(2, "t")
   expect locks.share(3, "t/1").is_empty() and locks.share(4, "t/2").is_empty()
   expect locks.share(5, "u") == [:granted(5)]
-  expect locks.finish(2) == [:granted(3), :granted(4)]
+  expect locks.finish(2, start) == [:granted(3), :granted(4)]
 }
 
 test "waiters are served oldest first, in whatever order they came" {
   var locks = new_table()
   for id in [1, 4, 2, 3] { _ = locks.own(id, "a") }
-  for id in 1..=3 { expect locks.finish(id) == [:granted(id + 1)] }
+  for id in 1..=3 { expect locks.finish(id, start) == [:granted(id + 1)] }
 }
 
 test "an upgrade waits for the other readers, and keeps its shared lock meanwhile" {
   var locks = new_table()
   for id in [1, 2] { _ = locks.share(id, "a") }
   expect locks.own(2, "a").is_empty() and locks.held(2, ["a"]) == :shared
-  expect locks.finish(1) == [:granted(2)] and locks.held(2, ["a"]) == :exclusive
+  expect locks.finish(1, start) == [:granted(2)] and locks.held(2, ["a"]) == :exclusive
 }
 
 test "asking for less than one holds is granted, and weakens nothing" {
@@ -75,16 +77,16 @@ test "asking for less than one holds is granted, and weakens nothing" {
 test "a name with a slash in it is one name" {
   var locks = new_table()
   _ = locks.own(1, "a")
-  expect locks.request(2, ["a/b"], :exclusive) == [:granted(2)]
+  expect locks.request(2, ["a/b"], :exclusive, start) == [:granted(2)]
 }
 
 test "ids and ages are distinct among the transactions that haven't finished" {
   var locks = new_table()
   expect locks.begin(1, age: 5) fails :id_in_use
   expect locks.begin(50, age: 10) fails :age_in_use
-  _ = locks.finish(1)
+  _ = locks.finish(1, start)
   expect locks.status(1) is none
-  expect locks.finish(1) fails :unknown_transaction
+  expect locks.finish(1, start) fails :unknown_transaction
   expect locks.own(1, "a") fails :unknown_transaction
   locks.begin(50, age: 10)
   locks.begin(1, age: 5)
@@ -94,7 +96,7 @@ test "a transaction waits for one lock at a time" {
   var locks = new_table()
   for id in [1, 2] { _ = locks.own(id, "a") }
   expect locks.share(2, "b") fails :already_waiting
-  expect locks.finish(1) == [:granted(2)]
+  expect locks.finish(1, start) == [:granted(2)]
 }
 
 test "an older transaction wounds a younger holder, which keeps its lock until it restarts" {
@@ -104,7 +106,7 @@ test "an older transaction wounds a younger holder, which keeps its lock until i
   expect locks.status(2) == :wounded and locks.held(2, ["a"]) == :exclusive
   expect locks.status(1) == :waiting
   expect locks.share(2, "b") fails :wounded
-  expect locks.restart(2) == [:granted(1)]
+  expect locks.restart(2, start) == [:granted(1)]
   expect locks.share(2, "b") == [:granted(2)]
 }
 
@@ -125,7 +127,7 @@ test "locks that are taken in opposite orders don't deadlock" {
   _ = locks.own(2, "b")
   expect locks.own(2, "a").is_empty()
   expect locks.own(1, "b") == [:must_abort(2)]
-  expect locks.finish(2) == [:granted(1)]
+  expect locks.finish(2, start) == [:granted(1)]
 }
 
 test "two readers that both upgrade don't deadlock" {
@@ -134,7 +136,7 @@ test "two readers that both upgrade don't deadlock" {
   expect locks.own(2, "a").is_empty()
   expect locks.own(1, "a") == [:must_abort(2)]
   expect locks.held(2, ["a"]) == :shared
-  expect locks.restart(2) == [:granted(1)]
+  expect locks.restart(2, start) == [:granted(1)]
 }
 
 test "a cycle through a queued request is broken too" {
@@ -144,7 +146,7 @@ test "a cycle through a queued request is broken too" {
   _ = locks.own(2, "a")
   expect locks.share(3, "a").is_empty()  // It's only behind the request of 2, which waits for 1.
   expect locks.own(1, "b") == [:must_abort(3)]
-  expect locks.finish(3) == [:granted(1)]
+  expect locks.finish(3, start) == [:granted(1)]
 }
 
 test "an older request passes a younger one that is only queued" {
@@ -161,14 +163,14 @@ test "a wounded transaction's request is dropped, and those behind it go on" {
   _ = locks.own(3, "a")
   _ = locks.share(4, "a")
   expect locks.own(1, "b") == [:must_abort(3), :granted(4)]
-  expect locks.finish(2).is_empty() and locks.finish(4).is_empty()
+  expect locks.finish(2, start).is_empty() and locks.finish(4, start).is_empty()
 }
 
 test "a retry keeps its age, so it wins against those that began since" {
   var locks = new_table()
   _ = locks.own(2, "a")
   _ = locks.own(1, "a")
-  _ = locks.restart(2)
+  _ = locks.restart(2, start)
   locks.begin(0, age: 100)
   _ = locks.own(0, "b")
   expect locks.own(2, "b") == [:must_abort(0)]
@@ -180,6 +182,75 @@ test "ages can be any numbers" {
   locks.begin(2, age: Int.min_value())
   _ = locks.own(1, "")
   expect locks.own(2, "") == [:must_abort(1)]
-  expect locks.restart(1) == [:granted(2)]
+  expect locks.restart(1, start) == [:granted(2)]
   expect locks.own(1, "").is_empty()
+}
+
+test "a request times out at its deadline, and those behind it go on" {
+  var locks = new_table()
+  _ = locks.share(1, "t/1")
+  _ = locks.own(2, "t", 5s)
+  _ = locks.share(3, "t/2", 9s)
+  expect locks.next_deadline() == start + 5s
+  expect locks.advance(start + 5s - 1us).is_empty()
+  expect locks.advance(start + 5s) == [:timed_out(2), :granted(3)]
+  expect locks.status(2) == :running and locks.modes(2, []).is_empty()
+  expect locks.next_deadline() is none and locks.advance(start + 1h).is_empty()
+}
+
+test "an upgrade that times out leaves the original lock held" {
+  var locks = new_table()
+  for id in [1, 2] { _ = locks.share(id, "t/1") }
+  _ = locks.own(2, "t/1", 1s)
+  expect locks.advance(start + 1s) == [:timed_out(2)]
+  expect locks.held(2, ["t", "1"]) == :shared and locks.modes(2, ["t"]) == [:intention_shared]
+  _ = locks.finish(1, start + 1s)
+  expect locks.own(3, "t").is_empty()
+}
+
+test "nothing is granted after its deadline, even if nobody called advance" {
+  var locks = new_table()
+  _ = locks.own(1, "a")
+  _ = locks.own(2, "a", 2s)
+  _ = locks.own(3, "a", 1s)
+  _ = locks.own(4, "a")
+  expect locks.finish(1, start + 2s) == [:timed_out(3), :timed_out(2), :granted(4)]
+}
+
+test "a request that is overdue holds up no new one" {
+  var locks = new_table()
+  _ = locks.share(1, "a")
+  _ = locks.own(2, "a", 1s)
+  expect locks.request(3, ["a"], :shared, start + 1s, timeout: 0s) == [:timed_out(2), :granted(3)]
+}
+
+test "a request that won't wait is answered at once, and wounds nobody" {
+  timeout = each(0s, -1s)
+  var locks = new_table()
+  expect locks.own(2, "a", timeout) == [:granted(2)]
+  expect locks.own(1, "a", timeout) == [:timed_out(1)] and locks.status(2) == :running
+}
+
+test "a wound outlasts the request that gave it" {
+  var locks = new_table()
+  _ = locks.own(2, "a")
+  _ = locks.own(1, "a", 1s)
+  expect locks.advance(start + 1s) == [:timed_out(1)] and locks.status(2) == :wounded
+}
+
+test "a clock that steps back, or a huge timeout, times nothing out early" {
+  var locks = new_table()
+  _ = locks.own(1, "a")
+  _ = locks.own(2, "a", Duration.from_ms(Int.max_value()))
+  _ = locks.own(3, "a", 1s)
+  expect locks.advance(start - 1h).is_empty()
+  expect locks.advance(start + 24h * 365_000) == [:timed_out(3)]
+}
+
+test "a refused call loses no events" {
+  var locks = new_table()
+  _ = locks.own(1, "a")
+  _ = locks.own(2, "a", 1s)
+  expect locks.request(2, ["b"], :shared, start + 5s) fails :already_waiting
+  expect locks.advance(start + 5s) == [:timed_out(2)]
 }

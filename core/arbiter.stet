@@ -8,7 +8,7 @@ import ./marks { Age }
 import ./queue { Queue }
 import ./wakeups { Wakeups }
 
-pub type Notice = granted(Age) | must_abort(Age)
+pub type Notice = granted(Age) | timed_out(Age) | must_abort(Age)
 
 pub type Arbiter {
   pub readonly held: LockTree,
@@ -23,15 +23,27 @@ pub fn Arbiter.new() -> Arbiter {
 
 // Grants a lock, or else queues the request and wounds the younger holders in its way. Its owner
 // mustn't be waiting or wounded.
-pub fn Arbiter.request(edit self, take lock: Lock, edit notices: List<Notice>) {
+pub fn Arbiter.request(
+  edit self,
+  take lock: Lock,
+  deadline: MonotonicTime?,
+  now: MonotonicTime,
+  edit notices: List<Notice>,
+) {
   blocker = @blocker(lock) else {
     @grant(lock, edit notices)
     return
   }
 
+  // Nobody is wounded for a request that won't wait, since it couldn't gain by that.
+  if deadline is some(time) and time <= now {
+    notices.push(:timed_out(lock.owner))
+    return
+  }
+
   @wakeups.sleep(lock.owner, blocker)
   @wound_younger_rivals(lock, edit notices)
-  @queue.put(lock)
+  @queue.put(lock, deadline)
 }
 
 // Drops a transaction's request and all of its locks, which heals any wound.
@@ -46,6 +58,14 @@ pub fn Arbiter.withdraw(edit self, owner: Age) {
   @queue.remove(owner)
   @wakeups.forget(owner)
   @wakeups.wake_sleepers_on(owner)
+}
+
+// Drops each request whose deadline has come, earliest first.
+pub fn Arbiter.expire(edit self, now: MonotonicTime, edit notices: List<Notice>) {
+  while @queue.first_due() is some((deadline, waiter)) and deadline <= now {
+    @withdraw(waiter)
+    notices.push(:timed_out(waiter))
+  }
 }
 
 // Grants each waiting request that has nothing in its way any more, oldest first.
