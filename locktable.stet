@@ -33,7 +33,14 @@ pub type Event =
 
 pub type Status = running | waiting | wounded
 
-pub type Refusal = id_in_use | age_in_use | unknown_transaction | already_waiting | wounded
+pub type Refusal =
+  | id_in_use
+  | age_in_use
+  | unknown_transaction
+  | already_waiting
+  | wounded
+  | not_waiting
+  | not_held
 
 pub Refusal is Shown {
   fn text(self) -> Text {
@@ -43,6 +50,8 @@ pub Refusal is Shown {
       :unknown_transaction => "that transaction hasn't begun, or has finished"
       :already_waiting => "that transaction is already waiting for a lock"
       :wounded => "that transaction was told to abort, and has to restart or finish"
+      :not_waiting => "that transaction isn't waiting for a lock"
+      :not_held => "that transaction wasn't granted a lock on that resource"
     }
   }
 }
@@ -96,6 +105,24 @@ pub fn LockTable.advance(edit self, now: MonotonicTime) -> List<Event> { @settle
 
 // Returns when `advance` next has something to do.
 pub fn LockTable.next_deadline(self) -> MonotonicTime? { (try @arbiter.queue.first_due()).0 }
+
+// Withdraws a waiting request, which then gets no answer.
+pub fn LockTable.cancel(edit self, id: Id, now: MonotonicTime) -> List<Event> fails Refusal {
+  owner = @age_of(id)
+  if @status(id) != :waiting { fail :not_waiting }
+  @arbiter.withdraw(owner)
+  @settle([], now)
+}
+
+// Releases one lock early, with the intention locks that only it needed. Locks that the transaction
+// asked for above or below it stay.
+pub fn LockTable.release(edit self, id: Id, resource: [Text], now: MonotonicTime) -> List<Event>
+    fails Refusal {
+  owner = @age_of(id)
+  if @held(id, resource) is none { fail :not_held }
+  @arbiter.release(owner, resource)
+  @settle([], now)
+}
 
 // Starts a transaction again after an abort. It loses its locks, its request and its wound, but
 // keeps its age, so those who began after it can never abort it.

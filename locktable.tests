@@ -254,3 +254,37 @@ test "a refused call loses no events" {
   expect locks.request(2, ["b"], :shared, start + 5s) fails :already_waiting
   expect locks.advance(start + 5s) == [:timed_out(2)]
 }
+
+test "a canceled request gets no answer, and those behind it go on" {
+  var locks = new_table()
+  _ = locks.share(1, "a")
+  _ = locks.own(2, "a", 1s)
+  _ = locks.share(3, "a")
+  expect locks.cancel(2, start + 5s) == [:granted(3)]
+  expect locks.cancel(2, start) fails :not_waiting
+  expect locks.cancel(3, start) fails :not_waiting
+}
+
+test "releasing a table keeps the row that was asked for below it" {
+  var locks = new_table()
+  for path in ["t", "t/1"] { _ = locks.own(1, path) }
+  _ = locks.share(2, "t/1")
+  _ = locks.share(3, "t/2")
+  expect locks.release(1, ["t"], start) == [:granted(3)]
+  expect locks.release(1, ["t", "1"], start) == [:granted(2)]
+  expect locks.modes(1, []).is_empty()
+}
+
+test "an intention lock can't be released by itself" {
+  var locks = new_table()
+  _ = locks.own(1, "t/1")
+  expect locks.release(1, ["t"], start) fails :not_held
+  expect locks.release(2, ["t", "1"], start) fails :not_held
+}
+
+test "a wounded transaction can release a lock at a time, and stays wounded" {
+  var locks = new_table()
+  _ = locks.own(2, "a")
+  _ = locks.own(1, "a")
+  expect locks.release(2, ["a"], start) == [:granted(1)] and locks.status(2) == :wounded
+}

@@ -46,6 +46,11 @@ pub fn Arbiter.request(
   @queue.put(lock, deadline)
 }
 
+pub fn Arbiter.release(edit self, owner: Age, resource: [Text]) {
+  @held.remove(owner, resource)
+  @wakeups.wake_sleepers_on(owner)
+}
+
 // Drops a transaction's request and all of its locks, which heals any wound.
 pub fn Arbiter.release_all(edit self, owner: Age) {
   @withdraw(owner)
