@@ -1,0 +1,151 @@
+// Runs made-up histories of calls through the table and the model. Each call has to give the same
+// answer in both, and has to keep the rules in NOTES.md.
+
+import locktable { Access, Event, LockTable, Refusal }
+import random
+import ./model { Lock, Model, clash }
+
+const paths: List<List<Text>> = [
+  [],
+  ["a"],
+  ["b"],
+  ["a", "x"],
+  ["a", "y"],
+  ["b", "x"],
+  ["a", "x", "1"],
+]
+
+// These are few, so that steps often meet.
+type Id = Int where 0 <= it < 6
+type Place = Int where 0 <= it < 7
+type Seconds = Int where -1 <= it <= 4
+
+type Step =
+  | begin(Id, i8)
+  | request(Id, Place, Access, Seconds?)
+  | cancel(Id)
+  | release(Id, Place)
+  | restart(Id)
+  | finish(Id)
+  | advance
+  | move_clock(Seconds)
+
+type Answer = events(List<Event>) | refused(Refusal)
+
+type World {
+  locks: LockTable = LockTable(),
+  model: Model = Model {},
+  now: MonotonicTime = MonotonicTime.distant_past() + 24h,
+}
+
+// The ages are in a different order from the ids.
+fn new_world() -> World {
+  var world = World {}
+  for id, age in [3, -2, 0, 5, 1, -1] { world.take_step(:begin(Id(id), i8(age))) }
+  world
+}
+
+fn call_table(edit locks: LockTable, step: Step, now: MonotonicTime) -> List<Event> {
+  match step {
+    :begin(id, age) => {
+      locks.begin(id, age)
+      []
+    }
+    :request(id, place, access, wait) =>
+      locks.request(id, paths[place], access, now, wait.map(n => n * 1s))
+    :cancel(id) => locks.cancel(id, now)
+    :release(id, place) => locks.release(id, paths[place], now)
+    :restart(id) => locks.restart(id, now)
+    :finish(id) => locks.finish(id, now)
+    :advance => locks.advance(now)
+    :move_clock(_) => []
+  }
+}
+
+fn call_model(edit model: Model, step: Step, now: MonotonicTime) -> List<Event> {
+  match step {
+    :begin(id, age) => {
+      model.begin(id, age)
+      []
+    }
+    :request(id, place, access, wait) =>
+      model.request(id, Lock { path: paths[place], access }, now, wait.map(n => n * 1s))
+    :cancel(id) => model.cancel(id, now)
+    :release(id, place) => model.release(id, paths[place], now)
+    :restart(id) => model.restart(id, now)
+    :finish(id) => model.finish(id, now)
+    :advance => model.advance(now)
+    :move_clock(_) => []
+  }
+}
+
+fn World.take_step(edit self, step: Step) {
+  if step is :move_clock(seconds) { @now += seconds * 1s }
+  answer = Answer.events(call_table(edit @locks, step, @now)) catch why { Answer.refused(why) }
+  wanted = Answer.events(call_model(edit @model, step, @now)) catch why { Answer.refused(why) }
+  expect answer == wanted
+  expect @locks.next_deadline() == @model.next_deadline()
+  for id in 0..6 {
+    expect @locks.status(id) == @model.status(id)
+    for path in paths {
+      expect @locks.held(id, path) == @model.held(id, path)
+      expect @locks.modes(id, path) == @model.modes(id, path)
+    }
+  }
+
+  expect_no_conflict(@locks)
+  expect_no_deadlock(@locks)
+}
+
+fn expect_no_conflict(locks: LockTable) {
+  var held = List<(Int, Lock)>()
+  for id in 0..6 {
+    for path in paths {
+      if locks.held(id, path) is some(access) { held.push((id, Lock { path, access })) }
+    }
+  }
+
+  expect held.all(a => held.all(b => a.0 == b.0 or not clash(a.1, b.1)))
+}
+
+// If each transaction finishes once it isn't waiting, they all do, with no help from a timeout.
+fn expect_no_deadlock(take locks: LockTable) {
+  for _ in 0..6 {
+    for id in 0..6 {
+      if locks.status(id) is some(status) and status != :waiting {
+        _ = locks.finish(id, MonotonicTime.distant_past())
+      }
+    }
+  }
+
+  for id in 0..6 { expect locks.status(id) is none }
+}
+
+fn random_step(edit rng: random.Rng) -> Step {
+  id = Id(rng.below(6))
+  place = Place(rng.below(7))
+  seconds = Seconds(rng.below(6) - 1)
+  access = if rng.below(3) == 0 { Access.exclusive } else { Access.shared }
+  match rng.below(20) {
+    0..=4 => :request(id, place, access, none)
+    5..=9 => :request(id, place, access, seconds)
+    10 => :cancel(id)
+    11 | 12 => :release(id, place)
+    13 | 14 => :restart(id)
+    15 => :finish(id)
+    16 | 17 => :begin(id, i8(rng.below(12) - 6))
+    18 => :advance
+    else => :move_clock(seconds)
+  }
+}
+
+test "any history agrees with the model" (steps: List<Step>) {
+  var world = new_world()
+  for step in steps { world.take_step(step) }
+}
+
+test "long, busy histories agree with the model" {
+  set_time_limit(120s)
+  var world = new_world(), rng = random.new(each(1, 2, 3, 4))
+  for _ in 0..5000 { world.take_step(random_step(edit rng)) }
+}

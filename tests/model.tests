@@ -1,0 +1,160 @@
+// A slow and plain lock table, written from SPEC.md and NOTES.md. It has no intention locks and no
+// indexes: it compares every pair of locks by their paths, and looks at every waiter in each call.
+
+import locktable { Access, Event, Mode, Refusal, Status }
+
+pub data Lock { path: List<Text>, access: Access }
+
+pub data Transaction {
+  id: Int,
+  age: Int,
+  locks: List<Lock> = [],
+  wants: Lock? = none,
+  deadline: MonotonicTime? = none,
+  is_wounded: Bool = false,
+}
+
+// The transactions are kept oldest first.
+pub data Model { transactions: List<Transaction> = [] }
+
+pub fn clash(a: Lock, b: Lock) -> Bool {
+  common = min(a.path.size, b.path.size)
+  a.path[..common] == b.path[..common] and (a.access == :exclusive or b.access == :exclusive)
+}
+
+pub fn Model.begin(edit self, id: Int, age: Int) {
+  if @transactions.any(other => other.id == id) { fail Refusal.id_in_use }
+  if @transactions.any(other => other.age == age) { fail Refusal.age_in_use }
+  @transactions.push(Transaction { id, age })
+  @transactions.sort_by(other => other.age)
+}
+
+pub fn Model.request(
+  edit self,
+  id: Int,
+  lock: Lock,
+  now: MonotonicTime,
+  timeout: Duration?,
+) -> List<Event> {
+  at = @position(id)
+  if @transactions[at].wants is not none { fail Refusal.already_waiting }
+  if @transactions[at].is_wounded { fail Refusal.wounded }
+  var events = @expire(now)
+  if not @is_blocked(at, lock) {
+    events.push(@grant(at, lock))
+  } else if timeout is some(wait) and wait <= 0s {
+    events.push(:timed_out(id))
+  } else {
+    @transactions[at].wants = lock
+    @transactions[at].deadline = timeout.map(wait => now + wait)
+    for younger in reverse at + 1..@transactions.size {
+      edit other = @transactions[younger]
+      if not other.is_wounded and other.locks.any(held => clash(held, lock)) {
+        other.is_wounded = true
+        other.wants = none
+        events.push(:must_abort(other.id))
+      }
+    }
+  }
+
+  events + @advance(now)
+}
+
+pub fn Model.cancel(edit self, id: Int, now: MonotonicTime) -> List<Event> {
+  at = @position(id)
+  if @transactions[at].wants is none { fail Refusal.not_waiting }
+  @transactions[at].wants = none
+  @advance(now)
+}
+
+pub fn Model.release(edit self, id: Int, path: [Text], now: MonotonicTime) -> List<Event> {
+  at = @position(id)
+  if @held(id, path) is none { fail Refusal.not_held }
+  @transactions[at].locks.retain(lock => lock.path != path)
+  @advance(now)
+}
+
+pub fn Model.restart(edit self, id: Int, now: MonotonicTime) -> List<Event> {
+  at = @position(id)
+  @transactions[at] = Transaction { id, age: @transactions[at].age }
+  @advance(now)
+}
+
+pub fn Model.finish(edit self, id: Int, now: MonotonicTime) -> List<Event> {
+  _ = @transactions.remove(@position(id))
+  @advance(now)
+}
+
+pub fn Model.advance(edit self, now: MonotonicTime) -> List<Event> {
+  var events = @expire(now)
+  for at in 0..@transactions.size {
+    if @transactions[at].wants is some(lock) and not @is_blocked(at, lock) {
+      events.push(@grant(at, lock))
+    }
+  }
+
+  events
+}
+
+pub fn Model.next_deadline(self) -> MonotonicTime? {
+  @transactions.filter(each => each.wants is not none).filter_map(each => each.deadline).min()
+}
+
+pub fn Model.status(self, id: Int) -> Status? {
+  found = try @transactions.first_where(each => each.id == id)
+  if found.is_wounded { :wounded } else if found.wants is none { :running } else { :waiting }
+}
+
+pub fn Model.held(self, id: Int, path: [Text]) -> Access? {
+  found = try @transactions.first_where(each => each.id == id)
+  found.locks.first_where(lock => lock.path == path)?.access
+}
+
+pub fn Model.modes(self, id: Int, path: [Text]) -> List<Mode> {
+  found = @transactions.first_where(each => each.id == id) else return []
+  below = found.locks.filter(lock => lock.path.size > path.size and lock.path[..path.size] == path)
+  Mode.all.filter(mode => match mode {
+    :intention_shared => below.any(lock => lock.access == :shared)
+    :intention_exclusive => below.any(lock => lock.access == :exclusive)
+    :shared => @held(id, path) == :shared
+    :exclusive => @held(id, path) == :exclusive
+  })
+}
+
+fn Model.position(self, id: Int) -> Int {
+  @transactions.find_where(each => each.id == id) else fail Refusal.unknown_transaction
+}
+
+fn Model.is_blocked(self, at: Int, lock: Lock) -> Bool {
+  for position, other in @transactions {
+    if position != at and other.locks.any(held => clash(held, lock)) { return true }
+    if position < at and other.wants is some(wanted) and clash(wanted, lock) { return true }
+  }
+
+  false
+}
+
+fn Model.grant(edit self, at: Int, lock: Lock) -> Event {
+  edit owner = @transactions[at]
+  owner.wants = none
+  if not owner.locks.has(Lock { path: lock.path, access: :exclusive }) {
+    owner.locks.retain(held => held.path != lock.path)
+    owner.locks.push(lock)
+  }
+
+  :granted(owner.id)
+}
+
+fn Model.expire(edit self, now: MonotonicTime) -> List<Event> {
+  var events = List<Event>()
+  while @next_deadline() is some(due) and due <= now {
+    for edit each in @transactions {
+      if each.wants is not none and each.deadline == due {
+        each.wants = none
+        events.push(:timed_out(each.id))
+      }
+    }
+  }
+
+  events
+}
