@@ -1,0 +1,116 @@
+// Times the table on large loads. The optional argument is how many transactions or locks each has.
+import locktable { Access, Event, LockTable }
+
+const start = MonotonicTime.distant_past()
+
+fn row(n: Int) -> List<Text> { ["db", "table", "{n}"] }
+
+fn grants(events: [Event]) -> Int { events.count(event => event is :granted(_)) }
+
+// Starts a transaction whose age is its id, and returns how many locks its first request granted.
+fn arrive(
+  edit locks: LockTable,
+  id: Int,
+  resource: [Text],
+  access: Access,
+  timeout: Duration? = none,
+) -> Int {
+  locks.begin(id, age: id)
+  grants(locks.request(id, resource, access, start, timeout))
+}
+
+fn finish_all(edit locks: LockTable, size: Int) -> Int {
+  var granted = 0
+  for id in 0..size { granted += grants(locks.finish(id, start)) }
+  granted
+}
+
+// Runs a load, which has to be granted `size` locks.
+fn time(title: Str, size: Int, load: fn(edit LockTable) -> Int fails locktable.Refusal) {
+  var locks = LockTable()
+  began = Clock.monotonic()
+  granted = load(edit locks)
+  took = Clock.monotonic() - began
+  if granted != size {
+    panic("{title}: {granted} locks were granted, and not {size}")
+  }
+
+  Console.print("{title}: {took.ms()} ms")
+}
+
+fn main() {
+  size = Env.args().first()?.to_int() else 100_000
+
+  time("one transaction after another", size, (edit locks) => {
+    var granted = 0
+    for id in 0..size {
+      granted += arrive(edit locks, id, row(id), :exclusive)
+      _ = locks.finish(id, start)
+    }
+
+    granted
+  })
+
+  time("one transaction with many rows", size, (edit locks) => {
+    var granted = 0
+    locks.begin(0, age: 0)
+    for n in 0..size {
+      granted += grants(locks.request(0, row(n), :exclusive, start))
+    }
+
+    granted + finish_all(edit locks, 1)
+  })
+
+  time("many transactions with a row each", size, (edit locks) => {
+    var granted = 0
+    for id in 0..size { granted += arrive(edit locks, id, row(id), :exclusive) }
+    granted + finish_all(edit locks, size)
+  })
+
+  time("a line for one row, that forms youngest first", size, (edit locks) => {
+    var granted = arrive(edit locks, 0, row(0), :exclusive)
+    for id in reverse 1..size { granted += arrive(edit locks, id, row(0), :exclusive, 1h) }
+    granted + finish_all(edit locks, size)
+  })
+
+  time("a line of row writers and table readers", size, (edit locks) => {
+    var granted = 0
+    for id in 0..size {
+      granted += if id % 2 == 0 {
+        arrive(edit locks, id, row(id), :exclusive)
+      } else {
+        arrive(edit locks, id, ["db", "table"], :shared)
+      }
+    }
+
+    granted + finish_all(edit locks, size)
+  })
+
+  time("an old writer wounds every reader", size, (edit locks) => {
+    var granted = 0
+    for id in 1..size { granted += arrive(edit locks, id, row(id), :shared) }
+    granted += arrive(edit locks, 0, ["db"], :exclusive)
+    for id in reverse 1..size { granted += grants(locks.finish(id, start)) }
+    granted
+  })
+
+  time("100 writers find the same wounded readers", size + 100, (edit locks) => {
+    var granted = 0
+    for id in 100..100 + size { granted += arrive(edit locks, id, row(0), :shared) }
+    for id in 0..100 { granted += arrive(edit locks, id, row(0), :exclusive) }
+    for id in 100..100 + size { granted += grants(locks.finish(id, start)) }
+    granted + finish_all(edit locks, 100)
+  })
+
+  time("a holder frees its rows one by one, with a waiter on each", 2 * size, (edit locks) => {
+    var granted = 0
+    locks.begin(0, age: 0)
+    for n in 1..=size {
+      granted += grants(locks.request(0, row(n), :exclusive, start))
+    }
+
+    for id in 1..=size { granted += arrive(edit locks, id, row(id), :exclusive) }
+    for n in 1..=size { granted += grants(locks.release(0, row(n), start)) }
+    granted
+  })
+}
