@@ -6,7 +6,7 @@
 import ./lock_tree { Lock, LockTree }
 import ./marks { Age }
 import ./queue { Queue }
-import ./wakeups { Wakeups }
+import ./wakeups { Obstacle, Wakeups }
 
 pub type Notice = granted(Age) | timed_out(Age) | must_abort(Age)
 
@@ -30,7 +30,7 @@ pub fn Arbiter.request(
   now: MonotonicTime,
   edit notices: List<Notice>,
 ) {
-  blocker = @blocker(lock) else {
+  obstacle = @obstacle(lock) else {
     @grant(lock, edit notices)
     return
   }
@@ -41,14 +41,15 @@ pub fn Arbiter.request(
     return
   }
 
-  @wakeups.sleep(lock.owner, blocker)
+  @wakeups.sleep(lock.owner, obstacle)
   @wound_younger_rivals(lock, edit notices)
   @queue.put(lock, deadline)
 }
 
 pub fn Arbiter.release(edit self, owner: Age, resource: [Text]) {
+  access = @held.get(owner, resource) else return
   @held.remove(owner, resource)
-  @wakeups.wake_sleepers_on(owner)
+  @wake_along(Lock { owner, resource, access })
 }
 
 // Drops a transaction's request and all of its locks, which heals any wound.
@@ -56,13 +57,15 @@ pub fn Arbiter.release_all(edit self, owner: Age) {
   @withdraw(owner)
   @held.remove_all(owner)
   @wounded.swap_remove(owner)
+  @wakeups.wake_all(owner)
 }
 
 // Drops a transaction's request, if it has one.
 pub fn Arbiter.withdraw(edit self, owner: Age) {
+  lock = copy @queue.get(owner) else return
   @queue.remove(owner)
   @wakeups.forget(owner)
-  @wakeups.wake_sleepers_on(owner)
+  @wake_along(lock)
 }
 
 // Drops each request whose deadline has come, earliest first.
@@ -77,8 +80,8 @@ pub fn Arbiter.expire(edit self, now: MonotonicTime, edit notices: List<Notice>)
 pub fn Arbiter.grant_ready(edit self, edit notices: List<Notice>) {
   while @wakeups.next() is some(waiter) {
     lock = copy @queue.get(waiter) else panic("only a waiting transaction is woken")
-    if @blocker(lock) is some(blocker) {
-      @wakeups.sleep(waiter, blocker)
+    if @obstacle(lock) is some(obstacle) {
+      @wakeups.sleep(waiter, obstacle)
     } else {
       // Whoever sleeps on this request is just as blocked by the lock, so it can sleep on.
       @queue.remove(waiter)
@@ -89,14 +92,23 @@ pub fn Arbiter.grant_ready(edit self, edit notices: List<Notice>) {
 
 // Returns a transaction that is in a request's way. The one just ahead in the queue comes first, so
 // that a long line for one resource forms a chain, and each release wakes only the next in it.
-fn Arbiter.blocker(self, lock: Lock) -> Age? {
-  @queue.rival_ahead(lock) else @held.youngest_rival(lock)
+fn Arbiter.obstacle(self, lock: Lock) -> Obstacle? {
+  rival = try (@queue.rival_ahead(lock) else @held.youngest_rival(lock))
+  Obstacle { blocker: rival.owner, resource: lock.resource[..rival.depth] }
+}
+
+// Wakes those who may have been waiting for a lock or a request that has gone. Where its owner
+// still holds the same mode, nothing has changed for them.
+fn Arbiter.wake_along(edit self, gone: Lock) {
+  for depth in 0..gone.resource.size + 1 {
+    if not @held.has_mark_of(gone, depth) { @wakeups.wake_at(gone.owner, gone.resource[..depth]) }
+  }
 }
 
 // A request only has to do this once. While it waits, no younger one can get a lock in its way.
 fn Arbiter.wound_younger_rivals(edit self, lock: Lock, edit notices: List<Notice>) {
   var limit: Age? = none
-  while @held.youngest_rival(lock, older_than: limit) is some(rival) and rival > lock.owner {
+  while @held.youngest_rival(lock, older_than: limit)?.owner is some(rival) and rival > lock.owner {
     limit = rival
     if @wounded.has(rival) { continue }
 

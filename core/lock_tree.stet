@@ -7,6 +7,10 @@ import ./resources { Resource }
 
 pub data Lock { owner: Age, resource: Resource, access: Access }
 
+// Another transaction whose lock conflicts with a given one. They meet at the resource that has the
+// first `depth` names of the given lock's.
+pub data Rival { owner: Age, depth: Size }
+
 // A transaction has at most one lock on a resource. The locks here may conflict with each other.
 pub type LockTree { locks: Map<Age, Map<Resource, Access>>, marks: Marks }
 
@@ -41,16 +45,21 @@ pub fn LockTree.remove_all(edit self, owner: Age) {
   for resource, access in owned { unmark_path(edit @marks, owner, resource, access) }
 }
 
-// A lock's rivals are the other transactions that have a lock here which conflicts with it. Returns
-// the youngest of them that is older than the limit, if there is one.
-pub fn LockTree.youngest_rival(self, lock: Lock, older_than: Age? = none) -> Age? {
-  var youngest: Age? = none
+// Whether a lock's owner has the mode here that the lock would take at this depth of its path.
+pub fn LockTree.has_mark_of(self, lock: Lock, depth: Int) -> Bool {
+  @marks.count(lock.resource[..depth], mode_at(depth, lock.resource, lock.access), lock.owner) > 0
+}
+
+// Returns the youngest of a lock's rivals that is older than the limit, if there is one.
+pub fn LockTree.youngest_rival(self, lock: Lock, older_than: Age? = none) -> Rival? {
+  var youngest: Rival? = none
   for depth in 0..lock.resource.size + 1 {
     wanted = mode_at(depth, lock.resource, lock.access)
     for mode in Mode.all {
       if are_compatible(mode, wanted) { continue }
-      rival = @marks.youngest(lock.resource[..depth], mode, lock.owner, older_than) else continue
-      youngest = max(rival, youngest else rival)
+      owner = @marks.youngest(lock.resource[..depth], mode, lock.owner, older_than) else continue
+      if youngest is some(best) and best.owner >= owner { continue }
+      youngest = Rival { owner, depth }
     }
   }
 

@@ -35,7 +35,7 @@ test "two locks conflict if one is at or above the other, and either is exclusiv
 
   overlap = a == "" or b == "" or "{a}/".starts_with("{b}/") or "{b}/".starts_with("{a}/")
   conflict = overlap and (held == :exclusive or wanted == :exclusive)
-  expect (tree.youngest_rival(lock(2, b, wanted)) == 1) == conflict
+  expect (tree.youngest_rival(lock(2, b, wanted))?.owner == 1) == conflict
   expect tree.youngest_rival(lock(1, b, wanted)) is none
 }
 
@@ -45,8 +45,8 @@ test "rivals are found youngest first, wherever they are on the path" {
   tree.put(lock(7, "", :shared))
   tree.put(lock(5, "a/x", :shared))
   wanted = lock(4, "a/x", :exclusive)
-  expect tree.youngest_rival(wanted) == 7
-  expect tree.youngest_rival(wanted, 7) == 5
-  expect tree.youngest_rival(wanted, 5) == 3
+  expect tree.youngest_rival(wanted) == Rival { owner: 7, depth: 0 }
+  expect tree.youngest_rival(wanted, 7) == Rival { owner: 5, depth: 2 }
+  expect tree.youngest_rival(wanted, 5) == Rival { owner: 3, depth: 2 }
   expect tree.youngest_rival(wanted, 3) is none
 }

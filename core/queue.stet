@@ -1,7 +1,7 @@
 // The requests that are waiting. A transaction has at most one, and they are in order of age.
 
 import sorted { SortedMap }
-import ./lock_tree { Lock, LockTree }
+import ./lock_tree { Lock, LockTree, Rival }
 import ./marks { Age }
 
 data Request { lock: Lock, deadline: MonotonicTime? }
@@ -38,6 +38,6 @@ pub fn Queue.first_due(self) -> (MonotonicTime, Age)? { @by_deadline.first()?.ke
 
 // Returns the transaction just ahead of a request: the youngest one that is older, and is waiting
 // for a lock that conflicts with it.
-pub fn Queue.rival_ahead(self, lock: Lock) -> Age? {
+pub fn Queue.rival_ahead(self, lock: Lock) -> Rival? {
   @wanted.youngest_rival(lock, older_than: lock.owner)
 }

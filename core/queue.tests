@@ -6,10 +6,10 @@ test "a request is behind the older ones that it conflicts with, whenever they c
     queue.put(writer(owner, name), none)
   }
 
-  expect queue.rival_ahead(writer(5, "a")) == 3
+  expect queue.rival_ahead(writer(5, "a"))?.owner == 3
   queue.remove(3)
   expect queue.get(3) is none
-  expect queue.rival_ahead(writer(5, "a")) == 1
+  expect queue.rival_ahead(writer(5, "a"))?.owner == 1
   expect queue.rival_ahead(writer(1, "a")) is none
 }
 

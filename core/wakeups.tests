@@ -1,17 +1,28 @@
-test "a blocker wakes only its own sleepers, oldest first" {
+fn three_sleepers() -> Wakeups {
   var wakeups = Wakeups()
-  for (waiter, blocker) in [(5, 1), (4, 2), (3, 1)] { wakeups.sleep(waiter, blocker) }
+  for (waiter, blocker, name) in [(5, 1, "a"), (4, 2, "a"), (3, 1, "b")] {
+    wakeups.sleep(waiter, Obstacle { blocker, resource: [name] })
+  }
+
+  wakeups
+}
+
+test "a blocker wakes only its own sleepers, oldest first" {
+  var wakeups = three_sleepers()
   expect wakeups.next() is none
-  wakeups.wake_sleepers_on(1)
+  wakeups.wake_all(1)
   expect wakeups.next() == 3 and wakeups.next() == 5 and wakeups.next() is none
 }
 
+test "a change at one resource wakes only those who sleep there" {
+  var wakeups = three_sleepers()
+  wakeups.wake_at(1, ["a"])
+  expect wakeups.next() == 5 and wakeups.next() is none
+}
+
 test "nothing is kept of a waiter that was forgotten, asleep or awake" {
-  var wakeups = Wakeups()
-  wakeups.sleep(3, 1)
-  wakeups.sleep(4, 2)
-  wakeups.wake_sleepers_on(1)
-  wakeups.forget(3)
-  wakeups.forget(4)
-  expect wakeups.next() is none and wakeups.blocker_of.is_empty() and wakeups.sleepers_on.is_empty()
+  var wakeups = three_sleepers()
+  wakeups.wake_at(2, ["a"])
+  for waiter in 3..=5 { wakeups.forget(waiter) }
+  expect wakeups.next() is none and wakeups.obstacles.is_empty() and wakeups.sleepers.is_empty()
 }
