@@ -1,7 +1,7 @@
 // A set of locks, with the intention locks that they take on their ancestors. Those let it find a
 // conflict by looking along one path, however many locks there are below or beside it.
 
-import ./marks { Age, Marks }
+import ./marks { Age, Marks, is_within }
 import ./modes { Access, Mode, are_compatible, direct_mode, intention_mode }
 import ./resources { Resource }
 
@@ -13,8 +13,17 @@ pub data Rival { owner: Age, depth: Size }
 
 // A transaction has at most one lock on a resource. The locks here may conflict with each other.
 pub type LockTree { locks: Map<Age, Map<Resource, Access>>, marks: Marks }
+  // There are marks for just the locks that are here.
+  claim every owner: Age, node: Resource, mode: Mode {
+    @marks.count(node, mode, owner)
+      == if @locks.get(owner) is some(owned) { takers(owned, node, mode) } else { 0 }
+  }
 
-pub fn LockTree.new() -> LockTree { LockTree { locks: Map(), marks: Marks() } }
+pub fn LockTree.new() -> LockTree {
+  claim every who: Age, node: Resource { result.get(who, node) is none }
+
+  LockTree { locks: Map(), marks: Marks() }
+}
 
 pub fn LockTree.get(self, owner: Age, resource: [Text]) -> Access? {
   try (try @locks.get(owner)).get(resource)
@@ -27,6 +36,15 @@ pub fn LockTree.modes(self, owner: Age, resource: [Text]) -> List<Mode> {
 
 // Adds a lock, in place of any that its owner has on that resource.
 pub fn LockTree.put(edit self, lock: Lock) {
+  claim every who: Age, node: Resource {
+    @get(who, node)
+      == if who == lock.owner and node == lock.resource {
+        some(lock.access)
+      } else {
+        (old self).get(who, node)
+      }
+  }
+
   @remove(lock.owner, lock.resource)
   @locks.get_or_insert(lock.owner, Map())[lock.resource] = lock.access
   mark_path(edit @marks, lock.owner, lock.resource, lock.access)
@@ -34,6 +52,11 @@ pub fn LockTree.put(edit self, lock: Lock) {
 
 // Removes a lock, if it's there.
 pub fn LockTree.remove(edit self, owner: Age, resource: [Text]) {
+  claim every who: Age, node: Resource {
+    @get(who, node)
+      == if who == owner and node == resource { none } else { (old self).get(who, node) }
+  }
+
   edit owned = @locks.get(owner) else return
   access = owned.swap_remove(resource) else return
   if owned.is_empty() { @locks.swap_remove(owner) }
@@ -41,26 +64,126 @@ pub fn LockTree.remove(edit self, owner: Age, resource: [Text]) {
 }
 
 pub fn LockTree.remove_all(edit self, owner: Age) {
+  claim every who: Age, node: Resource {
+    @get(who, node) == if who == owner { none } else { (old self).get(who, node) }
+  }
+
   owned = @locks.swap_remove(owner) else return
-  for resource, access in owned { unmark_path(edit @marks, owner, resource, access) }
+  for at in 0..owned.size {
+    invariant every node: Resource, mode: Mode, who: Age {
+      @marks.count(node, mode, who)
+        == (old @marks).count(node, mode, who)
+          - if who == owner {
+            owned.entry_list()[..at].count(entry => mode_on(entry.key, entry.value, node) == mode)
+          } else {
+            0
+          }
+    }
+
+    unmark_path(edit @marks, owner, owned.key_at(at), owned.value_at(at))
+  }
 }
 
 // Whether a lock's owner has the mode here that the lock would take at this depth of its path.
-pub fn LockTree.has_mark_of(self, lock: Lock, depth: Int) -> Bool {
-  @marks.count(lock.resource[..depth], mode_at(depth, lock.resource, lock.access), lock.owner) > 0
+pub fn LockTree.has_mark_of(self, lock: Lock, depth: Size) -> Bool {
+  require depth <= lock.resource.size
+  claim if result {
+    any other: Lock {
+      @has(other)
+        and other.owner == lock.owner
+        and mode_on(other.resource, other.access, lock.resource[..depth])
+          == mode_on(lock.resource, lock.access, lock.resource[..depth])
+    }
+  }
+
+  mode = mode_at(depth, lock.resource, lock.access)
+  proof mark_has_lock(self, lock.owner, lock.resource[..depth], mode)
+  @marks.count(lock.resource[..depth], mode, lock.owner) > 0
 }
 
 // Returns the youngest of a lock's rivals that is older than the limit, if there is one.
 pub fn LockTree.youngest_rival(self, lock: Lock, older_than: Age? = none) -> Rival? {
+  claim if result is some(rival) {
+    rival.depth <= lock.resource.size
+      and rival.owner != lock.owner
+      and is_within(rival.owner, older_than)
+      and @obstructs(rival.owner, lock, lock.resource[..rival.depth])
+  }
+
+  claim every other: Lock {
+    if @has(other) and conflict(lock, other) and is_within(other.owner, older_than) {
+      result is some(rival) and other.owner <= rival.owner
+    }
+  }
+
   var youngest: Rival? = none
   for depth in 0..lock.resource.size + 1 {
-    wanted = mode_at(depth, lock.resource, lock.access)
-    for mode in Mode.all {
-      if are_compatible(mode, wanted) { continue }
-      owner = @marks.youngest(lock.resource[..depth], mode, lock.owner, older_than) else continue
-      if youngest is some(best) and best.owner >= owner { continue }
-      youngest = Rival { owner, depth }
+    invariant if youngest is some(rival) {
+      rival.depth <= lock.resource.size
+        and rival.owner != lock.owner
+        and is_within(rival.owner, older_than)
+        and @obstructs(rival.owner, lock, lock.resource[..rival.depth])
     }
+
+    invariant every other: Lock {
+      if @has(other)
+          and conflict(lock, other)
+          and is_within(other.owner, older_than)
+          and min(lock.resource.size, other.resource.size) < depth {
+        youngest is some(rival) and other.owner <= rival.owner
+      }
+    }
+
+    owner = @youngest_rival_at(lock, depth, older_than) else continue
+    if youngest is some(best) and best.owner >= owner { continue }
+    youngest = Rival { owner, depth }
+  }
+
+  youngest
+}
+
+fn LockTree.youngest_rival_at(self, lock: Lock, depth: Size, older_than: Age?) -> Age? {
+  require depth <= lock.resource.size
+  claim if result is some(owner) {
+    owner != lock.owner
+      and is_within(owner, older_than)
+      and @obstructs(owner, lock, lock.resource[..depth])
+  }
+
+  claim every other: Lock {
+    if @has(other)
+        and conflict(lock, other)
+        and is_within(other.owner, older_than)
+        and min(lock.resource.size, other.resource.size) == depth {
+      result is some(owner) and other.owner <= owner
+    }
+  } by {
+    lock_has_marks(self, other, lock.resource[..depth])
+    prove collide_at(lock, other, lock.resource[..depth])
+  }
+
+  node = lock.resource[..depth]
+  wanted = mode_at(depth, lock.resource, lock.access)
+  var youngest: Age? = none
+  for at, mode in Mode.all {
+    invariant if youngest is some(owner) {
+      owner != lock.owner and is_within(owner, older_than) and @obstructs(owner, lock, node)
+    }
+
+    invariant every who: Age, kind: Mode {
+      if Int(kind) < at
+          and not are_compatible(wanted, kind)
+          and who != lock.owner
+          and is_within(who, older_than)
+          and @marks.count(node, kind, who) > 0 {
+        youngest is some(owner) and who <= owner
+      }
+    }
+
+    if are_compatible(wanted, mode) { continue }
+    owner = @marks.youngest(node, mode, lock.owner, older_than) else continue
+    proof mark_has_lock(self, owner, node, mode)
+    youngest = max(owner, youngest else owner)
   }
 
   youngest
@@ -72,13 +195,97 @@ fn mode_at(depth: Int, resource: [Text], access: Access) -> Mode {
 }
 
 fn mark_path(edit marks: Marks, owner: Age, resource: [Text], access: Access) {
+  claim every node: Resource, mode: Mode, who: Age {
+    marks.count(node, mode, who)
+      == (old marks).count(node, mode, who)
+        + Int(who == owner and mode_on(resource, access, node) == mode)
+  }
+
   for depth in 0..resource.size + 1 {
+    invariant every node: Resource, mode: Mode, who: Age {
+      marks.count(node, mode, who)
+        == (old marks).count(node, mode, who)
+          + Int(node.size < depth and who == owner and mode_on(resource, access, node) == mode)
+    }
+
     marks.add(resource[..depth], mode_at(depth, resource, access), owner)
   }
 }
 
 fn unmark_path(edit marks: Marks, owner: Age, resource: [Text], access: Access) {
+  claim every node: Resource, mode: Mode, who: Age {
+    marks.count(node, mode, who)
+      == (old marks).count(node, mode, who)
+        - Int(who == owner and mode_on(resource, access, node) == mode)
+  }
+
   for depth in 0..resource.size + 1 {
+    invariant every node: Resource, mode: Mode, who: Age {
+      marks.count(node, mode, who)
+        == (old marks).count(node, mode, who)
+          - Int(node.size < depth and who == owner and mode_on(resource, access, node) == mode)
+    }
+
     marks.remove(resource[..depth], mode_at(depth, resource, access), owner)
+  }
+}
+
+// The claims are written in these terms.
+
+// What it means for two locks to conflict, with no mention of intention locks.
+pub spec fn conflict(a: Lock, b: Lock) -> Bool {
+  a.owner != b.owner
+    and (a.resource.is_prefix_of(b.resource) or b.resource.is_prefix_of(a.resource))
+    and (a.access == :exclusive or b.access == :exclusive)
+}
+
+// Whether two locks take modes on a node that can't be held side by side.
+pub spec fn collide_at(a: Lock, b: Lock, node: [Text]) -> Bool {
+  mode_on(a.resource, a.access, node) is some(first)
+    and mode_on(b.resource, b.access, node) is some(second)
+    and not are_compatible(first, second)
+}
+
+// The mode that a lock takes on a node, if that's on its path.
+pub spec fn mode_on(resource: [Text], access: Access, node: [Text]) -> Mode? {
+  if not node.is_prefix_of(resource) { return none }
+  if node.size == resource.size { direct_mode(access) } else { intention_mode(access) }
+}
+
+pub spec fn LockTree.has(self, lock: Lock) -> Bool {
+  @get(lock.owner, lock.resource) == lock.access
+}
+
+// How many of a transaction's locks take a mode on a node.
+spec fn takers(owned: Map<Resource, Access>, node: [Text], mode: Mode) -> Int {
+  owned.entry_list().count(entry => mode_on(entry.key, entry.value, node) == mode)
+}
+
+// Whether a transaction has a lock here that collides with the given one on a node.
+pub spec fn LockTree.obstructs(self, owner: Age, lock: Lock, node: [Text]) -> Bool {
+  any other: Lock {
+    @has(other) and other.owner == owner and collide_at(lock, other, node)
+  }
+}
+
+proof fn mark_has_lock(tree: LockTree, owner: Age, node: Resource, mode: Mode) {
+  claim if tree.marks.count(node, mode, owner) > 0 {
+    any lock: Lock {
+      tree.has(lock) and lock.owner == owner and mode_on(lock.resource, lock.access, node) == mode
+    }
+  }
+
+  if tree.locks.get(owner) is some(owned) {
+    count_range(owned.entry_list(), entry => mode_on(entry.key, entry.value, node) == mode)
+    if owned.entry_list().first_where(entry => mode_on(entry.key, entry.value, node) == mode)
+        is some(entry) {
+      prove tree.has(Lock { owner, resource: entry.key, access: entry.value })
+    }
+  }
+}
+
+proof fn lock_has_marks(tree: LockTree, lock: Lock, node: Resource) {
+  claim if tree.has(lock) and mode_on(lock.resource, lock.access, node) is some(mode) {
+    tree.marks.count(node, mode, lock.owner) > 0
   }
 }
