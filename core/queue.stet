@@ -1,7 +1,7 @@
 // The requests that are waiting. A transaction has at most one, and they are in order of age.
 
 import sorted { SortedMap }
-import ./lock_tree { Lock, LockTree, Rival }
+import ./lock_tree { Lock, LockTree, Rival, collide_at, conflict }
 import ./marks { Age }
 
 data Request { lock: Lock, deadline: MonotonicTime? }
@@ -11,16 +11,39 @@ pub type Queue {
   wanted: LockTree,
   by_deadline: SortedMap<(MonotonicTime, Age), ()>,
 }
+  claim every owner, request in @requests { request.lock.owner == owner }
+  claim every lock: Lock {
+    @wanted.has(lock) == (@requests.get(lock.owner) is some(request) and request.lock == lock)
+  }
+  claim @by_deadline.is_valid()
+  claim every owner, request in @requests {
+    if request.deadline is some(time) { @by_deadline.has((time, owner)) }
+  }
+  claim every entry in @by_deadline.entries() {
+    @requests.get(entry.key.1) is some(request) and request.deadline == entry.key.0
+  }
 
 pub fn Queue.new() -> Queue {
+  claim every who: Age { result.get(who) is none }
+
   Queue { requests: Map(), wanted: LockTree(), by_deadline: SortedMap.new() }
 }
 
 // Returns the lock that a transaction is waiting for.
-pub fn Queue.get(self, owner: Age) -> read Lock? { (try @requests.get(owner)).lock }
+pub fn Queue.get(self, owner: Age) -> read Lock? {
+  claim if result is some(lock) { lock.owner == owner }
+
+  (try @requests.get(owner)).lock
+}
 
 // Adds a request, in place of any that its owner has.
 pub fn Queue.put(edit self, take lock: Lock, deadline: MonotonicTime?) {
+  claim @get(old lock.owner) == old lock and @deadline(old lock.owner) == deadline
+  claim every who: Age {
+    who == old lock.owner
+      or (@get(who) == (old self).get(who) and @deadline(who) == (old self).deadline(who))
+  }
+
   @remove(lock.owner)
   @wanted.put(lock)
   if deadline is some(time) { _ = @by_deadline.put((time, lock.owner), ()) }
@@ -28,16 +51,46 @@ pub fn Queue.put(edit self, take lock: Lock, deadline: MonotonicTime?) {
 }
 
 pub fn Queue.remove(edit self, owner: Age) {
+  claim @get(owner) is none
+  claim every who: Age {
+    who == owner
+      or (@get(who) == (old self).get(who) and @deadline(who) == (old self).deadline(who))
+  }
+
   request = @requests.swap_remove(owner) else return
   @wanted.remove_all(owner)
   if request.deadline is some(time) { _ = @by_deadline.remove((time, owner)) }
 }
 
 // Returns the earliest deadline, and whose it is.
-pub fn Queue.first_due(self) -> (MonotonicTime, Age)? { @by_deadline.first()?.key }
+pub fn Queue.first_due(self) -> (MonotonicTime, Age)? {
+  claim if result is some((time, owner)) { @get(owner) is not none and @deadline(owner) == time }
+  claim every who: Age {
+    if @deadline(who) is some(time) { result is some((first, _)) and first <= time }
+  }
+
+  @by_deadline.first()?.key
+}
 
 // Returns the transaction just ahead of a request: the youngest one that is older, and is waiting
 // for a lock that conflicts with it.
 pub fn Queue.rival_ahead(self, lock: Lock) -> Rival? {
+  claim if result is some(rival) {
+    rival.depth <= lock.resource.size
+      and rival.owner < lock.owner
+      and @get(rival.owner) is some(other)
+      and collide_at(lock, other, lock.resource[..rival.depth])
+  }
+
+  claim every other: Lock {
+    if @has(other) and other.owner < lock.owner and conflict(lock, other) { result is not none }
+  }
+
   @wanted.youngest_rival(lock, older_than: lock.owner)
+}
+
+pub spec fn Queue.has(self, lock: Lock) -> Bool { @get(lock.owner) == lock }
+
+pub spec fn Queue.deadline(self, owner: Age) -> MonotonicTime? {
+  if @requests.get(owner) is some(request) { request.deadline } else { none }
 }

@@ -14,12 +14,24 @@ pub type Wakeups {
   sleepers: Map<Age, Map<Resource, Set<Age>>>,  // The same, by blocker and resource.
   awake: SortedMap<Age, ()>,
 }
+  claim @awake.is_valid()
+  claim every waiter: Age, blocker: Age, node: Resource {
+    is_listed(@sleepers, waiter, blocker, node)
+      == (@obstacles.get(waiter) is some(obstacle)
+        and obstacle.blocker == blocker
+        and obstacle.resource == node)
+  }
 
 pub fn Wakeups.new() -> Wakeups {
+  claim every who: Age { not result.is_awake(who) and result.obstacle_of(who) is none }
+
   Wakeups { obstacles: Map(), sleepers: Map(), awake: SortedMap.new() }
 }
 
 pub fn Wakeups.sleep(edit self, waiter: Age, take obstacle: Obstacle) {
+  claim @obstacle_of(waiter) == old obstacle and not @is_awake(waiter)
+  claim every who: Age { who == waiter or @treats_alike(old self, who) }
+
   @forget(waiter)
   @sleepers
     .get_or_insert(obstacle.blocker, Map())
@@ -30,23 +42,72 @@ pub fn Wakeups.sleep(edit self, waiter: Age, take obstacle: Obstacle) {
 
 // Wakes those who sleep on a transaction at one resource.
 pub fn Wakeups.wake_at(edit self, blocker: Age, resource: [Text]) {
+  claim every who: Age {
+    if (old self).obstacle_of(who) is some(obstacle)
+        and obstacle.blocker == blocker
+        and obstacle.resource == resource {
+      @is_awake(who) and @obstacle_of(who) is none
+    } else {
+      @treats_alike(old self, who)
+    }
+  }
+
   edit by_resource = @sleepers.get(blocker) else return
   waiters = by_resource.swap_remove(resource) else return
   if by_resource.is_empty() { @sleepers.swap_remove(blocker) }
-  @wake(waiters)
+  wake(waiters, edit @obstacles, edit @awake)
 }
 
 // Wakes those who sleep on a transaction anywhere.
 pub fn Wakeups.wake_all(edit self, blocker: Age) {
-  by_resource = @sleepers.swap_remove(blocker) else return
-  for _, waiters in by_resource { @wake(waiters) }
+  claim every who: Age {
+    if (old self).obstacle_of(who) is some(obstacle) and obstacle.blocker == blocker {
+      @is_awake(who) and @obstacle_of(who) is none
+    } else {
+      @treats_alike(old self, who)
+    }
+  }
+
+  resources = (@sleepers.get(blocker) else return).keys()
+  prove every who: Age {
+    if @obstacle_of(who) is some(obstacle) and obstacle.blocker == blocker {
+      is_listed(@sleepers, who, blocker, obstacle.resource) and resources.has(obstacle.resource)
+    }
+  }
+
+  for at, resource in resources {
+    invariant every who: Age {
+      if (old self).obstacle_of(who) is some(obstacle)
+          and obstacle.blocker == blocker
+          and resources[..at].has(obstacle.resource) {
+        @is_awake(who) and @obstacle_of(who) is none
+      } else {
+        @treats_alike(old self, who)
+      }
+    }
+
+    @wake_at(blocker, resource)
+  }
 }
 
 // Removes and returns the oldest transaction that is awake.
-pub fn Wakeups.next(edit self) -> Age? { @awake.pop_first()?.key }
+pub fn Wakeups.next(edit self) -> Age? {
+  claim if result is some(waiter) { (old self).is_awake(waiter) and not @is_awake(waiter) }
+  claim every who: Age {
+    if result is none { not @is_awake(who) }
+  }
+
+  claim every who: Age { @obstacle_of(who) == (old self).obstacle_of(who) }
+  claim every who: Age { result == who or @is_awake(who) == (old self).is_awake(who) }
+
+  @awake.pop_first()?.key
+}
 
 // Forgets a transaction that has stopped waiting.
 pub fn Wakeups.forget(edit self, waiter: Age) {
+  claim @obstacle_of(waiter) is none and not @is_awake(waiter)
+  claim every who: Age { who == waiter or @treats_alike(old self, who) }
+
   _ = @awake.remove(waiter)
   obstacle = @obstacles.swap_remove(waiter) else return
   edit by_resource = @sleepers[obstacle.blocker]
@@ -56,9 +117,37 @@ pub fn Wakeups.forget(edit self, waiter: Age) {
   if by_resource.is_empty() { @sleepers.swap_remove(obstacle.blocker) }
 }
 
-fn Wakeups.wake(edit self, waiters: Set<Age>) {
-  for waiter in waiters {
-    @obstacles.swap_remove(waiter)
-    _ = @awake.put(waiter, ())
+fn wake(waiters: Set<Age>, edit obstacles: Map<Age, Obstacle>, edit awake: SortedMap<Age, ()>) {
+  proved require awake.is_valid()
+  claim awake.is_valid()
+  claim every who: Age { awake.has(who) == (waiters.has(who) or (old awake).has(who)) }
+  claim every who: Age {
+    obstacles.get(who) == if waiters.has(who) { none } else { (old obstacles).get(who) }
   }
+
+  for waiter in waiters {
+    obstacles.swap_remove(waiter)
+    _ = awake.put(waiter, ())
+  }
+}
+
+// The claims are written in these terms.
+
+pub spec fn Wakeups.is_awake(self, waiter: Age) -> Bool { @awake.has(waiter) }
+
+pub spec fn Wakeups.obstacle_of(self, waiter: Age) -> Obstacle? { @obstacles.get(waiter) }
+
+pub spec fn Wakeups.treats_alike(self, other: Wakeups, waiter: Age) -> Bool {
+  @is_awake(waiter) == other.is_awake(waiter) and @obstacle_of(waiter) == other.obstacle_of(waiter)
+}
+
+spec fn is_listed(
+  sleepers: Map<Age, Map<Resource, Set<Age>>>,
+  waiter: Age,
+  blocker: Age,
+  node: Resource,
+) -> Bool {
+  sleepers.get(blocker) is some(by_resource)
+    and by_resource.get(node) is some(waiters)
+    and waiters.has(waiter)
 }
