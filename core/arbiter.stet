@@ -3,9 +3,10 @@
 // A request is granted whole, with the intention locks on its ancestors, or not at all. So one that
 // waits holds nothing new, and there is nothing to undo if it's given up.
 
-import ./lock_tree { Lock, LockTree }
-import ./marks { Age }
+import ./lock_tree { Lock, LockTree, conflict }
+import ./marks { Age, is_within }
 import ./queue { Queue }
+import ./resources { Resource }
 import ./wakeups { Obstacle, Wakeups }
 
 pub type Notice = granted(Age) | timed_out(Age) | must_abort(Age)
@@ -16,8 +17,25 @@ pub type Arbiter {
   pub readonly wounded: Set<Age>,
   wakeups: Wakeups,
 }
+  // Conflicting holders never coexist.
+  claim every a: Lock, b: Lock {
+    if @held.has(a) and @held.has(b) { not conflict(a, b) }
+  }
+
+  // A younger holder in a waiter's way has been wounded, and the wounded don't wait.
+  claim every wanted: Lock, other: Lock {
+    if @queue.has(wanted) and @held.has(other) and conflict(wanted, other) {
+      other.owner < wanted.owner or @wounded.has(other.owner)
+    }
+  }
+
+  claim every who: Age {
+    if @wounded.has(who) { @queue.get(who) is none }
+  }
 
 pub fn Arbiter.new() -> Arbiter {
+  claim every who: Age, node: Resource { result.held.get(who, node) is none }
+
   Arbiter { held: LockTree(), queue: Queue(), wounded: Set(), wakeups: Wakeups() }
 }
 
@@ -25,13 +43,19 @@ pub fn Arbiter.new() -> Arbiter {
 // mustn't be waiting or wounded.
 pub fn Arbiter.request(
   edit self,
-  take lock: Lock,
+  lock: Lock,
   deadline: MonotonicTime?,
   now: MonotonicTime,
   edit notices: List<Notice>,
 ) {
-  obstacle = @obstacle(lock) else {
-    @grant(lock, edit notices)
+  require @queue.get(lock.owner) is none and not @wounded.has(lock.owner)
+  claim every who: Age, node: Resource { is_kept(old @held, @held, who, node) }
+  claim every who: Age {
+    if @wounded.has(who) and not (old @wounded).has(who) { is_younger_rival(old @held, who, lock) }
+  }
+
+  obstacle = find_obstacle(@held, @queue, lock) else {
+    grant(edit @held, lock, edit notices)
     return
   }
 
@@ -41,19 +65,38 @@ pub fn Arbiter.request(
     return
   }
 
-  @wakeups.sleep(lock.owner, obstacle)
   @wound_younger_rivals(lock, edit notices)
   @queue.put(lock, deadline)
+  @wakeups.sleep(lock.owner, obstacle)
 }
 
 pub fn Arbiter.release(edit self, owner: Age, resource: [Text]) {
+  claim every who: Age, node: Resource {
+    @held.get(who, node)
+      == if who == owner and node == resource { none } else { (old @held).get(who, node) }
+  }
+
+  claim identical(@wounded, old @wounded) and identical(@queue, old @queue)
+
   access = @held.get(owner, resource) else return
   @held.remove(owner, resource)
-  @wake_along(Lock { owner, resource, access })
+  wake_along(edit @wakeups, @held, Lock { owner, resource, access })
 }
 
 // Drops a transaction's request and all of its locks, which heals any wound.
 pub fn Arbiter.release_all(edit self, owner: Age) {
+  claim every who: Age, node: Resource {
+    @held.get(who, node) == if who == owner { none } else { (old @held).get(who, node) }
+  }
+
+  claim every who: Age {
+    @wounded.has(who) == (who != owner and (old @wounded).has(who))
+  }
+
+  claim every who: Age {
+    @queue.get(who) == if who == owner { none } else { (old @queue).get(who) }
+  }
+
   @withdraw(owner)
   @held.remove_all(owner)
   @wounded.swap_remove(owner)
@@ -62,14 +105,24 @@ pub fn Arbiter.release_all(edit self, owner: Age) {
 
 // Drops a transaction's request, if it has one.
 pub fn Arbiter.withdraw(edit self, owner: Age) {
+  claim identical(@held, old @held) and identical(@wounded, old @wounded)
+  claim every who: Age {
+    @queue.get(who) == if who == owner { none } else { (old @queue).get(who) }
+  }
+
   lock = copy @queue.get(owner) else return
   @queue.remove(owner)
   @wakeups.forget(owner)
-  @wake_along(lock)
+  wake_along(edit @wakeups, @held, lock)
 }
 
 // Drops each request whose deadline has come, earliest first.
 pub fn Arbiter.expire(edit self, now: MonotonicTime, edit notices: List<Notice>) {
+  claim identical(@held, old @held) and identical(@wounded, old @wounded)
+  claim every who: Age {
+    @queue.get(who) is none or @queue.get(who) == (old @queue).get(who)
+  }
+
   while @queue.first_due() is some((deadline, waiter)) and deadline <= now {
     @withdraw(waiter)
     notices.push(:timed_out(waiter))
@@ -78,37 +131,60 @@ pub fn Arbiter.expire(edit self, now: MonotonicTime, edit notices: List<Notice>)
 
 // Grants each waiting request that has nothing in its way any more, oldest first.
 pub fn Arbiter.grant_ready(edit self, edit notices: List<Notice>) {
+  claim every who: Age, node: Resource { is_kept(old @held, @held, who, node) }
+  claim identical(@wounded, old @wounded)
+
   while @wakeups.next() is some(waiter) {
     lock = copy @queue.get(waiter) else panic("only a waiting transaction is woken")
-    if @obstacle(lock) is some(obstacle) {
+    if find_obstacle(@held, @queue, lock) is some(obstacle) {
       @wakeups.sleep(waiter, obstacle)
     } else {
       // Whoever sleeps on this request is just as blocked by the lock, so it can sleep on.
       @queue.remove(waiter)
-      @grant(lock, edit notices)
+      grant(edit @held, lock, edit notices)
     }
   }
 }
 
 // Returns a transaction that is in a request's way. The one just ahead in the queue comes first, so
 // that a long line for one resource forms a chain, and each release wakes only the next in it.
-fn Arbiter.obstacle(self, lock: Lock) -> Obstacle? {
-  rival = try (@queue.rival_ahead(lock) else @held.youngest_rival(lock))
+fn find_obstacle(held: LockTree, queue: Queue, lock: Lock) -> Obstacle? {
+  claim if result is none {
+    every other: Lock { not blocks(held, queue, other, lock) }
+  }
+
+  rival = try (queue.rival_ahead(lock) else held.youngest_rival(lock))
   Obstacle { blocker: rival.owner, resource: lock.resource[..rival.depth] }
 }
 
 // Wakes those who may have been waiting for a lock or a request that has gone. Where its owner
 // still holds the same mode, nothing has changed for them.
-fn Arbiter.wake_along(edit self, gone: Lock) {
+fn wake_along(edit wakeups: Wakeups, held: LockTree, gone: Lock) {
   for depth in 0..gone.resource.size + 1 {
-    if not @held.has_mark_of(gone, depth) { @wakeups.wake_at(gone.owner, gone.resource[..depth]) }
+    if not held.has_mark_of(gone, depth) { wakeups.wake_at(gone.owner, gone.resource[..depth]) }
   }
 }
 
 // A request only has to do this once. While it waits, no younger one can get a lock in its way.
 fn Arbiter.wound_younger_rivals(edit self, lock: Lock, edit notices: List<Notice>) {
+  claim identical(@held, old @held)
+  claim every who: Age {
+    @wounded.has(who) == ((old @wounded).has(who) or is_younger_rival(@held, who, lock))
+  }
+
+  claim every who: Age {
+    @queue.get(who) == if @wounded.has(who) { none } else { (old @queue).get(who) }
+  }
+
   var limit: Age? = none
   while @held.youngest_rival(lock, older_than: limit)?.owner is some(rival) and rival > lock.owner {
+    invariant identical(@held, old @held)
+    invariant every who: Age {
+      @wounded.has(who)
+        == ((old @wounded).has(who)
+          or (is_younger_rival(@held, who, lock) and not is_within(who, limit)))
+    }
+
     limit = rival
     if @wounded.has(rival) { continue }
 
@@ -119,8 +195,28 @@ fn Arbiter.wound_younger_rivals(edit self, lock: Lock, edit notices: List<Notice
   }
 }
 
-fn Arbiter.grant(edit self, lock: Lock, edit notices: List<Notice>) {
+fn grant(edit held: LockTree, lock: Lock, edit notices: List<Notice>) {
   // Asking for less than one has doesn't give anything up.
-  if @held.get(lock.owner, lock.resource) != :exclusive { @held.put(lock) }
+  if held.get(lock.owner, lock.resource) != :exclusive { held.put(lock) }
   notices.push(:granted(lock.owner))
+}
+
+// The claims are written in these terms.
+
+// A request waits for a conflicting lock that is held, or that an older transaction is waiting for.
+pub spec fn blocks(held: LockTree, queue: Queue, other: Lock, wanted: Lock) -> Bool {
+  conflict(wanted, other) and (held.has(other) or (queue.has(other) and other.owner < wanted.owner))
+}
+
+pub spec fn is_younger_rival(held: LockTree, who: Age, lock: Lock) -> Bool {
+  who > lock.owner and any other: Lock {
+    held.has(other) and other.owner == who and conflict(lock, other)
+  }
+}
+
+// If a lock was held, it still is, or has been upgraded.
+pub spec fn is_kept(before: LockTree, after: LockTree, who: Age, node: Resource) -> Bool {
+  before.get(who, node) is none
+    or after.get(who, node) == before.get(who, node)
+    or after.get(who, node) == :exclusive
 }
