@@ -3,7 +3,7 @@
 // A request is granted whole, with the intention locks on its ancestors, or not at all. So one that
 // waits holds nothing new, and there is nothing to undo if it's given up.
 
-import ./lock_tree { Lock, LockTree, conflict }
+import ./lock_tree { Lock, LockTree, collide_at, conflict }
 import ./marks { Age, is_within }
 import ./queue { Queue }
 import ./resources { Resource }
@@ -33,8 +33,19 @@ pub type Arbiter {
     if @wounded.has(who) { @queue.get(who) is none }
   }
 
+  // No wakeup is lost: a waiter only sleeps on something that is still in its way.
+  claim every wanted: Lock {
+    if @queue.has(wanted) and not @wakeups.is_awake(wanted.owner) {
+      @wakeups.obstacle_of(wanted.owner) is some(obstacle)
+        and stands(@held, @queue, obstacle, wanted)
+    }
+  }
+
 pub fn Arbiter.new() -> Arbiter {
   claim every who: Age, node: Resource { result.held.get(who, node) is none }
+  claim every who: Age {
+    result.queue.get(who) is none and not result.wounded.has(who)
+  }
 
   Arbiter { held: LockTree(), queue: Queue(), wounded: Set(), wakeups: Wakeups() }
 }
@@ -133,6 +144,7 @@ pub fn Arbiter.expire(edit self, now: MonotonicTime, edit notices: List<Notice>)
 pub fn Arbiter.grant_ready(edit self, edit notices: List<Notice>) {
   claim every who: Age, node: Resource { is_kept(old @held, @held, who, node) }
   claim identical(@wounded, old @wounded)
+  claim @is_settled()
 
   while @wakeups.next() is some(waiter) {
     lock = copy @queue.get(waiter) else panic("only a waiting transaction is woken")
@@ -153,6 +165,8 @@ fn find_obstacle(held: LockTree, queue: Queue, lock: Lock) -> Obstacle? {
     every other: Lock { not blocks(held, queue, other, lock) }
   }
 
+  claim if result is some(obstacle) { stands(held, queue, obstacle, lock) }
+
   rival = try (queue.rival_ahead(lock) else held.youngest_rival(lock))
   Obstacle { blocker: rival.owner, resource: lock.resource[..rival.depth] }
 }
@@ -160,7 +174,34 @@ fn find_obstacle(held: LockTree, queue: Queue, lock: Lock) -> Obstacle? {
 // Wakes those who may have been waiting for a lock or a request that has gone. Where its owner
 // still holds the same mode, nothing has changed for them.
 fn wake_along(edit wakeups: Wakeups, held: LockTree, gone: Lock) {
+  claim every who: Age {
+    wakeups.is_awake(who) or wakeups.treats_alike(old wakeups, who)
+  }
+
+  claim every who: Age, wanted: Lock {
+    if not wakeups.is_awake(who)
+        and wakeups.obstacle_of(who) is some(obstacle)
+        and obstacle.blocker == gone.owner
+        and collide_at(wanted, gone, obstacle.resource) {
+      held.obstructs(gone.owner, wanted, obstacle.resource)
+    }
+  }
+
   for depth in 0..gone.resource.size + 1 {
+    invariant every who: Age {
+      wakeups.is_awake(who) or wakeups.treats_alike(old wakeups, who)
+    }
+
+    invariant every who: Age, wanted: Lock {
+      if not wakeups.is_awake(who)
+          and wakeups.obstacle_of(who) is some(obstacle)
+          and obstacle.blocker == gone.owner
+          and collide_at(wanted, gone, obstacle.resource)
+          and obstacle.resource.size < depth {
+        held.obstructs(gone.owner, wanted, obstacle.resource)
+      }
+    }
+
     if not held.has_mark_of(gone, depth) { wakeups.wake_at(gone.owner, gone.resource[..depth]) }
   }
 }
@@ -196,6 +237,26 @@ fn Arbiter.wound_younger_rivals(edit self, lock: Lock, edit notices: List<Notice
 }
 
 fn grant(edit held: LockTree, lock: Lock, edit notices: List<Notice>) {
+  claim every who: Age, node: Resource {
+    held.get(who, node)
+      == if who == lock.owner
+          and node == lock.resource
+          and (old held).get(who, node) != :exclusive {
+            some(lock.access)
+          } else {
+            (old held).get(who, node)
+          }
+  }
+
+  claim every who: Age, wanted: Lock, node: Resource {
+    if (old held).obstructs(who, wanted, node)
+        or (who == lock.owner and collide_at(wanted, lock, node)) {
+      held.obstructs(who, wanted, node)
+    }
+  } by {
+    prove held.has(lock) or held.has(Lock { ..lock, access: :exclusive })
+  }
+
   // Asking for less than one has doesn't give anything up.
   if held.get(lock.owner, lock.resource) != :exclusive { held.put(lock) }
   notices.push(:granted(lock.owner))
@@ -219,4 +280,22 @@ pub spec fn is_kept(before: LockTree, after: LockTree, who: Age, node: Resource)
   before.get(who, node) is none
     or after.get(who, node) == before.get(who, node)
     or after.get(who, node) == :exclusive
+}
+
+// Whether an obstacle is really in a request's way.
+spec fn stands(held: LockTree, queue: Queue, obstacle: Obstacle, wanted: Lock) -> Bool {
+  if obstacle.blocker == wanted.owner { return false }
+  if held.obstructs(obstacle.blocker, wanted, obstacle.resource) { return true }
+  obstacle.blocker < wanted.owner
+    and queue.get(obstacle.blocker) is some(ahead)
+    and collide_at(wanted, ahead, obstacle.resource)
+}
+
+// Nobody waits unless something is in the way.
+pub spec fn Arbiter.is_settled(self) -> Bool {
+  every wanted: Lock {
+    if @queue.has(wanted) {
+      any other: Lock { blocks(@held, @queue, other, wanted) }
+    }
+  }
 }
