@@ -5,7 +5,9 @@
 
 pub module
 
-import ./core/arbiter { Arbiter, Notice }
+part laws
+
+import ./core/arbiter { Arbiter, Notice, blocks, is_kept }
 import ./core/lock_tree { Lock }
 import ./core/marks
 import ./core/modes
@@ -57,6 +59,15 @@ pub Refusal is Shown {
 }
 
 pub type LockTable { ages: Map<Id, Age>, ids: Map<Age, Id>, arbiter: Arbiter }
+  claim @arbiter.is_settled()
+  claim every id, age in @ages { @ids.get(age) == id }
+  claim every age, id in @ids { @ages.get(id) == age }
+  claim every age: Age, node: Resource {
+    @ids.has(age)
+      or (@arbiter.held.get(age, node) is none
+        and @arbiter.queue.get(age) is none
+        and not @arbiter.wounded.has(age))
+  }
 
 // Turns a path such as "src/lib/" into a resource. It drops empty names and ".", and refuses "..".
 pub fn parse_path(path: Str) -> Resource fails ClimbingPath { resources.parse_path(path) }
@@ -65,6 +76,13 @@ pub fn LockTable.new() -> LockTable { LockTable { ages: Map(), ids: Map(), arbit
 
 // Adds a transaction. Its id and its age can be used again once it has finished.
 pub fn LockTable.begin(edit self, id: Id, age: Age) fails Refusal {
+  claim fails == (old @ages.has(id) or old @ids.has(age))
+  claim if fails { identical(self, old self) }
+  claim every who: Id, node: Resource { @still_holds(old self, who, node) }
+  claim every who: Id {
+    if @status(who) == :wounded { (old self).status(who) == :wounded }
+  }
+
   if @ages.has(id) { fail :id_in_use }
   if @ids.has(age) { fail :age_in_use }
   @ages[id] = age
@@ -85,6 +103,21 @@ pub fn LockTable.request(
   now: MonotonicTime,
   timeout: Duration? = none,
 ) -> List<Event> fails Refusal {
+  claim fails == ((old self).status(id) != :running)
+  claim if fails { identical(self, old self) }
+  claim every who: Id, node: Resource { @still_holds(old self, who, node) }
+
+  // Only a younger transaction that holds something in the way is wounded.
+  claim every who: Id {
+    if @status(who) == :wounded and (old self).status(who) != :wounded {
+      @ages[who] > @ages[id] and any node: Resource {
+        (old self).held(who, node) is some(had)
+          and (had == :exclusive or access == :exclusive)
+          and (node.is_prefix_of(resource) or resource.is_prefix_of(node))
+      }
+    }
+  }
+
   owner = @age_of(id)
   if @status(id) == :waiting { fail :already_waiting }
   if @status(id) == :wounded { fail :wounded }
@@ -97,48 +130,93 @@ pub fn LockTable.request(
     now,
     edit notices,
   )
-  @settle(notices, now)
+  settle(edit @arbiter, @ids, notices, now)
 }
 
 // Times out the requests whose deadlines have come, as every call that is given the time does.
-pub fn LockTable.advance(edit self, now: MonotonicTime) -> List<Event> { @settle([], now) }
+pub fn LockTable.advance(edit self, now: MonotonicTime) -> List<Event> {
+  claim every who: Id, node: Resource { @still_holds(old self, who, node) }
+  claim every who: Id {
+    if @status(who) == :wounded { (old self).status(who) == :wounded }
+  }
+
+  settle(edit @arbiter, @ids, [], now)
+}
 
 // Returns when `advance` next has something to do.
 pub fn LockTable.next_deadline(self) -> MonotonicTime? { (try @arbiter.queue.first_due()).0 }
 
 // Withdraws a waiting request, which then gets no answer.
 pub fn LockTable.cancel(edit self, id: Id, now: MonotonicTime) -> List<Event> fails Refusal {
+  claim fails == ((old self).status(id) != :waiting)
+  claim if fails { identical(self, old self) }
+  claim every who: Id, node: Resource { @still_holds(old self, who, node) }
+  claim every who: Id {
+    if @status(who) == :wounded { (old self).status(who) == :wounded }
+  }
+
   owner = @age_of(id)
   if @status(id) != :waiting { fail :not_waiting }
   @arbiter.withdraw(owner)
-  @settle([], now)
+  settle(edit @arbiter, @ids, [], now)
 }
 
 // Releases one lock early, with the intention locks that only it needed. Locks that the transaction
 // asked for above or below it stay.
 pub fn LockTable.release(edit self, id: Id, resource: [Text], now: MonotonicTime) -> List<Event>
     fails Refusal {
+  claim fails == ((old self).held(id, resource) is none)
+  claim if fails { identical(self, old self) }
+  claim every who: Id, node: Resource {
+    (who == id and node == resource) or @still_holds(old self, who, node)
+  }
+
+  claim every who: Id {
+    if @status(who) == :wounded { (old self).status(who) == :wounded }
+  }
+
   owner = @age_of(id)
   if @held(id, resource) is none { fail :not_held }
   @arbiter.release(owner, resource)
-  @settle([], now)
+  settle(edit @arbiter, @ids, [], now)
 }
 
 // Starts a transaction again after an abort. It loses its locks, its request and its wound, but
 // keeps its age, so those who began after it can never abort it.
 pub fn LockTable.restart(edit self, id: Id, now: MonotonicTime) -> List<Event> fails Refusal {
+  claim fails == ((old self).status(id) is none)
+  claim if fails { identical(self, old self) }
+  claim every who: Id, node: Resource { who == id or @still_holds(old self, who, node) }
+  claim every who: Id {
+    if @status(who) == :wounded { (old self).status(who) == :wounded }
+  }
+
+  claim identical(@ages, old @ages)
+  claim if succeeds {
+    @status(id) == :running and every node: Resource { @held(id, node) is none }
+  }
+
   @arbiter.release_all(@age_of(id))
-  @settle([], now)
+  settle(edit @arbiter, @ids, [], now)
 }
 
 // Ends a transaction, whether it committed or aborted. This releases its locks and withdraws its
 // request.
 pub fn LockTable.finish(edit self, id: Id, now: MonotonicTime) -> List<Event> fails Refusal {
+  claim fails == ((old self).status(id) is none)
+  claim if fails { identical(self, old self) }
+  claim every who: Id, node: Resource { who == id or @still_holds(old self, who, node) }
+  claim every who: Id {
+    if @status(who) == :wounded { (old self).status(who) == :wounded }
+  }
+
+  claim @status(id) is none
+
   owner = @age_of(id)
   @ages.swap_remove(id)
   @ids.swap_remove(owner)
   @arbiter.release_all(owner)
-  @settle([], now)
+  settle(edit @arbiter, @ids, [], now)
 }
 
 // Returns none if the transaction hasn't begun, or has finished.
@@ -166,12 +244,26 @@ fn LockTable.age_of(self, id: Id) -> Age fails Refusal {
 
 // Ends a call, and reports all that happened in it. Timeouts come first, so that nothing is granted
 // after its deadline.
-fn LockTable.settle(edit self, take notices: List<Notice>, now: MonotonicTime) -> List<Event> {
-  @arbiter.expire(now, edit notices)
-  @arbiter.grant_ready(edit notices)
+fn settle(
+  edit arbiter: Arbiter,
+  ids: Map<Age, Id>,
+  take notices: List<Notice>,
+  now: MonotonicTime,
+) -> List<Event> {
+  claim arbiter.is_settled() and identical(arbiter.wounded, old arbiter.wounded)
+  claim every who: Age, node: Resource { is_kept(old arbiter.held, arbiter.held, who, node) }
+  claim every who: Age, node: Resource {
+    if (old arbiter).queue.get(who) is none {
+      arbiter.queue.get(who) is none
+        and arbiter.held.get(who, node) == (old arbiter).held.get(who, node)
+    }
+  }
+
+  arbiter.expire(now, edit notices)
+  arbiter.grant_ready(edit notices)
   notices.map(notice => match notice {
-    :granted(age) => Event.granted(@ids[age])
-    :timed_out(age) => Event.timed_out(@ids[age])
-    :must_abort(age) => Event.must_abort(@ids[age])
+    :granted(age) => Event.granted(ids[age])
+    :timed_out(age) => Event.timed_out(ids[age])
+    :must_abort(age) => Event.must_abort(ids[age])
   })
 }

@@ -65,6 +65,14 @@ pub fn Arbiter.request(
     if @wounded.has(who) and not (old @wounded).has(who) { is_younger_rival(old @held, who, lock) }
   }
 
+  claim every who: Age, node: Resource {
+    who == lock.owner or @held.get(who, node) == (old @held).get(who, node)
+  }
+
+  claim every who: Age {
+    who == lock.owner or @queue.get(who) is none or @queue.get(who) == (old @queue).get(who)
+  }
+
   obstacle = find_obstacle(@held, @queue, lock) else {
     grant(edit @held, lock, edit notices)
     return
@@ -145,6 +153,13 @@ pub fn Arbiter.grant_ready(edit self, edit notices: List<Notice>) {
   claim every who: Age, node: Resource { is_kept(old @held, @held, who, node) }
   claim identical(@wounded, old @wounded)
   claim @is_settled()
+  claim every who: Age {
+    @queue.get(who) is none or @queue.get(who) == (old @queue).get(who)
+  }
+
+  claim every who: Age, node: Resource {
+    if (old @queue).get(who) is none { @held.get(who, node) == (old @held).get(who, node) }
+  }
 
   while @wakeups.next() is some(waiter) {
     lock = copy @queue.get(waiter) else panic("only a waiting transaction is woken")
