@@ -65,3 +65,10 @@ pub spec fn LockTable.still_holds(self, before: LockTable, id: Id, resource: [Te
     or @held(id, resource) == before.held(id, resource)
     or @held(id, resource) == :exclusive
 }
+
+// Whether a transaction was waiting for a lock before a call, and now holds it.
+pub spec fn LockTable.has_what_it_wanted(self, before: LockTable, id: Id) -> Bool {
+  @ages.get(id) is some(age)
+    and before.arbiter.queue.get(age) is some(lock)
+    and covers(@arbiter.held, lock)
+}

@@ -7,7 +7,7 @@ pub module
 
 part laws
 
-import ./core/arbiter { Arbiter, Notice, blocks, is_kept }
+import ./core/arbiter { Arbiter, Notice, blocks, covers, is_kept }
 import ./core/lock_tree { Lock }
 import ./core/marks
 import ./core/modes
@@ -107,6 +107,25 @@ pub fn LockTable.request(
   claim if fails { identical(self, old self) }
   claim every who: Id, node: Resource { @still_holds(old self, who, node) }
 
+  claim if succeeds {
+    every who: Id {
+      if result.has(:granted(who)) {
+        if who == id {
+          @held(id, resource) == access or @held(id, resource) == :exclusive
+        } else {
+          @has_what_it_wanted(old self, who)
+        }
+      }
+    }
+  }
+
+  claim if succeeds {
+    every who: Id {
+      result.has(:must_abort(who))
+        == (@status(who) == :wounded and (old self).status(who) != :wounded)
+    }
+  }
+
   // Only a younger transaction that holds something in the way is wounded.
   claim every who: Id {
     if @status(who) == :wounded and (old self).status(who) != :wounded {
@@ -135,6 +154,10 @@ pub fn LockTable.request(
 
 // Times out the requests whose deadlines have come, as every call that is given the time does.
 pub fn LockTable.advance(edit self, now: MonotonicTime) -> List<Event> {
+  claim every who: Id {
+    if result.has(:granted(who)) { @has_what_it_wanted(old self, who) }
+  }
+
   claim every who: Id, node: Resource { @still_holds(old self, who, node) }
   claim every who: Id {
     if @status(who) == :wounded { (old self).status(who) == :wounded }
@@ -150,6 +173,12 @@ pub fn LockTable.next_deadline(self) -> MonotonicTime? { (try @arbiter.queue.fir
 pub fn LockTable.cancel(edit self, id: Id, now: MonotonicTime) -> List<Event> fails Refusal {
   claim fails == ((old self).status(id) != :waiting)
   claim if fails { identical(self, old self) }
+  claim if succeeds {
+    every who: Id {
+      if result.has(:granted(who)) { @has_what_it_wanted(old self, who) }
+    }
+  }
+
   claim every who: Id, node: Resource { @still_holds(old self, who, node) }
   claim every who: Id {
     if @status(who) == :wounded { (old self).status(who) == :wounded }
@@ -167,6 +196,12 @@ pub fn LockTable.release(edit self, id: Id, resource: [Text], now: MonotonicTime
     fails Refusal {
   claim fails == ((old self).held(id, resource) is none)
   claim if fails { identical(self, old self) }
+  claim if succeeds {
+    every who: Id {
+      if result.has(:granted(who)) { @has_what_it_wanted(old self, who) }
+    }
+  }
+
   claim every who: Id, node: Resource {
     (who == id and node == resource) or @still_holds(old self, who, node)
   }
@@ -186,6 +221,12 @@ pub fn LockTable.release(edit self, id: Id, resource: [Text], now: MonotonicTime
 pub fn LockTable.restart(edit self, id: Id, now: MonotonicTime) -> List<Event> fails Refusal {
   claim fails == ((old self).status(id) is none)
   claim if fails { identical(self, old self) }
+  claim if succeeds {
+    every who: Id {
+      if result.has(:granted(who)) { @has_what_it_wanted(old self, who) }
+    }
+  }
+
   claim every who: Id, node: Resource { who == id or @still_holds(old self, who, node) }
   claim every who: Id {
     if @status(who) == :wounded { (old self).status(who) == :wounded }
@@ -205,6 +246,12 @@ pub fn LockTable.restart(edit self, id: Id, now: MonotonicTime) -> List<Event> f
 pub fn LockTable.finish(edit self, id: Id, now: MonotonicTime) -> List<Event> fails Refusal {
   claim fails == ((old self).status(id) is none)
   claim if fails { identical(self, old self) }
+  claim if succeeds {
+    every who: Id {
+      if result.has(:granted(who)) { @has_what_it_wanted(old self, who) }
+    }
+  }
+
   claim every who: Id, node: Resource { who == id or @still_holds(old self, who, node) }
   claim every who: Id {
     if @status(who) == :wounded { (old self).status(who) == :wounded }
@@ -257,6 +304,21 @@ fn settle(
       arbiter.queue.get(who) is none
         and arbiter.held.get(who, node) == (old arbiter).held.get(who, node)
     }
+  }
+
+  claim every id: Id {
+    if result.has(:granted(id)) {
+      any age: Age {
+        ids.get(age) == id
+          and ((old notices).has(:granted(age))
+            or ((old arbiter).queue.get(age) is some(lock) and covers(arbiter.held, lock)))
+      }
+    }
+  }
+
+  claim every id: Id {
+    result.has(:must_abort(id))
+      == any age: Age { ids.get(age) == id and (old notices).has(:must_abort(age)) }
   }
 
   arbiter.expire(now, edit notices)

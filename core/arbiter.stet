@@ -73,6 +73,19 @@ pub fn Arbiter.request(
     who == lock.owner or @queue.get(who) is none or @queue.get(who) == (old @queue).get(who)
   }
 
+  claim @queue.get(lock.owner) is none or @queue.has(lock)
+  claim every who: Age {
+    if notices.has(:granted(who)) {
+      (old notices).has(:granted(who)) or (who == lock.owner and covers(@held, lock))
+    }
+  }
+
+  claim every who: Age {
+    notices.has(:must_abort(who))
+      == ((old notices).has(:must_abort(who))
+        or (@wounded.has(who) and not (old @wounded).has(who)))
+  }
+
   obstacle = find_obstacle(@held, @queue, lock) else {
     grant(edit @held, lock, edit notices)
     return
@@ -142,6 +155,10 @@ pub fn Arbiter.expire(edit self, now: MonotonicTime, edit notices: List<Notice>)
     @queue.get(who) is none or @queue.get(who) == (old @queue).get(who)
   }
 
+  claim every notice: Notice {
+    notice is :timed_out(_) or notices.has(notice) == (old notices).has(notice)
+  }
+
   while @queue.first_due() is some((deadline, waiter)) and deadline <= now {
     @withdraw(waiter)
     notices.push(:timed_out(waiter))
@@ -159,6 +176,17 @@ pub fn Arbiter.grant_ready(edit self, edit notices: List<Notice>) {
 
   claim every who: Age, node: Resource {
     if (old @queue).get(who) is none { @held.get(who, node) == (old @held).get(who, node) }
+  }
+
+  claim every notice: Notice {
+    notice is :granted(_) or notices.has(notice) == (old notices).has(notice)
+  }
+
+  claim every who: Age {
+    if notices.has(:granted(who)) {
+      (old notices).has(:granted(who))
+        or ((old @queue).get(who) is some(lock) and covers(@held, lock))
+    }
   }
 
   while @wakeups.next() is some(waiter) {
@@ -232,6 +260,12 @@ fn Arbiter.wound_younger_rivals(edit self, lock: Lock, edit notices: List<Notice
     @queue.get(who) == if @wounded.has(who) { none } else { (old @queue).get(who) }
   }
 
+  claim every notice: Notice {
+    notices.has(notice)
+      == ((old notices).has(notice)
+        or (notice is :must_abort(who) and @wounded.has(who) and not (old @wounded).has(who)))
+  }
+
   var limit: Age? = none
   while @held.youngest_rival(lock, older_than: limit)?.owner is some(rival) and rival > lock.owner {
     invariant identical(@held, old @held)
@@ -272,6 +306,8 @@ fn grant(edit held: LockTree, lock: Lock, edit notices: List<Notice>) {
     prove held.has(lock) or held.has(Lock { ..lock, access: :exclusive })
   }
 
+  claim notices == old notices + [:granted(lock.owner)]
+
   // Asking for less than one has doesn't give anything up.
   if held.get(lock.owner, lock.resource) != :exclusive { held.put(lock) }
   notices.push(:granted(lock.owner))
@@ -288,6 +324,11 @@ pub spec fn is_younger_rival(held: LockTree, who: Age, lock: Lock) -> Bool {
   who > lock.owner and any other: Lock {
     held.has(other) and other.owner == who and conflict(lock, other)
   }
+}
+
+// Whether a lock's owner holds it, or a stronger one on the same resource.
+pub spec fn covers(held: LockTree, lock: Lock) -> Bool {
+  held.has(lock) or held.get(lock.owner, lock.resource) == :exclusive
 }
 
 // If a lock was held, it still is, or has been upgraded.
