@@ -7,7 +7,7 @@ pub module
 
 part laws
 
-import ./core/arbiter { Arbiter, Notice, blocks, covers, is_kept }
+import ./core/arbiter { Arbiter, Notice, blocks, covers, is_due, is_kept }
 import ./core/lock_tree { Lock }
 import ./core/marks
 import ./core/modes
@@ -149,11 +149,28 @@ pub fn LockTable.request(
     now,
     edit notices,
   )
+
+  // These steps tie the wounds to ids, which keeps the proof of the events quick.
+  prove every age: Age {
+    notices.has(:must_abort(age))
+      == (@arbiter.wounded.has(age) and not (old @arbiter).wounded.has(age))
+  }
+
+  prove every who: Id {
+    (@ages.get(who) is some(age) and notices.has(:must_abort(age)))
+      == any age: Age { @ids.get(age) == who and notices.has(:must_abort(age)) }
+  }
+
   settle(edit @arbiter, @ids, notices, now)
 }
 
 // Times out the requests whose deadlines have come, as every call that is given the time does.
 pub fn LockTable.advance(edit self, now: MonotonicTime) -> List<Event> {
+  claim every who: Id {
+    result.has(:timed_out(who))
+      == (@ages.get(who) is some(age) and is_due((old @arbiter).queue.deadline(age), now))
+  }
+
   claim every who: Id {
     if result.has(:granted(who)) { @has_what_it_wanted(old self, who) }
   }
@@ -319,6 +336,13 @@ fn settle(
   claim every id: Id {
     result.has(:must_abort(id))
       == any age: Age { ids.get(age) == id and (old notices).has(:must_abort(age)) }
+  }
+
+  claim every id: Id {
+    result.has(:timed_out(id)) == any age: Age {
+      ids.get(age) == id
+        and ((old notices).has(:timed_out(age)) or is_due((old arbiter).queue.deadline(age), now))
+    }
   }
 
   arbiter.expire(now, edit notices)

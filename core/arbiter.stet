@@ -74,6 +74,9 @@ pub fn Arbiter.request(
   }
 
   claim @queue.get(lock.owner) is none or @queue.has(lock)
+  claim @queue.has(lock)
+    or notices.has(:granted(lock.owner))
+    or (notices.has(:timed_out(lock.owner)) and is_due(deadline, now))
   claim every who: Age {
     if notices.has(:granted(who)) {
       (old notices).has(:granted(who)) or (who == lock.owner and covers(@held, lock))
@@ -142,6 +145,10 @@ pub fn Arbiter.withdraw(edit self, owner: Age) {
     @queue.get(who) == if who == owner { none } else { (old @queue).get(who) }
   }
 
+  claim every who: Age {
+    who == owner or @queue.deadline(who) == (old @queue).deadline(who)
+  }
+
   lock = copy @queue.get(owner) else return
   @queue.remove(owner)
   @wakeups.forget(owner)
@@ -151,15 +158,35 @@ pub fn Arbiter.withdraw(edit self, owner: Age) {
 // Drops each request whose deadline has come, earliest first.
 pub fn Arbiter.expire(edit self, now: MonotonicTime, edit notices: List<Notice>) {
   claim identical(@held, old @held) and identical(@wounded, old @wounded)
-  claim every who: Age {
-    @queue.get(who) is none or @queue.get(who) == (old @queue).get(who)
-  }
-
   claim every notice: Notice {
     notice is :timed_out(_) or notices.has(notice) == (old notices).has(notice)
   }
 
+  claim every who: Age {
+    notices.has(:timed_out(who))
+      == ((old notices).has(:timed_out(who)) or is_due((old @queue).deadline(who), now))
+  }
+
+  claim every who: Age {
+    if is_due((old @queue).deadline(who), now) {
+      @queue.get(who) is none
+    } else {
+      @queue.get(who) == (old @queue).get(who)
+    }
+  }
+
   while @queue.first_due() is some((deadline, waiter)) and deadline <= now {
+    invariant every who: Age {
+      if @queue.get(who) == (old @queue).get(who) {
+        @queue.deadline(who) == (old @queue).deadline(who)
+          and notices.has(:timed_out(who)) == (old notices).has(:timed_out(who))
+      } else {
+        @queue.get(who) is none
+          and is_due((old @queue).deadline(who), now)
+          and notices.has(:timed_out(who))
+      }
+    }
+
     @withdraw(waiter)
     notices.push(:timed_out(waiter))
   }
@@ -324,6 +351,10 @@ pub spec fn is_younger_rival(held: LockTree, who: Age, lock: Lock) -> Bool {
   who > lock.owner and any other: Lock {
     held.has(other) and other.owner == who and conflict(lock, other)
   }
+}
+
+pub spec fn is_due(deadline: MonotonicTime?, now: MonotonicTime) -> Bool {
+  deadline is some(time) and time <= now
 }
 
 // Whether a lock's owner holds it, or a stronger one on the same resource.
