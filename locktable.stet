@@ -150,7 +150,19 @@ pub fn LockTable.request(
     edit notices,
   )
 
-  // These steps tie the wounds to ids, which keeps the proof of the events quick.
+  // These steps say what the notices hold so far, which keeps the proof of the events quick.
+  prove every age: Age {
+    if notices.has(:granted(age)) {
+      age == owner
+        and (@arbiter.held.get(owner, resource) == access
+          or @arbiter.held.get(owner, resource) == :exclusive)
+    }
+  }
+
+  prove if @arbiter.queue.get(owner) is some(lock) {
+    lock.resource == resource and lock.access == access
+  }
+
   prove every age: Age {
     notices.has(:must_abort(age))
       == (@arbiter.wounded.has(age) and not (old @arbiter).wounded.has(age))

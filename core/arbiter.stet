@@ -258,10 +258,6 @@ fn wake_along(edit wakeups: Wakeups, held: LockTree, gone: Lock) {
   }
 
   for depth in 0..gone.resource.size + 1 {
-    invariant every who: Age {
-      wakeups.is_awake(who) or wakeups.treats_alike(old wakeups, who)
-    }
-
     invariant every who: Age, wanted: Lock {
       if not wakeups.is_awake(who)
           and wakeups.obstacle_of(who) is some(obstacle)
@@ -295,7 +291,6 @@ fn Arbiter.wound_younger_rivals(edit self, lock: Lock, edit notices: List<Notice
 
   var limit: Age? = none
   while @held.youngest_rival(lock, older_than: limit)?.owner is some(rival) and rival > lock.owner {
-    invariant identical(@held, old @held)
     invariant every who: Age {
       @wounded.has(who)
         == ((old @wounded).has(who)

@@ -118,13 +118,6 @@ pub fn LockTree.youngest_rival(self, lock: Lock, older_than: Age? = none) -> Riv
 
   var youngest: Rival? = none
   for depth in 0..lock.resource.size + 1 {
-    invariant if youngest is some(rival) {
-      rival.depth <= lock.resource.size
-        and rival.owner != lock.owner
-        and is_within(rival.owner, older_than)
-        and @obstructs(rival.owner, lock, lock.resource[..rival.depth])
-    }
-
     invariant every other: Lock {
       if @has(other)
           and conflict(lock, other)
@@ -159,17 +152,12 @@ fn LockTree.youngest_rival_at(self, lock: Lock, depth: Size, older_than: Age?) -
     }
   } by {
     lock_has_marks(self, other, lock.resource[..depth])
-    prove collide_at(lock, other, lock.resource[..depth])
   }
 
   node = lock.resource[..depth]
   wanted = mode_at(depth, lock.resource, lock.access)
   var youngest: Age? = none
   for at, mode in Mode.all {
-    invariant if youngest is some(owner) {
-      owner != lock.owner and is_within(owner, older_than) and @obstructs(owner, lock, node)
-    }
-
     invariant every who: Age, kind: Mode {
       if Int(kind) < at
           and not are_compatible(wanted, kind)
@@ -276,7 +264,6 @@ proof fn mark_has_lock(tree: LockTree, owner: Age, node: Resource, mode: Mode) {
   }
 
   if tree.locks.get(owner) is some(owned) {
-    count_range(owned.entry_list(), entry => mode_on(entry.key, entry.value, node) == mode)
     if owned.entry_list().first_where(entry => mode_on(entry.key, entry.value, node) == mode)
         is some(entry) {
       prove tree.has(Lock { owner, resource: entry.key, access: entry.value })
