@@ -288,3 +288,10 @@ test "a wounded transaction can release a lock at a time, and stays wounded" {
   _ = locks.own(1, "a")
   expect locks.release(2, ["a"], start) == [:granted(1)] and locks.status(2) == :wounded
 }
+
+test "a path can be a thousand names deep" {
+  var locks = new_table()
+  _ = locks.own(2, "d/".repeat(1000))
+  expect locks.share(1, "d/".repeat(500)) == [:must_abort(2)]
+  expect locks.finish(2, start) == [:granted(1)]
+}

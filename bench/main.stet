@@ -39,8 +39,11 @@ fn time(title: Str, size: Int, load: fn(edit LockTable) -> Int fails locktable.R
 }
 
 fn main() {
-  size = Env.args().first()?.to_int() else 100_000
+  word = Env.args().first() else "100000"
+  run_loads(word.to_int() else panic("the argument has to be a number"))
+}
 
+fn run_loads(size: Int) {
   time("one transaction after another", size, (edit locks) => {
     var granted = 0
     for id in 0..size {
