@@ -15,7 +15,23 @@
 2. Nobody is stuck in a deadlock. I only wait for someone older, or for someone who was told to
    abort and is waiting for nothing.
 3. I never wait when nothing is in my way.
-4. Nobody younger can abort me or get ahead of me, and that stays so when I retry.
+4. Nobody younger can abort me or pass me in the queue, and that stays so when I retry.
 5. I keep a lock until I release it, even if I'm wounded or my upgrade times out.
 6. Each request that I don't withdraw gets exactly one answer: granted, timed out or must abort.
 7. I'm only told to abort if I hold something that an older transaction asked for.
+
+## Other rules
+- A deadline has come when `now` is at or past it, and nothing is granted after that, even if the
+  lock is freed in the same call.
+- Time is whatever each call says. If it steps back, nothing is undone, and nothing is refused.
+- A call reports earlier requests' timeouts first, by deadline and then age. Then comes the answer to
+  its own request, or its wounds, youngest first, and last the waiters' grants, oldest first.
+- `cancel`, `restart` and `finish` withdraw a request with no event, even if it was overdue.
+- A wound stays if the request that gave it times out or is canceled.
+- The table can't tell a commit from an abort, so a wounded transaction that needs no more locks can
+  still commit and `finish`.
+- Locks aren't counted: asking twice takes one `release`. Asking for shared while holding exclusive
+  is granted, and keeps exclusive. There is no downgrade.
+- A lock that was asked for below another is a lock of its own, and outlasts the release of the one
+  above.
+- Releasing a shared lock while its upgrade waits leaves the request waiting.

@@ -1,3 +1,97 @@
 # locktable
 
-A lock table for nested resources. SPEC.md says what it has to do.
+A lock table for nested resources, such as a database's tables and rows or a build's folders.
+Transactions ask for shared or exclusive locks, and the table takes the intention locks on their
+ancestors. It avoids deadlock by wound-wait: an older transaction tells the younger holders in its
+way to abort, and a younger one waits.
+
+It never blocks and reads no clock. You pass in the time, and each call returns who was granted a
+lock, timed out or must abort.
+
+## Using it
+Add it with `stet add PATH/TO/THIS/FOLDER local/locktable`.
+
+```stet
+import local/locktable { LockTable }
+
+fn main() {
+  now = Clock.monotonic()
+  var locks = LockTable()
+  locks.begin(1, age: 100)  // A lower age is older, like a start time.
+  locks.begin(2, age: 101)
+
+  // 2 writes a row. Then 1 wants to read the whole table, so 2 has to give way.
+  Console.print("{locks.request(2, ["shop", "orders", "17"], :exclusive, now)}")
+  Console.print("{locks.request(1, ["shop", "orders"], :shared, now, timeout: 5s)}")
+
+  // 2 undoes its work, and only then lets go. It keeps its age for the retry.
+  Console.print("{locks.restart(2, now)}")
+}
+```
+```text
+[granted(2)]
+[must_abort(2)]
+[granted(1)]
+```
+
+demo/main.stet is a longer story, with an upgrade and a timeout (`stet run demo/main.stet`).
+tests/concurrent.tests shows tasks that share a table and sleep until they're answered.
+
+| Call | What it does |
+|-|-|
+| `begin(id, age)` | Adds a transaction. No other unfinished one may have that id or that age. |
+| `request(id, resource, access, now, timeout)` | Asks for a `:shared` or `:exclusive` lock on a resource and all below it. To upgrade, ask again for `:exclusive`. With no timeout it waits as long as it takes, and with `0s` it doesn't wait. |
+| `cancel(id, now)` | Withdraws a waiting request. |
+| `release(id, resource, now)` | Releases one lock early. |
+| `restart(id, now)` | Releases everything for a retry, which keeps its age. |
+| `finish(id, now)` | Releases everything and forgets the transaction, after a commit or an abort. |
+| `advance(now)` | Times out what is due. Call it when `next_deadline()` comes. |
+| `status(id)`, `held(id, resource)`, `modes(id, resource)` | Say whether a transaction is running, waiting or wounded, which lock it was granted, and all of its modes, with the intention ones. |
+
+A resource is a list of names, compared byte for byte, and `[]` is the root. For folders,
+`locktable.parse_path("./src/lib/")` gives `["src", "lib"]`. It doesn't follow links or fold case.
+
+Each call that takes `now` returns a list of events, which may be about any transaction, so pass
+them all on, in order. A call that's refused fails with a `Refusal`, and changes nothing.
+
+| Event | What the transaction should know |
+|-|-|
+| `:granted(id)` | It has the lock that it asked for. |
+| `:timed_out(id)` | Its request was dropped. It keeps what it held, such as the shared lock that it tried to upgrade. |
+| `:must_abort(id)` | It's wounded: any waiting request was dropped, and new ones are refused. It keeps its locks until you call `restart` or `finish`. This can come at any time, and not just while it waits. |
+
+A transaction has one request at a time. The request is granted once no other transaction holds a
+conflicting lock and no older one is waiting for one. Until then it takes nothing, not even
+intention locks.
+
+## What's proved
+These hold for any transactions, paths and order of calls. See laws.stet, and the claims in
+locktable.stet.
+- Two transactions never hold conflicting locks, even when one holds an ancestor of the other's
+  resource.
+- No chain of waits forms a cycle. Each wait is for an older transaction, or for a wounded one,
+  which waits for nothing.
+- Nobody waits unless a held lock or an older request conflicts with theirs.
+- A lock is only lost by its owner's `release`, `restart` or `finish`. A wound or a timeout takes
+  none away.
+- A transaction is only wounded by an older one's request, for a lock that it holds in that
+  request's way, and that call reports it. `restart` changes no age.
+- A transaction that is reported as granted holds the lock that it asked for.
+- `advance` reports a timeout for just the requests whose deadlines have come.
+- A refused call changes nothing.
+
+The proofs cover calls that return. That each call does return, with no panic, is only tested.
+
+## What's only tested
+Random histories are compared, call by call, with a plain model that has no intention locks or
+indexes. That checks that each request gets exactly one answer, the order of events, that nobody
+passes an older waiter, how a timeout becomes a deadline, timeouts in calls other than `advance`,
+that `release` lets go, and what `modes` and `next_deadline` return. `parse_path` has examples, and
+tasks that share a table are simulated.
+
+## Speed
+A conflict is found by looking along one path, however many locks there are, and a release only
+looks at those who were waiting for that transaction there. With a million transactions or locks,
+three names deep, each takes 1 to 10 µs from start to finish, and up to 2 KB (bench/main.stet).
+A request that has to wait also takes a step for each younger holder in its way, and a lock's cost
+grows with the square of its path's depth.
