@@ -93,5 +93,11 @@ tasks that share a table are simulated.
 A conflict is found by looking along one path, however many locks there are, and a release only
 looks at those who were waiting for that transaction there. With a million transactions or locks,
 three names deep, each takes 1 to 10 µs from start to finish, and up to 2 KB (bench/main.stet).
-A request that has to wait also takes a step for each younger holder in its way, and a lock's cost
-grows with the square of its path's depth.
+Three things cost more:
+- A request that has to wait takes a step for each younger holder in its way.
+- A lock's cost grows with the square of its path's depth.
+- A waiter sleeps on one transaction in its way, and is looked at again when that one leaves. That's
+  once or twice if those in its way leave oldest first or youngest first, and about log N times if N
+  of them leave in a random order. But it's N times if they leave from the two ends by turns, or if
+  N older ones come one after another, each before the last has left. Then 4,000 readers of a table,
+  behind 4,000 writers of its rows, took 6 s.

@@ -1,7 +1,25 @@
 // Times the table on large loads. The optional argument is how many transactions or locks each has.
 import locktable { Access, Event, LockTable }
+import random
 
 const start = MonotonicTime.distant_past()
+
+table Order      | title: Str {
+  oldest_first   | "oldest first"
+  youngest_first | "youngest first"
+  shuffled       | "in a random order"
+}
+
+fn in_order(order: Order, size: Int) -> List<Int> {
+  var ids = List.filled_by(size, id => id), rng = random.new(1)
+  match order {
+    :oldest_first => {}
+    :youngest_first => ids.reverse()
+    :shuffled => rng.shuffle(edit ids)
+  }
+
+  ids
+}
 
 fn row(n: Int) -> List<Text> { ["db", "table", "{n}"] }
 
@@ -88,6 +106,24 @@ fn run_loads(size: Int) {
 
     granted + finish_all(edit locks, size)
   })
+
+  for order in Order.all {
+    time("readers of a table outwait its writers, {order.title}", 2 * size, (edit locks) => {
+      var granted = 0
+      for id in 0..size { granted += arrive(edit locks, id, row(id), :exclusive) }
+      for id in size..2 * size { granted += arrive(edit locks, id, ["db", "table"], :shared) }
+      for id in in_order(order, size) { granted += grants(locks.finish(id, start)) }
+      granted
+    })
+
+    time("writers ahead of a table's readers give up, {order.title}", size + 1, (edit locks) => {
+      var granted = arrive(edit locks, -1, ["db"], :shared)
+      for id in 0..size { granted += arrive(edit locks, id, row(id), :exclusive) }
+      for id in size..2 * size { granted += arrive(edit locks, id, ["db", "table"], :shared) }
+      for id in in_order(order, size) { granted += grants(locks.cancel(id, start)) }
+      granted
+    })
+  }
 
   time("an old writer wounds every reader", size, (edit locks) => {
     var granted = 0

@@ -7,7 +7,7 @@ import ./lock_tree { Lock, LockTree, collide_at, conflict }
 import ./marks { Age, is_within }
 import ./queue { Queue }
 import ./resources { Resource }
-import ./wakeups { Obstacle, Wakeups }
+import ./wakeups { Obstacle, Wakeups, Woken }
 
 pub type Notice = granted(Age) | timed_out(Age) | must_abort(Age)
 
@@ -216,10 +216,19 @@ pub fn Arbiter.grant_ready(edit self, edit notices: List<Notice>) {
     }
   }
 
-  while @wakeups.next() is some(waiter) {
+  while @wakeups.next() is some(Woken { waiter, blocker }) {
     lock = copy @queue.get(waiter) else panic("only a waiting transaction is woken")
     if find_obstacle(@held, @queue, lock) is some(obstacle) {
-      @wakeups.sleep(waiter, obstacle)
+      // If those in its way are leaving youngest first, each of them would wake it in turn. So it
+      // then sleeps on the oldest, and goes back to the youngest if that one leaves too.
+      @wakeups.sleep(
+        waiter,
+        if blocker > obstacle.blocker {
+          oldest_beside(@held, @queue, obstacle, lock)
+        } else {
+          obstacle
+        },
+      )
     } else {
       // Whoever sleeps on this request is just as blocked by the lock, so it can sleep on.
       @queue.remove(waiter)
@@ -239,6 +248,16 @@ fn find_obstacle(held: LockTree, queue: Queue, lock: Lock) -> Obstacle? {
 
   rival = try (queue.rival_ahead(lock) else held.youngest_rival(lock))
   Obstacle { blocker: rival.owner, resource: lock.resource[..rival.depth] }
+}
+
+// Returns the oldest transaction that is in a request's way at the same resource as an obstacle.
+fn oldest_beside(held: LockTree, queue: Queue, obstacle: Obstacle, lock: Lock) -> Obstacle {
+  require obstacle.resource.size <= lock.resource.size
+  claim if stands(held, queue, obstacle, lock) { stands(held, queue, result, lock) }
+
+  depth = obstacle.resource.size
+  oldest = queue.oldest_ahead_at(lock, depth) else held.oldest_rival_at(lock, depth)
+  Obstacle { ..obstacle, blocker: oldest else obstacle.blocker }
 }
 
 // Wakes those who may have been waiting for a lock or a request that has gone. Where its owner

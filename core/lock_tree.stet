@@ -177,6 +177,26 @@ fn LockTree.youngest_rival_at(self, lock: Lock, depth: Size, older_than: Age?) -
   youngest
 }
 
+// Returns the oldest of the rivals that a lock meets at this depth of its path.
+pub fn LockTree.oldest_rival_at(self, lock: Lock, depth: Size) -> Age? {
+  require depth <= lock.resource.size
+  claim if result is some(owner) {
+    owner != lock.owner and @obstructs(owner, lock, lock.resource[..depth])
+  }
+
+  node = lock.resource[..depth]
+  wanted = mode_at(depth, lock.resource, lock.access)
+  var oldest: Age? = none
+  for mode in Mode.all {
+    if are_compatible(wanted, mode) { continue }
+    owner = @marks.oldest(node, mode, lock.owner) else continue
+    proof mark_has_lock(self, owner, node, mode)
+    oldest = min(owner, oldest else owner)
+  }
+
+  oldest
+}
+
 // Returns the mode that a lock takes on the first `depth` names of its resource.
 fn mode_at(depth: Int, resource: [Text], access: Access) -> Mode {
   if depth == resource.size { direct_mode(access) } else { intention_mode(access) }

@@ -72,6 +72,17 @@ pub fn Marks.youngest(self, resource: [Text], mode: Mode, except: Age, older_tha
   if found == except { youngest_of(owners, except) } else { found }
 }
 
+// Returns the oldest transaction with this mark, other than `except`.
+pub fn Marks.oldest(self, resource: [Text], mode: Mode, except: Age) -> Age? {
+  claim if result is some(found) { found != except and @count(resource, mode, found) > 0 }
+
+  owners = try @by_mode[Int(mode)].get(resource)
+  found = (try owners.first()).key
+  if found != except { return found }
+  var younger = owners.iter().greater_than(except)
+  younger.next()?.key
+}
+
 fn youngest_of(owners: Owners, older_than: Age?) -> Age? {
   proved require owners.is_valid()
   claim if result is some(found) { is_within(found, older_than) and owners.has(found) }

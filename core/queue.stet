@@ -89,6 +89,19 @@ pub fn Queue.rival_ahead(self, lock: Lock) -> Rival? {
   @wanted.youngest_rival(lock, older_than: lock.owner)
 }
 
+// Returns the oldest of those ahead of a request that it meets at this depth of its path.
+pub fn Queue.oldest_ahead_at(self, lock: Lock, depth: Size) -> Age? {
+  require depth <= lock.resource.size
+  claim if result is some(owner) {
+    owner < lock.owner
+      and @get(owner) is some(other)
+      and collide_at(lock, other, lock.resource[..depth])
+  }
+
+  owner = try @wanted.oldest_rival_at(lock, depth)
+  if owner < lock.owner { owner } else { none }
+}
+
 pub spec fn Queue.has(self, lock: Lock) -> Bool { @get(lock.owner) == lock }
 
 pub spec fn Queue.deadline(self, owner: Age) -> MonotonicTime? {

@@ -9,10 +9,13 @@ import ./resources { Resource }
 // A transaction that is in a waiter's way, and the resource where their paths conflict.
 pub data Obstacle { blocker: Age, resource: Resource }
 
+// A transaction that is awake, and the one that it slept on.
+pub data Woken { waiter: Age, blocker: Age }
+
 pub type Wakeups {
   obstacles: Map<Age, Obstacle>,
   sleepers: Map<Age, Map<Resource, Set<Age>>>,  // The same, by blocker and resource.
-  awake: SortedMap<Age, ()>,
+  awake: SortedMap<Age, Age>,                   // Each with the blocker that it slept on.
 }
   claim @awake.is_valid()
   claim every waiter: Age, blocker: Age, node: Resource {
@@ -55,7 +58,7 @@ pub fn Wakeups.wake_at(edit self, blocker: Age, resource: [Text]) {
   edit by_resource = @sleepers.get(blocker) else return
   waiters = by_resource.swap_remove(resource) else return
   if by_resource.is_empty() { @sleepers.swap_remove(blocker) }
-  wake(waiters, edit @obstacles, edit @awake)
+  wake(waiters, blocker, edit @obstacles, edit @awake)
 }
 
 // Wakes those who sleep on a transaction anywhere.
@@ -91,16 +94,22 @@ pub fn Wakeups.wake_all(edit self, blocker: Age) {
 }
 
 // Removes and returns the oldest transaction that is awake.
-pub fn Wakeups.next(edit self) -> Age? {
-  claim if result is some(waiter) { (old self).is_awake(waiter) and not @is_awake(waiter) }
+pub fn Wakeups.next(edit self) -> Woken? {
+  claim if result is some(woken) {
+    (old self).is_awake(woken.waiter) and not @is_awake(woken.waiter)
+  }
+
   claim every who: Age {
     if result is none { not @is_awake(who) }
   }
 
   claim every who: Age { @obstacle_of(who) == (old self).obstacle_of(who) }
-  claim every who: Age { result == who or @is_awake(who) == (old self).is_awake(who) }
+  claim every who: Age {
+    result?.waiter == who or @is_awake(who) == (old self).is_awake(who)
+  }
 
-  @awake.pop_first()?.key
+  first = try @awake.pop_first()
+  Woken { waiter: first.key, blocker: first.value }
 }
 
 // Forgets a transaction that has stopped waiting.
@@ -117,7 +126,12 @@ pub fn Wakeups.forget(edit self, waiter: Age) {
   if by_resource.is_empty() { @sleepers.swap_remove(obstacle.blocker) }
 }
 
-fn wake(waiters: Set<Age>, edit obstacles: Map<Age, Obstacle>, edit awake: SortedMap<Age, ()>) {
+fn wake(
+  waiters: Set<Age>,
+  blocker: Age,
+  edit obstacles: Map<Age, Obstacle>,
+  edit awake: SortedMap<Age, Age>,
+) {
   proved require awake.is_valid()
   claim awake.is_valid()
   claim every who: Age { awake.has(who) == (waiters.has(who) or (old awake).has(who)) }
@@ -127,7 +141,7 @@ fn wake(waiters: Set<Age>, edit obstacles: Map<Age, Obstacle>, edit awake: Sorte
 
   for waiter in waiters {
     obstacles.swap_remove(waiter)
-    _ = awake.put(waiter, ())
+    _ = awake.put(waiter, blocker)
   }
 }
 

@@ -11,13 +11,14 @@ test "a blocker wakes only its own sleepers, oldest first" {
   var wakeups = three_sleepers()
   expect wakeups.next() is none
   wakeups.wake_all(1)
-  expect wakeups.next() == 3 and wakeups.next() == 5 and wakeups.next() is none
+  expect wakeups.next() == Woken { waiter: 3, blocker: 1 }
+  expect wakeups.next() == Woken { waiter: 5, blocker: 1 } and wakeups.next() is none
 }
 
 test "a change at one resource wakes only those who sleep there" {
   var wakeups = three_sleepers()
   wakeups.wake_at(1, ["a"])
-  expect wakeups.next() == 5 and wakeups.next() is none
+  expect wakeups.next() == Woken { waiter: 5, blocker: 1 } and wakeups.next() is none
 }
 
 test "nothing is kept of a waiter that was forgotten, asleep or awake" {
