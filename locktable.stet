@@ -5,6 +5,8 @@
 
 pub module
 
+must terminate
+
 part laws
 
 import ./core/arbiter { Arbiter, Notice, blocks, covers, is_due, is_kept }

@@ -149,6 +149,8 @@ pub fn Arbiter.withdraw(edit self, owner: Age) {
     who == owner or @queue.deadline(who) == (old @queue).deadline(who)
   }
 
+  claim @queue.size() == (old @queue).size() - Int((old @queue).get(owner) is not none)
+
   lock = copy @queue.get(owner) else return
   @queue.remove(owner)
   @wakeups.forget(owner)
@@ -176,6 +178,7 @@ pub fn Arbiter.expire(edit self, now: MonotonicTime, edit notices: List<Notice>)
   }
 
   while @queue.first_due() is some((deadline, waiter)) and deadline <= now {
+    decreases @queue.size()
     invariant every who: Age {
       if @queue.get(who) == (old @queue).get(who) {
         @queue.deadline(who) == (old @queue).deadline(who)
@@ -217,6 +220,8 @@ pub fn Arbiter.grant_ready(edit self, edit notices: List<Notice>) {
   }
 
   while @wakeups.next() is some(Woken { waiter, blocker }) {
+    decreases @wakeups.awake_count()
+
     lock = copy @queue.get(waiter) else panic("only a waiting transaction is woken")
     if find_obstacle(@held, @queue, lock) is some(obstacle) {
       // If those in its way are leaving youngest first, each of them would wake it in turn. So it
@@ -310,6 +315,7 @@ fn Arbiter.wound_younger_rivals(edit self, lock: Lock, edit notices: List<Notice
 
   var limit: Age? = none
   while @held.youngest_rival(lock, older_than: limit)?.owner is some(rival) and rival > lock.owner {
+    decreases if limit is some(age) { age - lock.owner } else { 1 << 64 }
     invariant every who: Age {
       @wounded.has(who)
         == ((old @wounded).has(who)

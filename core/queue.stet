@@ -52,6 +52,7 @@ pub fn Queue.put(edit self, take lock: Lock, deadline: MonotonicTime?) {
 
 pub fn Queue.remove(edit self, owner: Age) {
   claim @get(owner) is none
+  claim @size() == (old self).size() - Int((old self).get(owner) is not none)
   claim every who: Age {
     who == owner
       or (@get(who) == (old self).get(who) and @deadline(who) == (old self).deadline(who))
@@ -103,6 +104,8 @@ pub fn Queue.oldest_ahead_at(self, lock: Lock, depth: Size) -> Age? {
 }
 
 pub spec fn Queue.has(self, lock: Lock) -> Bool { @get(lock.owner) == lock }
+
+pub spec fn Queue.size(self) -> Int { @requests.size }
 
 pub spec fn Queue.deadline(self, owner: Age) -> MonotonicTime? {
   if @requests.get(owner) is some(request) { request.deadline } else { none }

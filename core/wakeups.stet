@@ -34,6 +34,7 @@ pub fn Wakeups.new() -> Wakeups {
 pub fn Wakeups.sleep(edit self, waiter: Age, take obstacle: Obstacle) {
   claim @obstacle_of(waiter) == old obstacle and not @is_awake(waiter)
   claim every who: Age { who == waiter or @treats_alike(old self, who) }
+  claim @awake_count() <= (old self).awake_count()
 
   @forget(waiter)
   @sleepers
@@ -108,6 +109,8 @@ pub fn Wakeups.next(edit self) -> Woken? {
     result?.waiter == who or @is_awake(who) == (old self).is_awake(who)
   }
 
+  claim if result is not none { @awake_count() < (old self).awake_count() }
+
   first = try @awake.pop_first()
   Woken { waiter: first.key, blocker: first.value }
 }
@@ -116,6 +119,7 @@ pub fn Wakeups.next(edit self) -> Woken? {
 pub fn Wakeups.forget(edit self, waiter: Age) {
   claim @obstacle_of(waiter) is none and not @is_awake(waiter)
   claim every who: Age { who == waiter or @treats_alike(old self, who) }
+  claim @awake_count() <= (old self).awake_count()
 
   _ = @awake.remove(waiter)
   obstacle = @obstacles.swap_remove(waiter) else return
@@ -148,6 +152,8 @@ fn wake(
 // The claims are written in these terms.
 
 pub spec fn Wakeups.is_awake(self, waiter: Age) -> Bool { @awake.has(waiter) }
+
+pub spec fn Wakeups.awake_count(self) -> Int { @awake.size }
 
 pub spec fn Wakeups.obstacle_of(self, waiter: Age) -> Obstacle? { @obstacles.get(waiter) }
 
