@@ -72,3 +72,8 @@ pub spec fn LockTable.has_what_it_wanted(self, before: LockTable, id: Id) -> Boo
     and before.arbiter.queue.get(age) is some(lock)
     and covers(@arbiter.held, lock)
 }
+
+// If a transaction was wounded before a call, it still is.
+pub spec fn LockTable.stays_wounded(self, before: LockTable, id: Id) -> Bool {
+  before.status(id) != :wounded or @status(id) == :wounded
+}

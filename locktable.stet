@@ -70,11 +70,21 @@ pub type LockTable { ages: Map<Id, Age>, ids: Map<Age, Id>, arbiter: Arbiter }
         and @arbiter.queue.get(age) is none
         and not @arbiter.wounded.has(age))
   }
+  // A transaction keeps its age from its `begin` to its `finish`.
+  claim every pub method except [begin, finish] { identical(@ages, old @ages) }
+  // A wound lasts until its transaction's own `restart` or `finish`.
+  claim every pub method except [restart, finish] {
+    every who: Id { @stays_wounded(old self, who) }
+  }
 
 // Turns a path such as "src/lib/" into a resource. It drops empty names and ".", and refuses "..".
 pub fn parse_path(path: Str) -> Resource fails ClimbingPath { resources.parse_path(path) }
 
-pub fn LockTable.new() -> LockTable { LockTable { ages: Map(), ids: Map(), arbiter: Arbiter() } }
+pub fn LockTable.new() -> LockTable {
+  claim every who: Id { result.status(who) is none }
+
+  LockTable { ages: Map(), ids: Map(), arbiter: Arbiter() }
+}
 
 // Adds a transaction. Its id and its age can be used again once it has finished.
 pub fn LockTable.begin(edit self, id: Id, age: Age) fails Refusal {
@@ -84,6 +94,9 @@ pub fn LockTable.begin(edit self, id: Id, age: Age) fails Refusal {
   claim every who: Id {
     if @status(who) == :wounded { (old self).status(who) == :wounded }
   }
+
+  claim if succeeds { @ages.get(id) == age and @status(id) == :running }
+  claim every who: Id { who == id or @ages.get(who) == (old @ages).get(who) }
 
   if @ages.has(id) { fail :id_in_use }
   if @ids.has(age) { fail :age_in_use }
@@ -263,7 +276,7 @@ pub fn LockTable.restart(edit self, id: Id, now: MonotonicTime) -> List<Event> f
     if @status(who) == :wounded { (old self).status(who) == :wounded }
   }
 
-  claim identical(@ages, old @ages)
+  claim every who: Id { who == id or @stays_wounded(old self, who) }
   claim if succeeds {
     @status(id) == :running and every node: Resource { @held(id, node) is none }
   }
@@ -288,6 +301,8 @@ pub fn LockTable.finish(edit self, id: Id, now: MonotonicTime) -> List<Event> fa
     if @status(who) == :wounded { (old self).status(who) == :wounded }
   }
 
+  claim every who: Id { who == id or @stays_wounded(old self, who) }
+  claim every who: Id { who == id or @ages.get(who) == (old @ages).get(who) }
   claim @status(id) is none
 
   owner = @age_of(id)
