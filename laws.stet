@@ -48,6 +48,20 @@ proof fn chain_gets_older(locks: LockTable, chain: [Id]) {
   if chain.size > 2 { chain_gets_older(locks, chain[..chain.size - 1]) }
 }
 
+// A caller that sleeps until its answer comes is never left asleep, and never woken too soon. Each
+// call claims what this requires, of all but a transaction that withdraws its request in that call.
+pub proof fn a_waiter_is_told_when_its_wait_ends(
+  before: LockTable,
+  after: LockTable,
+  events: [Event],
+  id: Id,
+  now: MonotonicTime,
+) {
+  require before.status(id) == :waiting and after.ages.has(id)
+  require after.answers(before, events, id, now)
+  claim (after.status(id) == :waiting) == not mentions(events, id)
+}
+
 pub spec fn is_chain_of_waits(locks: LockTable, chain: [Id]) -> Bool {
   every at in 1..chain.size { locks.waits_for(chain[at - 1], chain[at]) }
 }
@@ -76,4 +90,48 @@ pub spec fn LockTable.has_what_it_wanted(self, before: LockTable, id: Id) -> Boo
 // If a transaction was wounded before a call, it still is.
 pub spec fn LockTable.stays_wounded(self, before: LockTable, id: Id) -> Bool {
   before.status(id) != :wounded or @status(id) == :wounded
+}
+
+// Whether a call's events tell a transaction, once, just what became of it. So a request stays as
+// it is until its one answer comes, and no answer comes without a request.
+pub spec fn LockTable.answers(
+  self,
+  before: LockTable,
+  events: [Event],
+  id: Id,
+  now: MonotonicTime,
+) -> Bool {
+  is_waiting = @status(id) == :waiting
+  is_overdue = is_due(before.deadline(id), now)
+  is_granted = before.status(id) == :waiting and @status(id) == :running and not is_overdue
+  is_newly_wounded = before.status(id) != :wounded and @status(id) == :wounded
+  events.count_of(:granted(id)) == Int(is_granted)
+    and events.count_of(:timed_out(id)) == Int(is_overdue)
+    and events.count_of(:must_abort(id)) == Int(is_newly_wounded)
+    and (not is_waiting
+      or (not is_overdue
+        and @deadline(id) == before.deadline(id)
+        and every node: Resource { @wanted(id, node) == before.wanted(id, node) }))
+}
+
+pub spec fn mentions(events: [Event], id: Id) -> Bool {
+  events.count_of(:granted(id)) > 0
+    or events.count_of(:timed_out(id)) > 0
+    or events.count_of(:must_abort(id)) > 0
+}
+
+// The lock that a transaction is waiting for, if it's on just this resource.
+pub spec fn LockTable.wanted(self, id: Id, resource: [Text]) -> Access? {
+  if @ages.get(id) is some(age)
+      and @arbiter.queue.get(age) is some(lock)
+      and lock.resource == resource {
+    lock.access
+  } else {
+    none
+  }
+}
+
+// When a transaction's request times out, if it's waiting and gave a timeout.
+pub spec fn LockTable.deadline(self, id: Id) -> MonotonicTime? {
+  if @ages.get(id) is some(age) { @arbiter.queue.deadline(age) } else { none }
 }

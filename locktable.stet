@@ -9,7 +9,7 @@ must terminate
 
 part laws
 
-import ./core/arbiter { Arbiter, Notice, blocks, covers, is_due, is_kept }
+import ./core/arbiter { Arbiter, Notice, blocks, covers, is_due }
 import ./core/lock_tree { Lock }
 import ./core/marks
 import ./core/modes
@@ -97,6 +97,7 @@ pub fn LockTable.begin(edit self, id: Id, age: Age) fails Refusal {
 
   claim if succeeds { @ages.get(id) == age and @status(id) == :running }
   claim every who: Id { who == id or @ages.get(who) == (old @ages).get(who) }
+  claim identical(@arbiter, old @arbiter)
 
   if @ages.has(id) { fail :id_in_use }
   if @ids.has(age) { fail :age_in_use }
@@ -152,43 +153,33 @@ pub fn LockTable.request(
     }
   }
 
+  claim if succeeds {
+    every who: Id { who == id or @answers(old self, result, who, now) }
+  }
+
+  // The request is answered once, or else it waits, until a deadline that hasn't come.
+  spec deadline = timeout.map(wait => now + wait)
+
+  claim if succeeds {
+    result.count_of(:granted(id)) + result.count_of(:timed_out(id)) == Int(@status(id) == :running)
+      and not result.has(:must_abort(id))
+  }
+
+  claim if succeeds and @status(id) != :running {
+    @status(id) == :waiting
+      and @wanted(id, resource) == access
+      and @deadline(id) == deadline
+      and not is_due(deadline, now)
+  }
+
+  claim if succeeds and result.has(:timed_out(id)) { is_due(deadline, now) }
+
   owner = @age_of(id)
   if @status(id) == :waiting { fail :already_waiting }
   if @status(id) == :wounded { fail :wounded }
 
-  var notices = List<Notice>()
-  @arbiter.expire(now, edit notices)
-  @arbiter.request(
-    Lock { owner, resource, access },
-    timeout.map(wait => now + wait),
-    now,
-    edit notices,
-  )
-
-  // These steps say what the notices hold so far, which keeps the proof of the events quick.
-  prove every age: Age {
-    if notices.has(:granted(age)) {
-      age == owner
-        and (@arbiter.held.get(owner, resource) == access
-          or @arbiter.held.get(owner, resource) == :exclusive)
-    }
-  }
-
-  prove if @arbiter.queue.get(owner) is some(lock) {
-    lock.resource == resource and lock.access == access
-  }
-
-  prove every age: Age {
-    notices.has(:must_abort(age))
-      == (@arbiter.wounded.has(age) and not (old @arbiter).wounded.has(age))
-  }
-
-  prove every who: Id {
-    (@ages.get(who) is some(age) and notices.has(:must_abort(age)))
-      == any age: Age { @ids.get(age) == who and notices.has(:must_abort(age)) }
-  }
-
-  settle(edit @arbiter, @ids, notices, now)
+  notices = @arbiter.request(Lock { owner, resource, access }, timeout.map(wait => now + wait), now)
+  @to_events(notices)
 }
 
 // Times out the requests whose deadlines have come, as every call that is given the time does.
@@ -207,11 +198,24 @@ pub fn LockTable.advance(edit self, now: MonotonicTime) -> List<Event> {
     if @status(who) == :wounded { (old self).status(who) == :wounded }
   }
 
-  settle(edit @arbiter, @ids, [], now)
+  claim every who: Id { @answers(old self, result, who, now) }
+
+  notices = @arbiter.settle(now)
+  @to_events(notices)
 }
 
 // Returns when `advance` next has something to do.
-pub fn LockTable.next_deadline(self) -> MonotonicTime? { (try @arbiter.queue.first_due()).0 }
+pub fn LockTable.next_deadline(self) -> MonotonicTime? {
+  claim if result is some(first) {
+    any who: Id { @deadline(who) == first }
+  }
+
+  claim every who: Id {
+    if @deadline(who) is some(time) { result is some(first) and first <= time }
+  }
+
+  (try @arbiter.queue.first_due()).0
+}
 
 // Withdraws a waiting request, which then gets no answer.
 pub fn LockTable.cancel(edit self, id: Id, now: MonotonicTime) -> List<Event> fails Refusal {
@@ -228,10 +232,17 @@ pub fn LockTable.cancel(edit self, id: Id, now: MonotonicTime) -> List<Event> fa
     if @status(who) == :wounded { (old self).status(who) == :wounded }
   }
 
+  claim if succeeds {
+    every who: Id { who == id or @answers(old self, result, who, now) }
+  }
+
+  claim if succeeds { @status(id) != :waiting and not mentions(result, id) }
+
   owner = @age_of(id)
   if @status(id) != :waiting { fail :not_waiting }
   @arbiter.withdraw(owner)
-  settle(edit @arbiter, @ids, [], now)
+  notices = @arbiter.settle(now)
+  @to_events(notices)
 }
 
 // Releases one lock early, with the intention locks that only it needed. Locks that the transaction
@@ -254,10 +265,15 @@ pub fn LockTable.release(edit self, id: Id, resource: [Text], now: MonotonicTime
     if @status(who) == :wounded { (old self).status(who) == :wounded }
   }
 
+  claim if succeeds {
+    every who: Id { @answers(old self, result, who, now) }
+  }
+
   owner = @age_of(id)
   if @held(id, resource) is none { fail :not_held }
   @arbiter.release(owner, resource)
-  settle(edit @arbiter, @ids, [], now)
+  notices = @arbiter.settle(now)
+  @to_events(notices)
 }
 
 // Starts a transaction again after an abort. It loses its locks, its request and its wound, but
@@ -281,8 +297,15 @@ pub fn LockTable.restart(edit self, id: Id, now: MonotonicTime) -> List<Event> f
     @status(id) == :running and every node: Resource { @held(id, node) is none }
   }
 
+  claim if succeeds {
+    every who: Id { who == id or @answers(old self, result, who, now) }
+  }
+
+  claim if succeeds { not mentions(result, id) }
+
   @arbiter.release_all(@age_of(id))
-  settle(edit @arbiter, @ids, [], now)
+  notices = @arbiter.settle(now)
+  @to_events(notices)
 }
 
 // Ends a transaction, whether it committed or aborted. This releases its locks and withdraws its
@@ -305,11 +328,18 @@ pub fn LockTable.finish(edit self, id: Id, now: MonotonicTime) -> List<Event> fa
   claim every who: Id { who == id or @ages.get(who) == (old @ages).get(who) }
   claim @status(id) is none
 
+  claim if succeeds {
+    every who: Id { who == id or @answers(old self, result, who, now) }
+  }
+
+  claim if succeeds { not mentions(result, id) }
+
   owner = @age_of(id)
   @ages.swap_remove(id)
   @ids.swap_remove(owner)
   @arbiter.release_all(owner)
-  settle(edit @arbiter, @ids, [], now)
+  notices = @arbiter.settle(now)
+  @to_events(notices)
 }
 
 // Returns none if the transaction hasn't begun, or has finished.
@@ -335,50 +365,26 @@ fn LockTable.age_of(self, id: Id) -> Age fails Refusal {
   @ages.get(id) else fail :unknown_transaction
 }
 
-// Ends a call, and reports all that happened in it. Timeouts come first, so that nothing is granted
-// after its deadline.
-fn settle(
-  edit arbiter: Arbiter,
-  ids: Map<Age, Id>,
-  take notices: List<Notice>,
-  now: MonotonicTime,
-) -> List<Event> {
-  claim arbiter.is_settled() and identical(arbiter.wounded, old arbiter.wounded)
-  claim every who: Age, node: Resource { is_kept(old arbiter.held, arbiter.held, who, node) }
-  claim every who: Age, node: Resource {
-    if (old arbiter).queue.get(who) is none {
-      arbiter.queue.get(who) is none
-        and arbiter.held.get(who, node) == (old arbiter).held.get(who, node)
-    }
+// Names each notice's transaction by its id, and not by its age.
+fn LockTable.to_events(self, notices: [Notice]) -> List<Event> {
+  claim every id: Id {
+    result.count_of(:granted(id))
+      == if @ages.get(id) is some(age) { notices.count_of(:granted(age)) } else { 0 }
   }
 
   claim every id: Id {
-    if result.has(:granted(id)) {
-      any age: Age {
-        ids.get(age) == id
-          and ((old notices).has(:granted(age))
-            or ((old arbiter).queue.get(age) is some(lock) and covers(arbiter.held, lock)))
-      }
-    }
+    result.count_of(:timed_out(id))
+      == if @ages.get(id) is some(age) { notices.count_of(:timed_out(age)) } else { 0 }
   }
 
   claim every id: Id {
-    result.has(:must_abort(id))
-      == any age: Age { ids.get(age) == id and (old notices).has(:must_abort(age)) }
+    result.count_of(:must_abort(id))
+      == if @ages.get(id) is some(age) { notices.count_of(:must_abort(age)) } else { 0 }
   }
 
-  claim every id: Id {
-    result.has(:timed_out(id)) == any age: Age {
-      ids.get(age) == id
-        and ((old notices).has(:timed_out(age)) or is_due((old arbiter).queue.deadline(age), now))
-    }
-  }
-
-  arbiter.expire(now, edit notices)
-  arbiter.grant_ready(edit notices)
   notices.map(notice => match notice {
-    :granted(age) => Event.granted(ids[age])
-    :timed_out(age) => Event.timed_out(ids[age])
-    :must_abort(age) => Event.must_abort(ids[age])
+    :granted(age) => Event.granted(@ids[age])
+    :timed_out(age) => Event.timed_out(@ids[age])
+    :must_abort(age) => Event.must_abort(@ids[age])
   })
 }

@@ -50,9 +50,56 @@ pub fn Arbiter.new() -> Arbiter {
   Arbiter { held: LockTree(), queue: Queue(), wounded: Set(), wakeups: Wakeups() }
 }
 
-// Grants a lock, or else queues the request and wounds the younger holders in its way. Its owner
+// Makes a whole call of a request, with the timeouts before it and the grants after it. Its owner
 // mustn't be waiting or wounded.
 pub fn Arbiter.request(
+  edit self,
+  lock: Lock,
+  deadline: MonotonicTime?,
+  now: MonotonicTime,
+) -> List<Notice> {
+  require @queue.get(lock.owner) is none and not @wounded.has(lock.owner)
+  claim @is_settled()
+  claim every who: Age, node: Resource { is_kept(old @held, @held, who, node) }
+  claim every who: Age, node: Resource {
+    if who != lock.owner and (old @queue).get(who) is none {
+      @held.get(who, node) == (old @held).get(who, node)
+    }
+  }
+
+  claim every who: Age {
+    if (old @wounded).has(who) {
+      @wounded.has(who)
+    } else if @wounded.has(who) {
+      is_younger_rival(old @held, who, lock)
+    }
+  }
+
+  claim every who: Age { who == lock.owner or @answers(old self, result, who, now) }
+  claim every who: Age {
+    if who != lock.owner and result.count_of(:granted(who)) > 0 {
+      (old @queue).get(who) is some(wanted) and covers(@held, wanted)
+    }
+  }
+
+  claim result.count_of(:must_abort(lock.owner)) == 0 and not @wounded.has(lock.owner)
+  claim @has_taken(
+    lock,
+    deadline,
+    now,
+    result.count_of(:granted(lock.owner)),
+    result.count_of(:timed_out(lock.owner)),
+  )
+
+  var notices = List<Notice>()
+  @expire(now, edit notices)
+  @admit(lock, deadline, now, edit notices)
+  @grant_ready(edit notices)
+  notices
+}
+
+// Grants a lock, or else queues the request and wounds the younger holders in its way.
+fn Arbiter.admit(
   edit self,
   lock: Lock,
   deadline: MonotonicTime?,
@@ -61,33 +108,40 @@ pub fn Arbiter.request(
 ) {
   require @queue.get(lock.owner) is none and not @wounded.has(lock.owner)
   claim every who: Age, node: Resource { is_kept(old @held, @held, who, node) }
-  claim every who: Age {
-    if @wounded.has(who) and not (old @wounded).has(who) { is_younger_rival(old @held, who, lock) }
-  }
-
   claim every who: Age, node: Resource {
     who == lock.owner or @held.get(who, node) == (old @held).get(who, node)
   }
 
   claim every who: Age {
-    who == lock.owner or @queue.get(who) is none or @queue.get(who) == (old @queue).get(who)
-  }
-
-  claim @queue.get(lock.owner) is none or @queue.has(lock)
-  claim @queue.has(lock)
-    or notices.has(:granted(lock.owner))
-    or (notices.has(:timed_out(lock.owner)) and is_due(deadline, now))
-  claim every who: Age {
-    if notices.has(:granted(who)) {
-      (old notices).has(:granted(who)) or (who == lock.owner and covers(@held, lock))
+    if (old @wounded).has(who) {
+      @wounded.has(who)
+    } else if @wounded.has(who) {
+      is_younger_rival(old @held, who, lock)
     }
   }
 
   claim every who: Age {
-    notices.has(:must_abort(who))
-      == ((old notices).has(:must_abort(who))
-        or (@wounded.has(who) and not (old @wounded).has(who)))
+    who == lock.owner or @wounded.has(who) or @queue.treats_alike(old @queue, who)
   }
+
+  claim every who: Age {
+    added(old notices, notices, :must_abort(who))
+      == Int(@wounded.has(who) and not (old @wounded).has(who))
+  }
+
+  claim every who: Age {
+    who == lock.owner
+      or (added(old notices, notices, :granted(who)) == 0
+        and added(old notices, notices, :timed_out(who)) == 0)
+  }
+
+  claim @has_taken(
+    lock,
+    deadline,
+    now,
+    added(old notices, notices, :granted(lock.owner)),
+    added(old notices, notices, :timed_out(lock.owner)),
+  )
 
   obstacle = find_obstacle(@held, @queue, lock) else {
     grant(edit @held, lock, edit notices)
@@ -132,6 +186,8 @@ pub fn Arbiter.release_all(edit self, owner: Age) {
     @queue.get(who) == if who == owner { none } else { (old @queue).get(who) }
   }
 
+  claim every who: Age { who == owner or @queue.treats_alike(old @queue, who) }
+
   @withdraw(owner)
   @held.remove_all(owner)
   @wounded.swap_remove(owner)
@@ -157,24 +213,41 @@ pub fn Arbiter.withdraw(edit self, owner: Age) {
   wake_along(edit @wakeups, @held, lock)
 }
 
-// Drops each request whose deadline has come, earliest first.
-pub fn Arbiter.expire(edit self, now: MonotonicTime, edit notices: List<Notice>) {
-  claim identical(@held, old @held) and identical(@wounded, old @wounded)
-  claim every notice: Notice {
-    notice is :timed_out(_) or notices.has(notice) == (old notices).has(notice)
+// Ends a call. Timeouts come first, so that nothing is granted after its deadline.
+pub fn Arbiter.settle(edit self, now: MonotonicTime) -> List<Notice> {
+  claim @is_settled() and identical(@wounded, old @wounded)
+  claim every who: Age, node: Resource { is_kept(old @held, @held, who, node) }
+  claim every who: Age, node: Resource {
+    if (old @queue).get(who) is none { @held.get(who, node) == (old @held).get(who, node) }
   }
 
+  claim every who: Age { @answers(old self, result, who, now) }
   claim every who: Age {
-    notices.has(:timed_out(who))
-      == ((old notices).has(:timed_out(who)) or is_due((old @queue).deadline(who), now))
+    if result.count_of(:granted(who)) > 0 {
+      (old @queue).get(who) is some(lock) and covers(@held, lock)
+    }
   }
 
+  var notices = List<Notice>()
+  @expire(now, edit notices)
+  @grant_ready(edit notices)
+  notices
+}
+
+// Drops each request whose deadline has come, earliest first.
+fn Arbiter.expire(edit self, now: MonotonicTime, edit notices: List<Notice>) {
+  claim identical(@held, old @held) and identical(@wounded, old @wounded)
   claim every who: Age {
     if is_due((old @queue).deadline(who), now) {
       @queue.get(who) is none
     } else {
-      @queue.get(who) == (old @queue).get(who)
+      @queue.treats_alike(old @queue, who)
     }
+  }
+
+  claim every notice: Notice {
+    added(old notices, notices, notice)
+      == Int(notice is :timed_out(who) and is_due((old @queue).deadline(who), now))
   }
 
   while @queue.first_due() is some((deadline, waiter)) and deadline <= now {
@@ -182,12 +255,14 @@ pub fn Arbiter.expire(edit self, now: MonotonicTime, edit notices: List<Notice>)
     invariant every who: Age {
       if @queue.get(who) == (old @queue).get(who) {
         @queue.deadline(who) == (old @queue).deadline(who)
-          and notices.has(:timed_out(who)) == (old notices).has(:timed_out(who))
       } else {
-        @queue.get(who) is none
-          and is_due((old @queue).deadline(who), now)
-          and notices.has(:timed_out(who))
+        @queue.get(who) is none and is_due((old @queue).deadline(who), now)
       }
+    }
+
+    invariant every notice: Notice {
+      added(old notices, notices, notice)
+        == Int(notice is :timed_out(who) and has_left(old @queue, @queue, who))
     }
 
     @withdraw(waiter)
@@ -196,27 +271,25 @@ pub fn Arbiter.expire(edit self, now: MonotonicTime, edit notices: List<Notice>)
 }
 
 // Grants each waiting request that has nothing in its way any more, oldest first.
-pub fn Arbiter.grant_ready(edit self, edit notices: List<Notice>) {
+fn Arbiter.grant_ready(edit self, edit notices: List<Notice>) {
   claim every who: Age, node: Resource { is_kept(old @held, @held, who, node) }
   claim identical(@wounded, old @wounded)
   claim @is_settled()
   claim every who: Age {
-    @queue.get(who) is none or @queue.get(who) == (old @queue).get(who)
+    @queue.get(who) is none or @queue.treats_alike(old @queue, who)
+  }
+
+  claim every notice: Notice {
+    added(old notices, notices, notice)
+      == Int(notice is :granted(who) and has_left(old @queue, @queue, who))
   }
 
   claim every who: Age, node: Resource {
     if (old @queue).get(who) is none { @held.get(who, node) == (old @held).get(who, node) }
   }
 
-  claim every notice: Notice {
-    notice is :granted(_) or notices.has(notice) == (old notices).has(notice)
-  }
-
   claim every who: Age {
-    if notices.has(:granted(who)) {
-      (old notices).has(:granted(who))
-        or ((old @queue).get(who) is some(lock) and covers(@held, lock))
-    }
+    if (old @queue).get(who) is some(lock) and @queue.get(who) is none { covers(@held, lock) }
   }
 
   while @wakeups.next() is some(Woken { waiter, blocker }) {
@@ -307,10 +380,10 @@ fn Arbiter.wound_younger_rivals(edit self, lock: Lock, edit notices: List<Notice
     @queue.get(who) == if @wounded.has(who) { none } else { (old @queue).get(who) }
   }
 
+  claim every who: Age { @wounded.has(who) or @queue.treats_alike(old @queue, who) }
   claim every notice: Notice {
-    notices.has(notice)
-      == ((old notices).has(notice)
-        or (notice is :must_abort(who) and @wounded.has(who) and not (old @wounded).has(who)))
+    added(old notices, notices, notice)
+      == Int(notice is :must_abort(who) and @wounded.has(who) and not (old @wounded).has(who))
   }
 
   var limit: Age? = none
@@ -371,6 +444,53 @@ pub spec fn is_younger_rival(held: LockTree, who: Age, lock: Lock) -> Bool {
   who > lock.owner and any other: Lock {
     held.has(other) and other.owner == who and conflict(lock, other)
   }
+}
+
+// Whether a call's notices tell a transaction, once, just what became of it.
+pub spec fn Arbiter.answers(
+  self,
+  before: Arbiter,
+  notices: [Notice],
+  who: Age,
+  now: MonotonicTime,
+) -> Bool {
+  is_overdue = is_due(before.queue.deadline(who), now)
+  is_granted = has_left(before.queue, @queue, who) and not is_overdue and not @wounded.has(who)
+  notices.count_of(:granted(who)) == Int(is_granted)
+    and notices.count_of(:timed_out(who)) == Int(is_overdue)
+    and notices.count_of(:must_abort(who)) == Int(@wounded.has(who) and not before.wounded.has(who))
+    and (@queue.get(who) is none or (not is_overdue and @queue.treats_alike(before.queue, who)))
+}
+
+// Whether a new request was rightly answered once, or else waits until a deadline that hasn't come.
+pub spec fn Arbiter.has_taken(
+  self,
+  lock: Lock,
+  deadline: MonotonicTime?,
+  now: MonotonicTime,
+  grants: Int,
+  timeouts: Int,
+) -> Bool {
+  if @queue.get(lock.owner) is not none {
+    grants == 0
+      and timeouts == 0
+      and @queue.has(lock)
+      and @queue.deadline(lock.owner) == deadline
+      and not is_due(deadline, now)
+  } else if timeouts == 0 {
+    grants == 1 and covers(@held, lock)
+  } else {
+    grants == 0 and timeouts == 1 and is_due(deadline, now)
+  }
+}
+
+// How many times a notice was added.
+spec fn added(before: [Notice], after: [Notice], notice: Notice) -> Int {
+  after.count_of(notice) - before.count_of(notice)
+}
+
+pub spec fn has_left(before: Queue, after: Queue, who: Age) -> Bool {
+  before.get(who) is not none and after.get(who) is none
 }
 
 pub spec fn is_due(deadline: MonotonicTime?, now: MonotonicTime) -> Bool {

@@ -3,16 +3,15 @@ import ./modes { Access }
 const now = MonotonicTime.distant_past()
 
 fn Arbiter.ask(edit self, owner: Age, resource: [Text], access: Access) {
-  var notices = List<Notice>()
-  @request(Lock { owner, resource, access }, none, now, edit notices)
+  _ = @request(Lock { owner, resource, access }, none, now)
 }
 
 // Ends a transaction, and returns how many waiters that woke.
 fn Arbiter.leave(edit self, owner: Age) -> Int {
   @release_all(owner)
-  var woken = 0, wakeups = copy @wakeups, notices = List<Notice>()
+  var woken = 0, wakeups = copy @wakeups
   while wakeups.next() is not none { woken += 1 }
-  @grant_ready(edit notices)
+  _ = @settle(now)
   woken
 }
 

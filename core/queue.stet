@@ -110,3 +110,7 @@ pub spec fn Queue.size(self) -> Int { @requests.size }
 pub spec fn Queue.deadline(self, owner: Age) -> MonotonicTime? {
   if @requests.get(owner) is some(request) { request.deadline } else { none }
 }
+
+pub spec fn Queue.treats_alike(self, other: Queue, owner: Age) -> Bool {
+  @get(owner) == other.get(owner) and @deadline(owner) == other.deadline(owner)
+}
