@@ -62,6 +62,20 @@ pub proof fn a_waiter_is_told_when_its_wait_ends(
   claim (after.status(id) == :waiting) == not mentions(events, id)
 }
 
+// An upgrade that times out leaves just the original lock, and so does any other request that does.
+pub proof fn a_timeout_changes_no_lock(
+  before: LockTable,
+  after: LockTable,
+  events: [Event],
+  id: Id,
+  resource: Resource,
+  now: MonotonicTime,
+) {
+  require after.answers(before, events, id, now)
+    and after.holds_as_told(before, events, id, resource)
+  claim if events.has(:timed_out(id)) { after.held(id, resource) == before.held(id, resource) }
+}
+
 pub spec fn is_chain_of_waits(locks: LockTable, chain: [Id]) -> Bool {
   every at in 1..chain.size { locks.waits_for(chain[at - 1], chain[at]) }
 }
@@ -134,4 +148,25 @@ pub spec fn LockTable.wanted(self, id: Id, resource: [Text]) -> Access? {
 // When a transaction's request times out, if it's waiting and gave a timeout.
 pub spec fn LockTable.deadline(self, id: Id) -> MonotonicTime? {
   if @ages.get(id) is some(age) { @arbiter.queue.deadline(age) } else { none }
+}
+
+// Whether a transaction holds just what it did before a call, with the lock that it was waiting for
+// if the call's events grant that.
+pub spec fn LockTable.holds_as_told(
+  self,
+  before: LockTable,
+  events: [Event],
+  id: Id,
+  resource: [Text],
+) -> Bool {
+  had = before.held(id, resource)
+  if events.count_of(:granted(id)) > 0 and before.wanted(id, resource) is some(access) {
+    @held(id, resource) == stronger(had, access)
+  } else {
+    @held(id, resource) == had
+  }
+}
+
+pub spec fn stronger(had: Access?, granted: Access) -> Access? {
+  if had == :exclusive { had } else { granted }
 }

@@ -90,7 +90,7 @@ pub fn LockTable.new() -> LockTable {
 pub fn LockTable.begin(edit self, id: Id, age: Age) fails Refusal {
   claim fails == (old @ages.has(id) or old @ids.has(age))
   claim if fails { identical(self, old self) }
-  claim every who: Id, node: Resource { @still_holds(old self, who, node) }
+  claim every who: Id, node: Resource { @held(who, node) == (old self).held(who, node) }
   claim every who: Id {
     if @status(who) == :wounded { (old self).status(who) == :wounded }
   }
@@ -157,6 +157,22 @@ pub fn LockTable.request(
     every who: Id { who == id or @answers(old self, result, who, now) }
   }
 
+  claim if succeeds {
+    every who: Id, node: Resource { who == id or @holds_as_told(old self, result, who, node) }
+  }
+
+  // It gains just the lock that it asked for, and only when that is reported as granted.
+  claim if succeeds {
+    every node: Resource {
+      @held(id, node)
+        == if node == resource and result.has(:granted(id)) {
+          stronger((old self).held(id, node), access)
+        } else {
+          (old self).held(id, node)
+        }
+    }
+  }
+
   // The request is answered once, or else it waits, until a deadline that hasn't come.
   spec deadline = timeout.map(wait => now + wait)
 
@@ -199,6 +215,7 @@ pub fn LockTable.advance(edit self, now: MonotonicTime) -> List<Event> {
   }
 
   claim every who: Id { @answers(old self, result, who, now) }
+  claim every who: Id, node: Resource { @holds_as_told(old self, result, who, node) }
 
   notices = @arbiter.settle(now)
   @to_events(notices)
@@ -238,6 +255,10 @@ pub fn LockTable.cancel(edit self, id: Id, now: MonotonicTime) -> List<Event> fa
 
   claim if succeeds { @status(id) != :waiting and not mentions(result, id) }
 
+  claim if succeeds {
+    every who: Id, node: Resource { @holds_as_told(old self, result, who, node) }
+  }
+
   owner = @age_of(id)
   if @status(id) != :waiting { fail :not_waiting }
   @arbiter.withdraw(owner)
@@ -267,6 +288,18 @@ pub fn LockTable.release(edit self, id: Id, resource: [Text], now: MonotonicTime
 
   claim if succeeds {
     every who: Id { @answers(old self, result, who, now) }
+  }
+
+  claim if succeeds {
+    every who: Id, node: Resource {
+      (who == id and node == resource) or @holds_as_told(old self, result, who, node)
+    }
+  }
+
+  // The lock is gone, unless a request for it was waiting and is granted in this call.
+  claim if succeeds {
+    @held(id, resource)
+      == if result.has(:granted(id)) { (old self).wanted(id, resource) } else { none }
   }
 
   owner = @age_of(id)
@@ -303,6 +336,10 @@ pub fn LockTable.restart(edit self, id: Id, now: MonotonicTime) -> List<Event> f
 
   claim if succeeds { not mentions(result, id) }
 
+  claim if succeeds {
+    every who: Id, node: Resource { who == id or @holds_as_told(old self, result, who, node) }
+  }
+
   @arbiter.release_all(@age_of(id))
   notices = @arbiter.settle(now)
   @to_events(notices)
@@ -333,6 +370,10 @@ pub fn LockTable.finish(edit self, id: Id, now: MonotonicTime) -> List<Event> fa
   }
 
   claim if succeeds { not mentions(result, id) }
+
+  claim if succeeds {
+    every who: Id, node: Resource { who == id or @holds_as_told(old self, result, who, node) }
+  }
 
   owner = @age_of(id)
   @ages.swap_remove(id)

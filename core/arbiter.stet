@@ -8,6 +8,7 @@ import ./marks { Age, is_within }
 import ./queue { Queue }
 import ./resources { Resource }
 import ./wakeups { Obstacle, Wakeups, Woken }
+import ./modes { Access }
 
 pub type Notice = granted(Age) | timed_out(Age) | must_abort(Age)
 
@@ -60,11 +61,19 @@ pub fn Arbiter.request(
 ) -> List<Notice> {
   require @queue.get(lock.owner) is none and not @wounded.has(lock.owner)
   claim @is_settled()
-  claim every who: Age, node: Resource { is_kept(old @held, @held, who, node) }
   claim every who: Age, node: Resource {
-    if who != lock.owner and (old @queue).get(who) is none {
-      @held.get(who, node) == (old @held).get(who, node)
-    }
+    @held.get(who, node) == held_after(
+      old @held,
+      who,
+      node,
+      if result.count_of(:granted(who)) == 0 {
+        none
+      } else if who == lock.owner {
+        lock
+      } else {
+        (old @queue).get(who)
+      },
+    )
   }
 
   claim every who: Age {
@@ -107,9 +116,13 @@ fn Arbiter.admit(
   edit notices: List<Notice>,
 ) {
   require @queue.get(lock.owner) is none and not @wounded.has(lock.owner)
-  claim every who: Age, node: Resource { is_kept(old @held, @held, who, node) }
   claim every who: Age, node: Resource {
-    who == lock.owner or @held.get(who, node) == (old @held).get(who, node)
+    @held.get(who, node) == held_after(
+      old @held,
+      who,
+      node,
+      if added(old notices, notices, :granted(who)) == 0 { none } else { lock },
+    )
   }
 
   claim every who: Age {
@@ -216,9 +229,13 @@ pub fn Arbiter.withdraw(edit self, owner: Age) {
 // Ends a call. Timeouts come first, so that nothing is granted after its deadline.
 pub fn Arbiter.settle(edit self, now: MonotonicTime) -> List<Notice> {
   claim @is_settled() and identical(@wounded, old @wounded)
-  claim every who: Age, node: Resource { is_kept(old @held, @held, who, node) }
   claim every who: Age, node: Resource {
-    if (old @queue).get(who) is none { @held.get(who, node) == (old @held).get(who, node) }
+    @held.get(who, node) == held_after(
+      old @held,
+      who,
+      node,
+      if result.count_of(:granted(who)) == 0 { none } else { (old @queue).get(who) },
+    )
   }
 
   claim every who: Age { @answers(old self, result, who, now) }
@@ -272,7 +289,6 @@ fn Arbiter.expire(edit self, now: MonotonicTime, edit notices: List<Notice>) {
 
 // Grants each waiting request that has nothing in its way any more, oldest first.
 fn Arbiter.grant_ready(edit self, edit notices: List<Notice>) {
-  claim every who: Age, node: Resource { is_kept(old @held, @held, who, node) }
   claim identical(@wounded, old @wounded)
   claim @is_settled()
   claim every who: Age {
@@ -285,7 +301,12 @@ fn Arbiter.grant_ready(edit self, edit notices: List<Notice>) {
   }
 
   claim every who: Age, node: Resource {
-    if (old @queue).get(who) is none { @held.get(who, node) == (old @held).get(who, node) }
+    @held.get(who, node) == held_after(
+      old @held,
+      who,
+      node,
+      if @queue.get(who) is none { (old @queue).get(who) } else { none },
+    )
   }
 
   claim every who: Age {
@@ -502,11 +523,14 @@ pub spec fn covers(held: LockTree, lock: Lock) -> Bool {
   held.has(lock) or held.get(lock.owner, lock.resource) == :exclusive
 }
 
-// If a lock was held, it still is, or has been upgraded.
-pub spec fn is_kept(before: LockTree, after: LockTree, who: Age, node: Resource) -> Bool {
-  before.get(who, node) is none
-    or after.get(who, node) == before.get(who, node)
-    or after.get(who, node) == :exclusive
+// What a transaction holds on a node once it has been granted a lock, or none.
+pub spec fn held_after(before: LockTree, who: Age, node: Resource, granted: Lock?) -> Access? {
+  had = before.get(who, node)
+  if granted is some(lock) and lock.resource == node and had != :exclusive {
+    lock.access
+  } else {
+    had
+  }
 }
 
 // Whether an obstacle is really in a request's way.

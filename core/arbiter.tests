@@ -1,5 +1,3 @@
-import ./modes { Access }
-
 const now = MonotonicTime.distant_past()
 
 fn Arbiter.ask(edit self, owner: Age, resource: [Text], access: Access) {
