@@ -25,6 +25,40 @@ pub proof fn nobody_waits_for_nothing(locks: LockTable, waiter: Id) {
   claim (locks.status(waiter) == :waiting) == any other: Id { locks.waits_for(waiter, other) }
 }
 
+// The laws below speak of `waits_for`. This says what that means, in terms of paths alone.
+pub proof fn a_wait_is_for_a_conflict(locks: LockTable, waiter: Id, other: Id) {
+  claim locks.waits_for(waiter, other) == any mine: Resource, theirs: Resource {
+    waiter != other
+      and (mine.is_prefix_of(theirs) or theirs.is_prefix_of(mine))
+      and locks.wanted(waiter, mine) is some(access)
+      and (excludes(locks.held(other, theirs), access)
+        or (excludes(locks.wanted(other, theirs), access)
+          and locks.ages[other] < locks.ages[waiter]))
+  }
+
+  if locks.ages.get(other) is some(owner) {
+    prove every theirs: Resource {
+      if locks.held(other, theirs) is some(access) {
+        locks.arbiter.held.has(Lock { owner, resource: theirs, access })
+      }
+    }
+
+    if locks.ages.get(waiter) is some(age) and locks.arbiter.queue.get(age) is some(wanted) {
+      prove every theirs: Resource {
+        if locks.held(other, theirs) is some(access)
+            and blocks(
+              locks.arbiter.held,
+              locks.arbiter.queue,
+              Lock { owner, resource: theirs, access },
+              wanted,
+            ) {
+          locks.waits_for(waiter, other)
+        }
+      }
+    }
+  }
+}
+
 pub proof fn waits_are_for_the_older_or_the_wounded(locks: LockTable, waiter: Id, other: Id) {
   require locks.waits_for(waiter, other)
   claim locks.ages[other] < locks.ages[waiter] or locks.status(other) == :wounded
@@ -169,4 +203,20 @@ pub spec fn LockTable.holds_as_told(
 
 pub spec fn stronger(had: Access?, granted: Access) -> Access? {
   if had == :exclusive { had } else { granted }
+}
+
+// If a call's events grant a transaction a lock, no older one is left waiting for it.
+pub spec fn LockTable.passed_nobody(self, events: [Event], id: Id) -> Bool {
+  events.count_of(:granted(id)) == 0 or every waiter: Id {
+    if @waits_for(waiter, id) { @ages[id] < @ages[waiter] }
+  }
+}
+
+// Whether a request would conflict with a lock that another holds, or that an older one waits for.
+pub spec fn LockTable.is_blocked(self, id: Id, resource: Resource, access: Access) -> Bool {
+  @ages.get(id) is some(owner) and @arbiter.is_blocked(Lock { owner, resource, access })
+}
+
+pub spec fn excludes(lock: Access?, access: Access) -> Bool {
+  lock == :exclusive or (lock == :shared and access == :exclusive)
 }

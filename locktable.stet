@@ -161,6 +161,10 @@ pub fn LockTable.request(
     every who: Id, node: Resource { who == id or @holds_as_told(old self, result, who, node) }
   }
 
+  claim if succeeds {
+    every who: Id { @passed_nobody(result, who) }
+  }
+
   // It gains just the lock that it asked for, and only when that is reported as granted.
   claim if succeeds {
     every node: Resource {
@@ -188,7 +192,17 @@ pub fn LockTable.request(
       and not is_due(deadline, now)
   }
 
-  claim if succeeds and result.has(:timed_out(id)) { is_due(deadline, now) }
+  // It only times out at once if it won't wait, and something is in its way.
+  claim if succeeds and result.has(:timed_out(id)) {
+    is_due(deadline, now) and @is_blocked(id, resource, access)
+  }
+
+  // Nobody is wounded unless it does wait.
+  claim if succeeds {
+    every who: Id {
+      if result.has(:must_abort(who)) { @status(id) == :waiting }
+    }
+  }
 
   owner = @age_of(id)
   if @status(id) == :waiting { fail :already_waiting }
@@ -216,6 +230,7 @@ pub fn LockTable.advance(edit self, now: MonotonicTime) -> List<Event> {
 
   claim every who: Id { @answers(old self, result, who, now) }
   claim every who: Id, node: Resource { @holds_as_told(old self, result, who, node) }
+  claim every who: Id { @passed_nobody(result, who) }
 
   notices = @arbiter.settle(now)
   @to_events(notices)
@@ -259,6 +274,10 @@ pub fn LockTable.cancel(edit self, id: Id, now: MonotonicTime) -> List<Event> fa
     every who: Id, node: Resource { @holds_as_told(old self, result, who, node) }
   }
 
+  claim if succeeds {
+    every who: Id { @passed_nobody(result, who) }
+  }
+
   owner = @age_of(id)
   if @status(id) != :waiting { fail :not_waiting }
   @arbiter.withdraw(owner)
@@ -294,6 +313,10 @@ pub fn LockTable.release(edit self, id: Id, resource: [Text], now: MonotonicTime
     every who: Id, node: Resource {
       (who == id and node == resource) or @holds_as_told(old self, result, who, node)
     }
+  }
+
+  claim if succeeds {
+    every who: Id { @passed_nobody(result, who) }
   }
 
   // The lock is gone, unless a request for it was waiting and is granted in this call.
@@ -340,6 +363,10 @@ pub fn LockTable.restart(edit self, id: Id, now: MonotonicTime) -> List<Event> f
     every who: Id, node: Resource { who == id or @holds_as_told(old self, result, who, node) }
   }
 
+  claim if succeeds {
+    every who: Id { @passed_nobody(result, who) }
+  }
+
   @arbiter.release_all(@age_of(id))
   notices = @arbiter.settle(now)
   @to_events(notices)
@@ -373,6 +400,10 @@ pub fn LockTable.finish(edit self, id: Id, now: MonotonicTime) -> List<Event> fa
 
   claim if succeeds {
     every who: Id, node: Resource { who == id or @holds_as_told(old self, result, who, node) }
+  }
+
+  claim if succeeds {
+    every who: Id { @passed_nobody(result, who) }
   }
 
   owner = @age_of(id)

@@ -80,7 +80,7 @@ pub fn Arbiter.request(
     if (old @wounded).has(who) {
       @wounded.has(who)
     } else if @wounded.has(who) {
-      is_younger_rival(old @held, who, lock)
+      is_younger_rival(old @held, who, lock) and @queue.has(lock)
     }
   }
 
@@ -103,6 +103,10 @@ pub fn Arbiter.request(
   var notices = List<Notice>()
   @expire(now, edit notices)
   @admit(lock, deadline, now, edit notices)
+  prove every who: Age {
+    if @wounded.has(who) and not (old @wounded).has(who) { @is_blocked(lock) }
+  }
+
   @grant_ready(edit notices)
   notices
 }
@@ -129,7 +133,7 @@ fn Arbiter.admit(
     if (old @wounded).has(who) {
       @wounded.has(who)
     } else if @wounded.has(who) {
-      is_younger_rival(old @held, who, lock)
+      is_younger_rival(old @held, who, lock) and @queue.has(lock)
     }
   }
 
@@ -313,8 +317,23 @@ fn Arbiter.grant_ready(edit self, edit notices: List<Notice>) {
     if (old @queue).get(who) is some(lock) and @queue.get(who) is none { covers(@held, lock) }
   }
 
+  // A grant never clears the way for another.
+  claim every wanted: Lock {
+    if (old self).is_blocked(wanted) { @is_blocked(wanted) }
+  }
+
+  claim every wanted: Lock {
+    if (old @queue).has(wanted) and (old self).is_blocked(wanted) { @queue.has(wanted) }
+  }
+
   while @wakeups.next() is some(Woken { waiter, blocker }) {
     decreases @wakeups.awake_count()
+    invariant every wanted: Lock, other: Lock {
+      if blocks(old @held, old @queue, other, wanted) {
+        blocks(@held, @queue, other, wanted)
+          or blocks(@held, @queue, Lock { ..other, access: :exclusive }, wanted)
+      }
+    }
 
     lock = copy @queue.get(waiter) else panic("only a waiting transaction is woken")
     if find_obstacle(@held, @queue, lock) is some(obstacle) {
@@ -501,7 +520,7 @@ pub spec fn Arbiter.has_taken(
   } else if timeouts == 0 {
     grants == 1 and covers(@held, lock)
   } else {
-    grants == 0 and timeouts == 1 and is_due(deadline, now)
+    grants == 0 and timeouts == 1 and is_due(deadline, now) and @is_blocked(lock)
   }
 }
 
@@ -542,11 +561,13 @@ spec fn stands(held: LockTree, queue: Queue, obstacle: Obstacle, wanted: Lock) -
     and collide_at(wanted, ahead, obstacle.resource)
 }
 
+pub spec fn Arbiter.is_blocked(self, wanted: Lock) -> Bool {
+  any other: Lock { blocks(@held, @queue, other, wanted) }
+}
+
 // Nobody waits unless something is in the way.
 pub spec fn Arbiter.is_settled(self) -> Bool {
   every wanted: Lock {
-    if @queue.has(wanted) {
-      any other: Lock { blocks(@held, @queue, other, wanted) }
-    }
+    if @queue.has(wanted) { @is_blocked(wanted) }
   }
 }
