@@ -5,6 +5,9 @@
 
 pub module
 
+// The package has no `panic` of its own. It can't say `must not panic`, only because a SortedMap
+// panics at 2^48 entries.
+must only panic explicitly
 must terminate
 
 part laws
@@ -439,6 +442,13 @@ fn LockTable.age_of(self, id: Id) -> Age fails Refusal {
 
 // Names each notice's transaction by its id, and not by its age.
 fn LockTable.to_events(self, notices: [Notice]) -> List<Event> {
+  proved require every age: Age {
+    @ids.has(age)
+      or (notices.count_of(:granted(age)) == 0
+        and notices.count_of(:timed_out(age)) == 0
+        and notices.count_of(:must_abort(age)) == 0)
+  }
+
   claim every id: Id {
     result.count_of(:granted(id))
       == if @ages.get(id) is some(age) { notices.count_of(:granted(age)) } else { 0 }

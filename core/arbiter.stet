@@ -42,6 +42,13 @@ pub type Arbiter {
     }
   }
 
+  // Only a waiting transaction sleeps or is woken.
+  claim every who: Age {
+    if @queue.get(who) is none {
+      not @wakeups.is_awake(who) and @wakeups.obstacle_of(who) is none
+    }
+  }
+
 pub fn Arbiter.new() -> Arbiter {
   claim every who: Age, node: Resource { result.held.get(who, node) is none }
   claim every who: Age {
@@ -335,7 +342,7 @@ fn Arbiter.grant_ready(edit self, edit notices: List<Notice>) {
       }
     }
 
-    lock = copy @queue.get(waiter) else panic("only a waiting transaction is woken")
+    lock = copy @queue.get(waiter) else never
     if find_obstacle(@held, @queue, lock) is some(obstacle) {
       // If those in its way are leaving youngest first, each of them would wake it in turn. So it
       // then sleeps on the oldest, and goes back to the youngest if that one leaves too.
@@ -382,7 +389,8 @@ fn oldest_beside(held: LockTree, queue: Queue, obstacle: Obstacle, lock: Lock) -
 // still holds the same mode, nothing has changed for them.
 fn wake_along(edit wakeups: Wakeups, held: LockTree, gone: Lock) {
   claim every who: Age {
-    wakeups.is_awake(who) or wakeups.treats_alike(old wakeups, who)
+    wakeups.treats_alike(old wakeups, who)
+      or (wakeups.is_awake(who) and (old wakeups).obstacle_of(who) is not none)
   }
 
   claim every who: Age, wanted: Lock {

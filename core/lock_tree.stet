@@ -203,6 +203,10 @@ fn mode_at(depth: Int, resource: [Text], access: Access) -> Mode {
 }
 
 fn mark_path(edit marks: Marks, owner: Age, resource: [Text], access: Access) {
+  proved require every node: Resource, mode: Mode {
+    marks.count(node, mode, owner) < Int.max_value()
+  }
+
   claim every node: Resource, mode: Mode, who: Age {
     marks.count(node, mode, who)
       == (old marks).count(node, mode, who)
@@ -221,6 +225,10 @@ fn mark_path(edit marks: Marks, owner: Age, resource: [Text], access: Access) {
 }
 
 fn unmark_path(edit marks: Marks, owner: Age, resource: [Text], access: Access) {
+  proved require every node: Resource {
+    if mode_on(resource, access, node) is some(mode) { marks.count(node, mode, owner) > 0 }
+  }
+
   claim every node: Resource, mode: Mode, who: Age {
     marks.count(node, mode, who)
       == (old marks).count(node, mode, who)

@@ -32,6 +32,7 @@ pub fn Marks.count(self, resource: [Text], mode: Mode, owner: Age) -> Int {
 }
 
 pub fn Marks.add(edit self, resource: [Text], mode: Mode, owner: Age) {
+  proved require @count(resource, mode, owner) < Int.max_value()
   claim every node: Resource, kind: Mode, who: Age {
     @count(node, kind, who)
       == (old self).count(node, kind, who) + Int(node == resource and kind == mode and who == owner)
@@ -42,14 +43,15 @@ pub fn Marks.add(edit self, resource: [Text], mode: Mode, owner: Age) {
 }
 
 pub fn Marks.remove(edit self, resource: [Text], mode: Mode, owner: Age) {
+  proved require @count(resource, mode, owner) > 0
   claim every node: Resource, kind: Mode, who: Age {
     @count(node, kind, who)
       == (old self).count(node, kind, who) - Int(node == resource and kind == mode and who == owner)
   }
 
   edit marked = @by_mode[Int(mode)]
-  edit owners = marked.get(resource) else panic("only a mark that was added is removed")
-  count = owners.get(owner) else panic("only a mark that was added is removed")
+  edit owners = marked.get(resource) else never
+  count = owners.get(owner) else never
   if count > 1 { _ = owners.put(owner, count - 1) } else { _ = owners.remove(owner) }
   if owners.is_empty() { marked.swap_remove(resource) }
 }

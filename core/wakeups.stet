@@ -18,6 +18,7 @@ pub type Wakeups {
   awake: SortedMap<Age, Age>,                   // Each with the blocker that it slept on.
 }
   claim @awake.is_valid()
+  claim every waiter, _ in @obstacles { not @awake.has(waiter) }
   claim every waiter: Age, blocker: Age, node: Resource {
     is_listed(@sleepers, waiter, blocker, node)
       == (@obstacles.get(waiter) is some(obstacle)
