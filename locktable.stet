@@ -13,7 +13,7 @@ must terminate
 part laws
 
 import ./core/arbiter { Arbiter, Notice, blocks, covers, is_due }
-import ./core/lock_tree { Lock }
+import ./core/lock_tree { Lock, mode_on }
 import ./core/marks
 import ./core/modes
 import ./core/resources
@@ -432,7 +432,17 @@ pub fn LockTable.held(self, id: Id, resource: [Text]) -> Access? {
 // Returns all the modes that a transaction has on a resource, with its intention locks. Shared
 // together with intention exclusive is what databases call SIX.
 pub fn LockTable.modes(self, id: Id, resource: [Text]) -> List<Mode> {
+  claim every mode: Mode {
+    result.has(mode) == any node: Resource {
+      @held(id, node) is some(access) and mode_on(node, access, resource) == mode
+    }
+  }
+
   owner = @ages.get(id) else return []
+  prove every node: Resource {
+    if @held(id, node) is some(access) { @arbiter.held.has(Lock { owner, resource: node, access }) }
+  }
+
   @arbiter.held.modes(owner, resource)
 }
 

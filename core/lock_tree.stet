@@ -31,6 +31,26 @@ pub fn LockTree.get(self, owner: Age, resource: [Text]) -> Access? {
 
 // Returns the modes that a transaction has on a resource, which include its intention locks.
 pub fn LockTree.modes(self, owner: Age, resource: [Text]) -> List<Mode> {
+  claim every mode: Mode {
+    if result.has(mode) {
+      any lock: Lock {
+        @has(lock) and lock.owner == owner and mode_on(lock.resource, lock.access, resource) == mode
+      }
+    }
+  } by {
+    mark_has_lock(self, owner, resource, mode)
+  }
+
+  claim every lock: Lock {
+    if @has(lock)
+        and lock.owner == owner
+        and mode_on(lock.resource, lock.access, resource) is some(mode) {
+      result.has(mode)
+    }
+  } by {
+    lock_has_marks(self, lock, resource)
+  }
+
   Mode.all.filter(mode => @marks.count(resource, mode, owner) > 0)
 }
 
