@@ -6,19 +6,41 @@ import tasks
 
 const answered = tasks.Notify.new()
 
-shared port Bank = Ledger { begin, request, take_answer, restart, finish, balance, set_balance }
+shared port Bank = Ledger {
+  begin,
+  request,
+  take_answer,
+  advance,
+  restart,
+  finish,
+  finished,
+  timeouts,
+  balance,
+  set_balance,
+}
 
 type Ledger {
   locks: LockTable = LockTable(),
+  timeout: Duration? = none,  // Every request has this one.
+  unanswered: Set<Id> = Set(),
   answers: Map<Id, Event> = Map(),
+  timeout_count: Int = 0,
+  finished_count: Int = 0,
   balances: List<Int> = [100, 100, 100],
 }
 
 fn Ledger.deliver(edit self, events: [Event]) {
   for event in events {
     match event {
-      :granted(id) | :timed_out(id) | :must_abort(id) => @answers[id] = event
+      :granted(id) | :timed_out(id) | :must_abort(id) => {
+        // Only a wound can come without a request that is still to be answered.
+        expect @unanswered.has(id) or event is :must_abort(_)
+        @unanswered.swap_remove(id)
+        @answers[id] = event
+      }
     }
+
+    if event is :timed_out(_) { @timeout_count += 1 }
   }
 
   answered.wake_all()
@@ -29,12 +51,17 @@ fn Ledger.begin(edit self, id: Id) {
 }
 
 fn Ledger.request(edit self, id: Id, resource: [Text], access: Access, now: MonotonicTime) {
-  events = @locks.request(id, resource, access, now) catch why {
+  events = @locks.request(id, resource, access, now, @timeout) catch why {
     if why == :wounded { return }  // Its answer is already there.
     panic("{why}")
   }
 
+  @unanswered.add(id)
   @deliver(events)
+}
+
+fn Ledger.advance(edit self, now: MonotonicTime) {
+  if @locks.next_deadline() is some(due) and due <= now { @deliver(@locks.advance(now)) }
 }
 
 fn Ledger.take_answer(edit self, id: Id) -> Event? { @answers.swap_remove(id) }
@@ -45,17 +72,26 @@ fn Ledger.restart(edit self, id: Id, now: MonotonicTime) {
 
 fn Ledger.finish(edit self, id: Id, now: MonotonicTime) {
   @deliver(@locks.finish(id, now) catch why { panic("{why}") })
+  @finished_count += 1
 }
+
+fn Ledger.finished(self) -> Int { @finished_count }
+
+fn Ledger.timeouts(self) -> Int { @timeout_count }
 
 fn Ledger.balance(self, account: Int) -> Int { @balances[account] }
 
 fn Ledger.set_balance(edit self, account: Int, balance: Int) { @balances[account] = balance }
 
-// Returns false if the transaction must abort. There's no timeout, so a deadlock would hang.
+// Returns false if the transaction must abort. After a timeout it asks again, and relies on the
+// locks that it had. It never gives up, so a deadlock or a lost answer would hang.
 fn acquire(id: Id, resource: [Text], access: Access) -> Bool {
-  _ = Timer.sleep(1ms)
-  Bank.request(id, resource, access, Clock.monotonic())
-  answered.wait_for_item(() => Bank.take_answer(id)) == :ok(:granted(id))
+  loop {
+    _ = Timer.sleep(1ms)
+    Bank.request(id, resource, access, Clock.monotonic())
+    answer = answered.wait_for_item(() => Bank.take_answer(id))
+    if answer != :ok(:timed_out(id)) { return answer == :ok(:granted(id)) }
+  }
 }
 
 fn try_transfer(id: Id, from: Int, to: Int) -> Bool {
@@ -113,4 +149,24 @@ test "transfers and audits that collide all commit, and lose no money" with Bank
 
 test "they do so in whatever order their tasks run" with Bank = Ledger {} {
   simulate(() => { _ = run_all() })
+}
+
+// Runs them all, beside a task that times out their requests.
+fn run_with_timer() {
+  _ = tasks.map([false, true], max_tasks: 2, is_timer => {
+    if not is_timer { _ = run_all() }
+    while Bank.finished() < 9 {
+      _ = Timer.sleep(1ms)
+      Bank.advance(Clock.monotonic())
+    }
+  })
+}
+
+test "they do so if their requests keep timing out" with Bank = Ledger { timeout: 2ms } {
+  run_with_timer()
+  expect Bank.timeouts() > 0
+}
+
+test "they do so with timeouts, in whatever order they run" with Bank = Ledger { timeout: 2ms } {
+  simulate(() => run_with_timer())
 }
