@@ -295,3 +295,30 @@ test "a path can be a thousand names deep" {
   expect locks.share(1, "d/".repeat(500)) == [:must_abort(2)]
   expect locks.finish(2, start) == [:granted(1)]
 }
+
+test "a request that is overdue times out before its transaction is wounded" {
+  var locks = new_table()
+  _ = locks.own(2, "a")
+  _ = locks.own(3, "b")
+  _ = locks.own(3, "a", 1s)
+  expect locks.request(1, ["b"], :shared, start + 1s) == [:timed_out(3), :must_abort(3)]
+}
+
+test "an upgrade goes on waiting when its shared lock is released" {
+  var locks = new_table()
+  for id in [1, 2] { _ = locks.share(id, "a") }
+  _ = locks.own(2, "a")
+  expect locks.release(2, ["a"], start).is_empty()
+  expect locks.status(2) == :waiting and locks.held(2, ["a"]) is none
+  expect locks.finish(1, start) == [:granted(2)] and locks.held(2, ["a"]) == :exclusive
+}
+
+test "a request is answered once at either end of the clock" {
+  now = each(MonotonicTime.distant_past(), MonotonicTime.distant_future())
+  timeout = Duration.from_ms(each(Int.min_value(), 0, 1, Int.max_value()))
+  var locks = new_table()
+  _ = locks.own(1, "a")
+  var events = locks.request(2, ["a"], :shared, now, timeout)
+  if locks.next_deadline() is some(due) { events.append(locks.advance(due)) }
+  expect events == [:timed_out(2)] and locks.status(2) == :running
+}

@@ -1,3 +1,5 @@
+import random
+
 const now = MonotonicTime.distant_past()
 
 fn Arbiter.ask(edit self, owner: Age, resource: [Text], access: Access) {
@@ -28,4 +30,35 @@ test "a waiter isn't woken by each of those in its way, whichever end they leave
 
   expect woken == if is_youngest_first { 2 } else { 1 }
   expect arbiter.held.get(51, ["t"]) == :shared
+}
+
+// No claim sees an empty entry that is left in an index, but it would leak for as long as a table
+// is used.
+test "nothing is kept once every lock has been released" (seed: u64) {
+  paths: List<Resource> = [[], ["a"], ["b"], ["a", "x"], ["a", "y"]]
+  var arbiter = Arbiter(), rng = random.new(seed)
+  for _ in 0..40 {
+    lock = Lock {
+      owner: rng.below(8),
+      resource: paths[rng.below(5)],
+      access: Access.all[rng.below(2)],
+    }
+
+    if arbiter.queue.get(lock.owner) is not none or arbiter.wounded.has(lock.owner) {
+      _ = arbiter.leave(lock.owner)
+    } else {
+      _ = arbiter.request(lock, now + 1s, now)
+    }
+  }
+
+  // Each round serves at least one waiter, whose lock the next round releases.
+  for _ in 0..9 {
+    for owner in 0..8 {
+      if arbiter.wounded.has(owner) { _ = arbiter.leave(owner) }
+      for path in paths { arbiter.release(owner, path) }
+      _ = arbiter.settle(now)
+    }
+  }
+
+  expect arbiter == Arbiter()
 }
