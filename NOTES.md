@@ -26,6 +26,7 @@
 - Time is whatever each call says. If it steps back, nothing is undone, and nothing is refused.
 - A call reports earlier requests' timeouts first, by deadline and then age. Then comes the answer to
   its own request, or its wounds, youngest first, and last the waiters' grants, oldest first.
+- One call can tell a transaction that its request timed out, and then that it must abort.
 - `cancel`, `restart` and `finish` withdraw a request with no event, even if it was overdue.
 - A wound stays if the request that gave it times out or is canceled.
 - The table can't tell a commit from an abort, so a wounded transaction that needs no more locks can

@@ -65,29 +65,58 @@ conflicting lock and no older one is waiting for one. Until then it takes nothin
 intention locks.
 
 ## What's proved
-These hold for any transactions, paths and order of calls. See laws.stet, and the claims in
+These hold for any transactions, paths, times and order of calls. See laws.stet, and the claims in
 locktable.stet.
+
+Locks
 - Two transactions never hold conflicting locks, even when one holds an ancestor of the other's
   resource.
+- A lock is only gained or upgraded by its owner's request, in the call that reports it as granted,
+  and it's the lock that was asked for.
+- A lock is only lost by its owner's `release`, `restart` or `finish`, and those do let go. A wound
+  or a timeout changes none, so an upgrade that times out leaves just the original lock.
+- `modes` gives the modes of just the locks that are held, with their intention locks.
+
+Answers
+- A request gets one answer at once, or else it waits, unchanged, until one call reports that it was
+  granted, timed out or must abort. Only its owner's `cancel`, `restart` or `finish` ends a wait
+  with no event, and no grant or timeout is reported without a request.
+- A waiting request times out in the first call whose `now` has reached its deadline, and never
+  sooner. That leaves out a call that is refused, or that withdraws it. `next_deadline` gives the
+  earliest deadline.
+- A request that won't wait is only turned down if something is in its way.
+
+Waits and wounds
+- Nobody waits unless a held lock or an older request conflicts with theirs.
 - No chain of waits forms a cycle. Each wait is for an older transaction, or for a wounded one,
   which waits for nothing.
-- Nobody waits unless a held lock or an older request conflicts with theirs.
-- A lock is only lost by its owner's `release`, `restart` or `finish`. A wound or a timeout takes
-  none away.
-- A transaction is only wounded by an older one's request, for a lock that it holds in that
-  request's way, and that call reports it. `restart` changes no age.
-- A transaction that is reported as granted holds the lock that it asked for.
-- `advance` reports a timeout for just the requests whose deadlines have come.
-- A refused call changes nothing.
+- No lock is granted while an older transaction is left waiting for one that conflicts with it.
+- A transaction is only wounded by an older one's request that has to wait, for a lock that it holds
+  in that request's way, and that call reports it once. It stays wounded until its own `restart` or
+  `finish`.
+- A transaction has the age that `begin` was given, until its `finish`.
 
-The proofs cover calls that return. That each call does return, with no panic, is only tested.
+Calls
+- A call is refused only for a transaction or a lock that isn't in the right state for it, and then
+  it changes nothing.
+- Every call ends, and the package's own code never panics.
+
+## Where the proofs stop
+- The library `sorted` panics if one map reaches 2^48 entries, and memory can run out long before.
+  The package's proofs rely on that library's claims, and don't cover its panics.
+- `stet add` still counts one call of `panic`, and three loops that may not terminate, since it
+  counts before it uses the claims. Each loop is proved to end, under `must terminate`.
+- Nothing makes a caller do its part. A wait only ends if the others release their locks, or if
+  `advance` is called when `next_deadline` comes, and if the events are passed on.
+- No rule depends on a check at run time.
 
 ## What's only tested
-Random histories are compared, call by call, with a plain model that has no intention locks or
-indexes. That checks that each request gets exactly one answer, the order of events, that nobody
-passes an older waiter, how a timeout becomes a deadline, timeouts in calls other than `advance`,
-that `release` lets go, and what `modes` and `next_deadline` return. `parse_path` has examples, and
-tasks that share a table are simulated.
+- Random histories are compared, call by call, with a plain model that has no intention locks or
+  indexes. That checks the order of a call's events and of `modes`, and which `Refusal` is given.
+- What `parse_path` returns has examples.
+- Tasks that share a table are simulated, with timeouts and without.
+- Nothing is left in the indexes once the locks have gone.
+- The costs below are measured, and not proved.
 
 ## Speed
 A conflict is found by looking along one path, however many locks there are, and a release only

@@ -1,4 +1,5 @@
-// What is true of every lock table, between any two calls. None of this is compiled.
+// What is true of every lock table between any two calls, and the terms in which each call claims
+// what it does. None of this is compiled.
 
 part of locktable
 
@@ -25,7 +26,7 @@ pub proof fn nobody_waits_for_nothing(locks: LockTable, waiter: Id) {
   claim (locks.status(waiter) == :waiting) == any other: Id { locks.waits_for(waiter, other) }
 }
 
-// The laws below speak of `waits_for`. This says what that means, in terms of paths alone.
+// The laws speak of `waits_for`. This says what that means, in terms of paths alone.
 pub proof fn a_wait_is_for_a_conflict(locks: LockTable, waiter: Id, other: Id) {
   claim locks.waits_for(waiter, other) == any mine: Resource, theirs: Resource {
     waiter != other
@@ -121,7 +122,8 @@ pub spec fn LockTable.waits_for(self, waiter: Id, other: Id) -> Bool {
   }
 }
 
-// If a lock was held before a call, it still is, or has been upgraded.
+// If a lock was held before a call, it still is, or has been upgraded. This is the harm that must
+// never happen, and `holds_as_told` is the exact rule.
 pub spec fn LockTable.still_holds(self, before: LockTable, id: Id, resource: [Text]) -> Bool {
   before.held(id, resource) is none
     or @held(id, resource) == before.held(id, resource)
