@@ -32,6 +32,30 @@ test "a waiter isn't woken by each of those in its way, whichever end they leave
   expect arbiter.held.get(51, ["t"]) == :shared
 }
 
+test "a waiter is woken once if those in its way leave from the two ends by turns" {
+  var arbiter = Arbiter()
+  for writer in 1..=50 { arbiter.ask(writer, ["t", "{writer}"], :exclusive) }
+  arbiter.ask(51, ["t"], :shared)
+
+  var woken = 0
+  for n in 1..=25 { woken += arbiter.leave(51 - n) + arbiter.leave(n) }
+  expect woken == 1 and arbiter.held.get(51, ["t"]) == :shared
+}
+
+test "a waiter is woken once if each of those in its way comes before the last has left" {
+  var arbiter = Arbiter()
+  arbiter.ask(1, ["t", "1"], :exclusive)
+  arbiter.ask(51, ["t"], :shared)
+
+  var woken = 0
+  for writer in 1..=50 {
+    if writer < 50 { arbiter.ask(writer + 1, ["t", "{writer + 1}"], :exclusive) }
+    woken += arbiter.leave(writer)
+  }
+
+  expect woken == 1 and arbiter.held.get(51, ["t"]) == :shared
+}
+
 // No claim sees an empty entry that is left in an index, but it would leak for as long as a table
 // is used.
 test "nothing is kept once every lock has been released" (seed: u64) {
