@@ -49,6 +49,17 @@ pub type Arbiter {
     }
   }
 
+  // Nor is a wakeup wasted: a waiter sleeps on while anyone is in its way at that resource.
+  claim every pub method {
+    every wanted: Lock {
+      if @queue.has(wanted)
+          and @wakeups.is_awake(wanted.owner)
+          and (old @wakeups).obstacle_of(wanted.owner) is some(obstacle) {
+        not is_blocked_at(@held, @queue, wanted, obstacle.resource)
+      }
+    }
+  }
+
 pub fn Arbiter.new() -> Arbiter {
   claim every who: Age, node: Resource { result.held.get(who, node) is none }
   claim every who: Age {
@@ -486,6 +497,13 @@ fn grant(edit held: LockTree, lock: Lock, edit notices: List<Notice>) {
 // A request waits for a conflicting lock that is held, or that an older transaction is waiting for.
 pub spec fn blocks(held: LockTree, queue: Queue, other: Lock, wanted: Lock) -> Bool {
   conflict(wanted, other) and (held.has(other) or (queue.has(other) and other.owner < wanted.owner))
+}
+
+// Whether a lock that blocks a request collides with it on this node of its path.
+spec fn is_blocked_at(held: LockTree, queue: Queue, wanted: Lock, node: [Text]) -> Bool {
+  any other: Lock {
+    blocks(held, queue, other, wanted) and collide_at(wanted, other, node)
+  }
 }
 
 pub spec fn is_younger_rival(held: LockTree, who: Age, lock: Lock) -> Bool {
