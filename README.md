@@ -120,13 +120,12 @@ Calls
 
 ## Speed
 A conflict is found by looking along one path, however many locks there are, and a release only
-looks at those who were waiting for that transaction there. With a million transactions or locks,
-three names deep, each takes 1 to 10 µs from start to finish, and up to 2 KB (bench/main.stet).
-Three things cost more:
+wakes those who waited at a resource where it has cleared the way. With a million transactions or
+locks, three names deep, each takes 1 to 10 µs from start to finish, and up to 2 KB
+(bench/main.stet). Three things cost more:
 - A request that has to wait takes a step for each younger holder in its way.
 - A lock's cost grows with the square of its path's depth.
-- A waiter sleeps on one transaction in its way, and is looked at again when that one leaves. That's
-  once or twice if those in its way leave oldest first or youngest first, and about log N times if N
-  of them leave in a random order. But it's N times if they leave from the two ends by turns, or if
-  N older ones come one after another, each before the last has left. Then 4,000 readers of a table,
-  behind 4,000 writers of its rows, took 6 s.
+- A waiter sleeps at one resource on its path, and is only woken once nobody is in its way there
+  (that much is proved). So it's woken at most once for each resource on its path, unless older
+  requests keep coming that block it at different levels by turns. Then each turn wakes it: 4,000
+  readers of a table, behind 4,000 writers of a row and of the whole database by turns, took 8 s.

@@ -7,6 +7,7 @@ const start = MonotonicTime.distant_past()
 table Order      | title: Str {
   oldest_first   | "oldest first"
   youngest_first | "youngest first"
+  by_turns       | "from the two ends by turns"
   shuffled       | "in a random order"
 }
 
@@ -15,6 +16,7 @@ fn in_order(order: Order, size: Int) -> List<Int> {
   match order {
     :oldest_first => {}
     :youngest_first => ids.reverse()
+    :by_turns => ids = ids.map(at => if at % 2 == 0 { size - 1 - at / 2 } else { at / 2 })
     :shuffled => rng.shuffle(edit ids)
   }
 
@@ -124,6 +126,17 @@ fn run_loads(size: Int) {
       granted
     })
   }
+
+  time("readers of a table outwait a relay of writers", 2 * size, (edit locks) => {
+    var granted = arrive(edit locks, 0, row(0), :exclusive)
+    for id in size..2 * size { granted += arrive(edit locks, id, ["db", "table"], :shared) }
+    for id in 1..size {
+      granted += arrive(edit locks, id, row(id), :exclusive)
+      granted += grants(locks.finish(id - 1, start))
+    }
+
+    granted + grants(locks.finish(size - 1, start))
+  })
 
   time("an old writer wounds every reader", size, (edit locks) => {
     var granted = 0

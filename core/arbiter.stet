@@ -3,12 +3,12 @@
 // A request is granted whole, with the intention locks on its ancestors, or not at all. So one that
 // waits holds nothing new, and there is nothing to undo if it's given up.
 
-import ./lock_tree { Lock, LockTree, collide_at, conflict }
+import ./lock_tree { Lock, LockTree, collide_at, conflict, mode_at, mode_on }
 import ./marks { Age, is_within }
 import ./queue { Queue }
 import ./resources { Resource }
-import ./wakeups { Obstacle, Wakeups, Woken }
-import ./modes { Access }
+import ./wakeups { Obstacle, Wakeups }
+import ./modes { Access, Mode, are_compatible }
 
 pub type Notice = granted(Age) | timed_out(Age) | must_abort(Age)
 
@@ -204,7 +204,7 @@ pub fn Arbiter.release(edit self, owner: Age, resource: [Text]) {
 
   access = @held.get(owner, resource) else return
   @held.remove(owner, resource)
-  wake_along(edit @wakeups, @held, Lock { owner, resource, access })
+  wake_along(edit @wakeups, @held, @queue, Lock { owner, resource, access })
 }
 
 // Drops a transaction's request and all of its locks, which heals any wound.
@@ -224,9 +224,27 @@ pub fn Arbiter.release_all(edit self, owner: Age) {
   claim every who: Age { who == owner or @queue.treats_alike(old @queue, who) }
 
   @withdraw(owner)
-  @held.remove_all(owner)
   @wounded.swap_remove(owner)
-  @wakeups.wake_all(owner)
+  owned = @held.remove_all(owner)
+  prove every wanted: Lock, node: Resource {
+    if is_blocked_at(@held, @queue, wanted, node) { is_blocked_at(old @held, @queue, wanted, node) }
+  }
+
+  spec before = @wakeups
+  for resource, access in owned {
+    invariant woke_only_the_cleared(before, @wakeups, @held, @queue)
+    invariant every wanted: Lock, gone: Lock {
+      if @queue.has(wanted)
+          and @wakeups.obstacle_of(wanted.owner) is some(obstacle)
+          and owned.get(gone.resource) == gone.access
+          and not _rest.has(gone.resource)
+          and collide_at(wanted, gone, obstacle.resource) {
+        is_blocked_at(@held, @queue, wanted, obstacle.resource)
+      }
+    }
+
+    wake_along(edit @wakeups, @held, @queue, Lock { owner, resource, access })
+  }
 }
 
 // Drops a transaction's request, if it has one.
@@ -240,12 +258,16 @@ pub fn Arbiter.withdraw(edit self, owner: Age) {
     who == owner or @queue.deadline(who) == (old @queue).deadline(who)
   }
 
+  claim every who: Age {
+    @wakeups.obstacle_of(who) is none or @wakeups.treats_alike(old @wakeups, who)
+  }
+
   claim @queue.size() == (old @queue).size() - Int((old @queue).get(owner) is not none)
 
   lock = copy @queue.get(owner) else return
   @queue.remove(owner)
   @wakeups.forget(owner)
-  wake_along(edit @wakeups, @held, lock)
+  wake_along(edit @wakeups, @held, @queue, lock)
 }
 
 // Ends a call. Timeouts come first, so that nothing is granted after its deadline.
@@ -344,8 +366,18 @@ fn Arbiter.grant_ready(edit self, edit notices: List<Notice>) {
     if (old @queue).has(wanted) and (old self).is_blocked(wanted) { @queue.has(wanted) }
   }
 
-  while @wakeups.next() is some(Woken { waiter, blocker }) {
+  while @wakeups.next() is some(waiter) {
     decreases @wakeups.awake_count()
+    invariant every who: Age {
+      @queue.get(who) is none or @queue.treats_alike(old @queue, who)
+    }
+
+    invariant every wanted: Lock, other: Lock {
+      if (old @queue).has(wanted) and blocks(old @held, old @queue, other, wanted) {
+        @queue.has(wanted)
+      }
+    }
+
     invariant every wanted: Lock, other: Lock {
       if blocks(old @held, old @queue, other, wanted) {
         blocks(@held, @queue, other, wanted)
@@ -353,28 +385,21 @@ fn Arbiter.grant_ready(edit self, edit notices: List<Notice>) {
       }
     }
 
+    invariant every notice: Notice {
+      added(old notices, notices, notice)
+        == Int(notice is :granted(who) and has_left(old @queue, @queue, who))
+    }
+
     lock = copy @queue.get(waiter) else never
     if find_obstacle(@held, @queue, lock) is some(obstacle) {
-      // If those in its way are leaving youngest first, each of them would wake it in turn. So it
-      // then sleeps on the oldest, and goes back to the youngest if that one leaves too.
-      @wakeups.sleep(
-        waiter,
-        if blocker > obstacle.blocker {
-          oldest_beside(@held, @queue, obstacle, lock)
-        } else {
-          obstacle
-        },
-      )
+      @wakeups.sleep(waiter, obstacle)
     } else {
-      // Whoever sleeps on this request is just as blocked by the lock, so it can sleep on.
-      @queue.remove(waiter)
-      grant(edit @held, lock, edit notices)
+      grant_queued(edit @held, edit @queue, lock, edit notices)
     }
   }
 }
 
-// Returns a transaction that is in a request's way. The one just ahead in the queue comes first, so
-// that a long line for one resource forms a chain, and each release wakes only the next in it.
+// Returns a place on a request's path where someone is in its way.
 fn find_obstacle(held: LockTree, queue: Queue, lock: Lock) -> Obstacle? {
   claim if result is none {
     every other: Lock { not blocks(held, queue, other, lock) }
@@ -383,49 +408,81 @@ fn find_obstacle(held: LockTree, queue: Queue, lock: Lock) -> Obstacle? {
   claim if result is some(obstacle) { stands(held, queue, obstacle, lock) }
 
   rival = try (queue.rival_ahead(lock) else held.youngest_rival(lock))
-  Obstacle { blocker: rival.owner, resource: lock.resource[..rival.depth] }
-}
-
-// Returns the oldest transaction that is in a request's way at the same resource as an obstacle.
-fn oldest_beside(held: LockTree, queue: Queue, obstacle: Obstacle, lock: Lock) -> Obstacle {
-  require obstacle.resource.size <= lock.resource.size
-  claim if stands(held, queue, obstacle, lock) { stands(held, queue, result, lock) }
-
-  depth = obstacle.resource.size
-  oldest = queue.oldest_ahead_at(lock, depth) else held.oldest_rival_at(lock, depth)
-  Obstacle { ..obstacle, blocker: oldest else obstacle.blocker }
-}
-
-// Wakes those who may have been waiting for a lock or a request that has gone. Where its owner
-// still holds the same mode, nothing has changed for them.
-fn wake_along(edit wakeups: Wakeups, held: LockTree, gone: Lock) {
-  claim every who: Age {
-    wakeups.treats_alike(old wakeups, who)
-      or (wakeups.is_awake(who) and (old wakeups).obstacle_of(who) is not none)
+  Obstacle {
+    resource: lock.resource[..rival.depth],
+    mode: mode_at(rival.depth, lock.resource, lock.access),
   }
+}
 
-  claim every who: Age, wanted: Lock {
-    if not wakeups.is_awake(who)
-        and wakeups.obstacle_of(who) is some(obstacle)
-        and obstacle.blocker == gone.owner
+// Wakes those whose obstacle has cleared, now that a lock or a request has gone.
+fn wake_along(edit wakeups: Wakeups, held: LockTree, queue: Queue, gone: Lock) {
+  proved require sleepers_are_queued(wakeups, queue) and no_waiter_holds_up_an_older(held, queue)
+  claim woke_only_the_cleared(old wakeups, wakeups, held, queue)
+  claim every wanted: Lock {
+    if queue.has(wanted)
+        and wakeups.obstacle_of(wanted.owner) is some(obstacle)
         and collide_at(wanted, gone, obstacle.resource) {
-      held.obstructs(gone.owner, wanted, obstacle.resource)
+      is_blocked_at(held, queue, wanted, obstacle.resource)
     }
   }
 
   for depth in 0..gone.resource.size + 1 {
-    invariant every who: Age, wanted: Lock {
-      if not wakeups.is_awake(who)
-          and wakeups.obstacle_of(who) is some(obstacle)
-          and obstacle.blocker == gone.owner
+    invariant woke_only_the_cleared(old wakeups, wakeups, held, queue)
+    invariant every wanted: Lock {
+      if queue.has(wanted)
+          and wakeups.obstacle_of(wanted.owner) is some(obstacle)
           and collide_at(wanted, gone, obstacle.resource)
           and obstacle.resource.size < depth {
-        held.obstructs(gone.owner, wanted, obstacle.resource)
+        is_blocked_at(held, queue, wanted, obstacle.resource)
       }
     }
 
-    if not held.has_mark_of(gone, depth) { wakeups.wake_at(gone.owner, gone.resource[..depth]) }
+    freed = mode_at(depth, gone.resource, gone.access)
+    for at, mode in Mode.all {
+      invariant woke_only_the_cleared(old wakeups, wakeups, held, queue)
+      invariant every wanted: Lock {
+        if queue.has(wanted)
+            and wakeups.obstacle_of(wanted.owner) is some(obstacle)
+            and collide_at(wanted, gone, obstacle.resource)
+            and (obstacle.resource.size < depth
+              or (obstacle.resource.size == depth and Int(obstacle.mode) < at)) {
+          is_blocked_at(held, queue, wanted, obstacle.resource)
+        }
+      }
+
+      if not are_compatible(mode, freed) {
+        wake_at(edit wakeups, held, queue, gone.resource[..depth], mode)
+      }
+    }
   }
+}
+
+// Wakes those who can now have a mode on a resource, oldest first. It stops at the first who can't,
+// since whoever is in that one's way is in the way of the younger ones too.
+fn wake_at(edit wakeups: Wakeups, held: LockTree, queue: Queue, resource: [Text], mode: Mode) {
+  proved require sleepers_are_queued(wakeups, queue) and no_waiter_holds_up_an_older(held, queue)
+  claim woke_only_the_cleared(old wakeups, wakeups, held, queue)
+  claim every wanted: Lock {
+    if queue.has(wanted) and wakeups.sleeps_on(wanted.owner, resource, mode) {
+      is_blocked_at(held, queue, wanted, resource)
+    }
+  }
+
+  while wakeups.oldest_sleeper(resource, mode) is some(waiter) {
+    decreases wakeups.asleep_count()
+    invariant woke_only_the_cleared(old wakeups, wakeups, held, queue)
+
+    lock = queue.get(waiter) else never
+    if has_blocker_at(held, queue, lock, resource.size) { return }
+    wakeups.wake(waiter)
+  }
+}
+
+fn has_blocker_at(held: LockTree, queue: Queue, lock: Lock, depth: Size) -> Bool {
+  require depth <= lock.resource.size
+  claim result == is_blocked_at(held, queue, lock, lock.resource[..depth])
+
+  queue.has_rival_ahead_at(lock, depth) or held.youngest_rival_at(lock, depth) is not none
 }
 
 // A request only has to do this once. While it waits, no younger one can get a lock in its way.
@@ -464,6 +521,35 @@ fn Arbiter.wound_younger_rivals(edit self, lock: Lock, edit notices: List<Notice
   }
 }
 
+// Whoever a request kept asleep is just as blocked by its lock, so this wakes nobody.
+fn grant_queued(edit held: LockTree, edit queue: Queue, lock: Lock, edit notices: List<Notice>) {
+  proved require queue.has(lock)
+  claim every who: Age, node: Resource {
+    held.get(who, node)
+      == held_after(old held, who, node, if who == lock.owner { lock } else { none })
+  }
+
+  claim queue.get(lock.owner) is none
+  claim every who: Age { who == lock.owner or queue.treats_alike(old queue, who) }
+  claim every notice: Notice {
+    added(old notices, notices, notice) == Int(notice == :granted(lock.owner))
+  }
+
+  claim every wanted: Lock, node: Resource {
+    if is_blocked_at(old held, old queue, wanted, node) { is_blocked_at(held, queue, wanted, node) }
+  } by {
+    prove every other: Lock {
+      if blocks(old held, old queue, other, wanted) {
+        blocks(held, queue, other, wanted)
+          or blocks(held, queue, Lock { ..other, access: :exclusive }, wanted)
+      }
+    }
+  }
+
+  queue.remove(lock.owner)
+  grant(edit held, lock, edit notices)
+}
+
 fn grant(edit held: LockTree, lock: Lock, edit notices: List<Notice>) {
   claim every who: Age, node: Resource {
     held.get(who, node)
@@ -474,15 +560,6 @@ fn grant(edit held: LockTree, lock: Lock, edit notices: List<Notice>) {
           } else {
             (old held).get(who, node)
           }
-  }
-
-  claim every who: Age, wanted: Lock, node: Resource {
-    if (old held).obstructs(who, wanted, node)
-        or (who == lock.owner and collide_at(wanted, lock, node)) {
-      held.obstructs(who, wanted, node)
-    }
-  } by {
-    prove held.has(lock) or held.has(Lock { ..lock, access: :exclusive })
   }
 
   claim notices == old notices + [:granted(lock.owner)]
@@ -580,11 +657,44 @@ pub spec fn held_after(before: LockTree, who: Age, node: Resource, granted: Lock
 
 // Whether an obstacle is really in a request's way.
 spec fn stands(held: LockTree, queue: Queue, obstacle: Obstacle, wanted: Lock) -> Bool {
-  if obstacle.blocker == wanted.owner { return false }
-  if held.obstructs(obstacle.blocker, wanted, obstacle.resource) { return true }
-  obstacle.blocker < wanted.owner
-    and queue.get(obstacle.blocker) is some(ahead)
-    and collide_at(wanted, ahead, obstacle.resource)
+  mode_on(wanted.resource, wanted.access, obstacle.resource) == obstacle.mode
+    and is_blocked_at(held, queue, wanted, obstacle.resource)
+}
+
+// Whether each sleeper has a request that needs the mode that it sleeps on.
+spec fn sleepers_are_queued(wakeups: Wakeups, queue: Queue) -> Bool {
+  every who: Age {
+    if wakeups.obstacle_of(who) is some(obstacle) {
+      queue.get(who) is some(lock)
+        and mode_on(lock.resource, lock.access, obstacle.resource) == obstacle.mode
+    }
+  }
+}
+
+// A younger holder in a waiter's way has been wounded, so it isn't waiting itself.
+spec fn no_waiter_holds_up_an_older(held: LockTree, queue: Queue) -> Bool {
+  every wanted: Lock, other: Lock {
+    if queue.has(wanted) and held.has(other) and conflict(wanted, other) {
+      other.owner < wanted.owner or queue.get(other.owner) is none
+    }
+  }
+}
+
+// Whether the only change is that some were woken, who have nobody in their way where they slept.
+spec fn woke_only_the_cleared(
+  before: Wakeups,
+  after: Wakeups,
+  held: LockTree,
+  queue: Queue,
+) -> Bool {
+  every who: Age {
+    after.treats_alike(before, who)
+      or (after.is_awake(who)
+        and after.obstacle_of(who) is none
+        and before.obstacle_of(who) is some(obstacle)
+        and queue.get(who) is some(lock)
+        and not is_blocked_at(held, queue, lock, obstacle.resource))
+  }
 }
 
 pub spec fn Arbiter.is_blocked(self, wanted: Lock) -> Bool {

@@ -28,7 +28,7 @@ test "a waiter isn't woken by each of those in its way, whichever end they leave
     woken += arbiter.leave(if is_youngest_first { 51 - n } else { n })
   }
 
-  expect woken == if is_youngest_first { 2 } else { 1 }
+  expect woken == 1
   expect arbiter.held.get(51, ["t"]) == :shared
 }
 

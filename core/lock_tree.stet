@@ -83,12 +83,14 @@ pub fn LockTree.remove(edit self, owner: Age, resource: [Text]) {
   unmark_path(edit @marks, owner, resource, access)
 }
 
-pub fn LockTree.remove_all(edit self, owner: Age) {
+// Removes and returns all of a transaction's locks.
+pub fn LockTree.remove_all(edit self, owner: Age) -> ignorable Map<Resource, Access> {
+  claim every node: Resource { result.get(node) == (old self).get(owner, node) }
   claim every who: Age, node: Resource {
     @get(who, node) == if who == owner { none } else { (old self).get(who, node) }
   }
 
-  owned = @locks.swap_remove(owner) else return
+  owned = @locks.swap_remove(owner) else return Map()
   for at in 0..owned.size {
     invariant every node: Resource, mode: Mode, who: Age {
       @marks.count(node, mode, who)
@@ -102,23 +104,8 @@ pub fn LockTree.remove_all(edit self, owner: Age) {
 
     unmark_path(edit @marks, owner, owned.key_at(at), owned.value_at(at))
   }
-}
 
-// Whether a lock's owner has the mode here that the lock would take at this depth of its path.
-pub fn LockTree.has_mark_of(self, lock: Lock, depth: Size) -> Bool {
-  require depth <= lock.resource.size
-  claim if result {
-    any other: Lock {
-      @has(other)
-        and other.owner == lock.owner
-        and mode_on(other.resource, other.access, lock.resource[..depth])
-          == mode_on(lock.resource, lock.access, lock.resource[..depth])
-    }
-  }
-
-  mode = mode_at(depth, lock.resource, lock.access)
-  proof mark_has_lock(self, lock.owner, lock.resource[..depth], mode)
-  @marks.count(lock.resource[..depth], mode, lock.owner) > 0
+  owned
 }
 
 // Returns the youngest of a lock's rivals that is older than the limit, if there is one.
@@ -155,7 +142,8 @@ pub fn LockTree.youngest_rival(self, lock: Lock, older_than: Age? = none) -> Riv
   youngest
 }
 
-fn LockTree.youngest_rival_at(self, lock: Lock, depth: Size, older_than: Age?) -> Age? {
+// The same, among those that it meets at this depth of its path.
+pub fn LockTree.youngest_rival_at(self, lock: Lock, depth: Size, older_than: Age? = none) -> Age? {
   require depth <= lock.resource.size
   claim if result is some(owner) {
     owner != lock.owner
@@ -197,28 +185,8 @@ fn LockTree.youngest_rival_at(self, lock: Lock, depth: Size, older_than: Age?) -
   youngest
 }
 
-// Returns the oldest of the rivals that a lock meets at this depth of its path.
-pub fn LockTree.oldest_rival_at(self, lock: Lock, depth: Size) -> Age? {
-  require depth <= lock.resource.size
-  claim if result is some(owner) {
-    owner != lock.owner and @obstructs(owner, lock, lock.resource[..depth])
-  }
-
-  node = lock.resource[..depth]
-  wanted = mode_at(depth, lock.resource, lock.access)
-  var oldest: Age? = none
-  for mode in Mode.all {
-    if are_compatible(wanted, mode) { continue }
-    owner = @marks.oldest(node, mode, lock.owner) else continue
-    proof mark_has_lock(self, owner, node, mode)
-    oldest = min(owner, oldest else owner)
-  }
-
-  oldest
-}
-
 // Returns the mode that a lock takes on the first `depth` names of its resource.
-fn mode_at(depth: Int, resource: [Text], access: Access) -> Mode {
+pub fn mode_at(depth: Int, resource: [Text], access: Access) -> Mode {
   if depth == resource.size { direct_mode(access) } else { intention_mode(access) }
 }
 

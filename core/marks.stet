@@ -74,15 +74,14 @@ pub fn Marks.youngest(self, resource: [Text], mode: Mode, except: Age, older_tha
   if found == except { youngest_of(owners, except) } else { found }
 }
 
-// Returns the oldest transaction with this mark, other than `except`.
-pub fn Marks.oldest(self, resource: [Text], mode: Mode, except: Age) -> Age? {
-  claim if result is some(found) { found != except and @count(resource, mode, found) > 0 }
+// Returns the oldest transaction with this mark.
+pub fn Marks.oldest(self, resource: [Text], mode: Mode) -> Age? {
+  claim if result is some(found) { @count(resource, mode, found) > 0 }
+  claim every who: Age {
+    if @count(resource, mode, who) > 0 { result is some(found) and found <= who }
+  }
 
-  owners = try @by_mode[Int(mode)].get(resource)
-  found = (try owners.first()).key
-  if found != except { return found }
-  var younger = owners.iter().greater_than(except)
-  younger.next()?.key
+  (try @by_mode[Int(mode)].get(resource)).first()?.key
 }
 
 fn youngest_of(owners: Owners, older_than: Age?) -> Age? {

@@ -16,10 +16,9 @@ test "the youngest owner is found within the limit" {
   expect marks.youngest(["a"], :exclusive, 0, none) is none
 }
 
-test "the oldest owner is found, other than the one who asks" {
+test "the oldest owner is found" {
   var marks = Marks()
   for owner in [5, 1, 3] { marks.add(["a"], :shared, owner) }
-  marks.add(["b"], :shared, 1)
-  expect marks.oldest(["a"], :shared, 0) == 1 and marks.oldest(["a"], :shared, 1) == 3
-  expect marks.oldest(["b"], :shared, 1) is none and marks.oldest(["a"], :exclusive, 0) is none
+  expect marks.oldest(["a"], :shared) == 1
+  expect marks.oldest(["b"], :shared) is none and marks.oldest(["a"], :exclusive) is none
 }

@@ -90,17 +90,14 @@ pub fn Queue.rival_ahead(self, lock: Lock) -> Rival? {
   @wanted.youngest_rival(lock, older_than: lock.owner)
 }
 
-// Returns the oldest of those ahead of a request that it meets at this depth of its path.
-pub fn Queue.oldest_ahead_at(self, lock: Lock, depth: Size) -> Age? {
+// Whether an older request conflicts with this one, and meets it at this depth of its path.
+pub fn Queue.has_rival_ahead_at(self, lock: Lock, depth: Size) -> Bool {
   require depth <= lock.resource.size
-  claim if result is some(owner) {
-    owner < lock.owner
-      and @get(owner) is some(other)
-      and collide_at(lock, other, lock.resource[..depth])
+  claim result == any other: Lock {
+    @has(other) and other.owner < lock.owner and collide_at(lock, other, lock.resource[..depth])
   }
 
-  owner = try @wanted.oldest_rival_at(lock, depth)
-  if owner < lock.owner { owner } else { none }
+  @wanted.youngest_rival_at(lock, depth, older_than: lock.owner) is not none
 }
 
 pub spec fn Queue.has(self, lock: Lock) -> Bool { @get(lock.owner) == lock }

@@ -1,29 +1,31 @@
 fn three_sleepers() -> Wakeups {
   var wakeups = Wakeups()
-  for (waiter, blocker, name) in [(5, 1, "a"), (4, 2, "a"), (3, 1, "b")] {
-    wakeups.sleep(waiter, Obstacle { blocker, resource: [name] })
+  for (waiter, name) in [(5, "a"), (4, "a"), (3, "b")] {
+    wakeups.sleep(waiter, Obstacle { resource: [name], mode: :shared })
   }
 
   wakeups
 }
 
-test "a blocker wakes only its own sleepers, oldest first" {
+test "an obstacle has only its own sleepers, oldest first" {
   var wakeups = three_sleepers()
-  expect wakeups.next() is none
-  wakeups.wake_all(1)
-  expect wakeups.next() == Woken { waiter: 3, blocker: 1 }
-  expect wakeups.next() == Woken { waiter: 5, blocker: 1 } and wakeups.next() is none
+  expect wakeups.oldest_sleeper(["a"], :exclusive) is none
+  expect wakeups.oldest_sleeper(["a"], :shared) == 4
+  wakeups.wake(4)
+  expect wakeups.oldest_sleeper(["a"], :shared) == 5
 }
 
-test "a change at one resource wakes only those who sleep there" {
+test "just those who were woken are looked at, oldest first" {
   var wakeups = three_sleepers()
-  wakeups.wake_at(1, ["a"])
-  expect wakeups.next() == Woken { waiter: 5, blocker: 1 } and wakeups.next() is none
+  expect wakeups.next() is none
+  for waiter in [5, 3] { wakeups.wake(waiter) }
+  expect wakeups.next() == 3
+  expect wakeups.next() == 5 and wakeups.next() is none
 }
 
 test "nothing is kept of a waiter that was forgotten, asleep or awake" {
   var wakeups = three_sleepers()
-  wakeups.wake_at(2, ["a"])
+  wakeups.wake(4)
   for waiter in 3..=5 { wakeups.forget(waiter) }
-  expect wakeups.next() is none and wakeups.obstacles.is_empty() and wakeups.sleepers.is_empty()
+  expect wakeups.next() is none and wakeups == Wakeups()
 }
