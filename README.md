@@ -123,7 +123,8 @@ A conflict is found by looking along one path, however many locks there are, and
 wakes those who waited at a resource where it has cleared the way. With a million transactions or
 locks, three names deep, each takes 1 to 10 µs from start to finish, and up to 2 KB
 (bench/main.stet). Three things cost more:
-- A request that has to wait takes a step for each younger holder in its way.
+- A request that has to wait takes a step for each holder that it wounds. One that is already wounded
+  is met just once more at each resource, however many requests come before it aborts.
 - A lock's cost grows with the square of its path's depth.
 - A waiter sleeps at one resource on its path, and is only woken once nobody is in its way there
   (that much is proved). So it's woken at most once for each resource on its path, unless older

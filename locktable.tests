@@ -121,6 +121,17 @@ test "only the younger holders that are in the way are wounded, and each just on
   expect locks.status(1) == :running and locks.status(6) == :running
 }
 
+test "a wounded holder blocks each request that finds it, and can be wounded again in its retry" {
+  var locks = new_table()
+  _ = locks.share(9, "t")
+  expect locks.own(1, "t/1") == [:must_abort(9)]
+  expect locks.own(2, "t/2").is_empty() and locks.own(3, "t/3").is_empty()
+  expect locks.restart(9, start) == [:granted(1), :granted(2), :granted(3)]
+  for id in 1..=3 { _ = locks.finish(id, start) }
+  expect locks.share(9, "t") == [:granted(9)]
+  expect locks.own(4, "t/4") == [:must_abort(9)]
+}
+
 test "locks that are taken in opposite orders don't deadlock" {
   var locks = new_table()
   _ = locks.own(1, "a")

@@ -146,12 +146,12 @@ fn run_loads(size: Int) {
     granted
   })
 
-  time("100 writers find the same wounded readers", size + 100, (edit locks) => {
+  time("many writers find the same wounded readers", 2 * size, (edit locks) => {
     var granted = 0
-    for id in 100..100 + size { granted += arrive(edit locks, id, row(0), :shared) }
-    for id in 0..100 { granted += arrive(edit locks, id, row(0), :exclusive) }
-    for id in 100..100 + size { granted += grants(locks.finish(id, start)) }
-    granted + finish_all(edit locks, 100)
+    for id in size..2 * size { granted += arrive(edit locks, id, row(0), :shared) }
+    for id in 0..size { granted += arrive(edit locks, id, row(0), :exclusive) }
+    for id in size..2 * size { granted += grants(locks.finish(id, start)) }
+    granted + finish_all(edit locks, size)
   })
 
   time("a holder frees its rows one by one, with a waiter on each", 2 * size, (edit locks) => {

@@ -34,6 +34,11 @@ pub type Arbiter {
     if @wounded.has(who) { @queue.get(who) is none }
   }
 
+  // Only the wounded are skipped in the search for whom to wound.
+  claim every who: Age {
+    if @held.has_set_aside(who) { @wounded.has(who) }
+  }
+
   // No wakeup is lost: a waiter only sleeps on something that is still in its way.
   claim every wanted: Lock {
     if @queue.has(wanted) and not @wakeups.is_awake(wanted.owner) {
@@ -487,7 +492,7 @@ fn has_blocker_at(held: LockTree, queue: Queue, lock: Lock, depth: Size) -> Bool
 
 // A request only has to do this once. While it waits, no younger one can get a lock in its way.
 fn Arbiter.wound_younger_rivals(edit self, lock: Lock, edit notices: List<Notice>) {
-  claim identical(@held, old @held)
+  claim every who: Age, node: Resource { @held.get(who, node) == (old @held).get(who, node) }
   claim every who: Age {
     @wounded.has(who) == ((old @wounded).has(who) or is_younger_rival(@held, who, lock))
   }
@@ -503,21 +508,27 @@ fn Arbiter.wound_younger_rivals(edit self, lock: Lock, edit notices: List<Notice
   }
 
   var limit: Age? = none
-  while @held.youngest_rival(lock, older_than: limit)?.owner is some(rival) and rival > lock.owner {
+  while @held.youngest_rival(lock, older_than: limit, skips_aside: true) is some(rival)
+      and rival.owner > lock.owner {
     decreases if limit is some(age) { age - lock.owner } else { 1 << 64 }
+    invariant every who: Age, node: Resource { @held.get(who, node) == (old @held).get(who, node) }
     invariant every who: Age {
       @wounded.has(who)
         == ((old @wounded).has(who)
-          or (is_younger_rival(@held, who, lock) and not is_within(who, limit)))
+          or (is_younger_rival(old @held, who, lock) and not is_within(who, limit)))
     }
 
-    limit = rival
-    if @wounded.has(rival) { continue }
+    limit = rival.owner
+    if @wounded.has(rival.owner) {
+      // It may be slow to abort, and every request until then would find it here again.
+      @held.set_aside(rival, lock)
+      continue
+    }
 
     // It keeps its locks, but stops waiting, so that no cycle of waits can pass through it.
-    @withdraw(rival)
-    @wounded.add(rival)
-    notices.push(:must_abort(rival))
+    @withdraw(rival.owner)
+    @wounded.add(rival.owner)
+    notices.push(:must_abort(rival.owner))
   }
 }
 
@@ -529,6 +540,7 @@ fn grant_queued(edit held: LockTree, edit queue: Queue, lock: Lock, edit notices
       == held_after(old held, who, node, if who == lock.owner { lock } else { none })
   }
 
+  claim held.sets_no_more_aside(old held)
   claim queue.get(lock.owner) is none
   claim every who: Age { who == lock.owner or queue.treats_alike(old queue, who) }
   claim every notice: Notice {
@@ -562,6 +574,7 @@ fn grant(edit held: LockTree, lock: Lock, edit notices: List<Notice>) {
           }
   }
 
+  claim held.sets_no_more_aside(old held)
   claim notices == old notices + [:granted(lock.owner)]
 
   // Asking for less than one has doesn't give anything up.

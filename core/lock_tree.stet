@@ -20,6 +20,7 @@ pub type LockTree { locks: Map<Age, Map<Resource, Access>>, marks: Marks }
   }
 
 pub fn LockTree.new() -> LockTree {
+  claim every who: Age { not result.has_set_aside(who) }
   claim every who: Age, node: Resource { result.get(who, node) is none }
 
   LockTree { locks: Map(), marks: Marks() }
@@ -65,6 +66,8 @@ pub fn LockTree.put(edit self, lock: Lock) {
       }
   }
 
+  claim @sets_no_more_aside(old self)
+
   @remove(lock.owner, lock.resource)
   @locks.get_or_insert(lock.owner, Map())[lock.resource] = lock.access
   mark_path(edit @marks, lock.owner, lock.resource, lock.access)
@@ -76,6 +79,8 @@ pub fn LockTree.remove(edit self, owner: Age, resource: [Text]) {
     @get(who, node)
       == if who == owner and node == resource { none } else { (old self).get(who, node) }
   }
+
+  claim @sets_no_more_aside(old self)
 
   edit owned = @locks.get(owner) else return
   access = owned.swap_remove(resource) else return
@@ -90,8 +95,11 @@ pub fn LockTree.remove_all(edit self, owner: Age) -> ignorable Map<Resource, Acc
     @get(who, node) == if who == owner { none } else { (old self).get(who, node) }
   }
 
+  claim @sets_no_more_aside(old self) and not @has_set_aside(owner)
+
   owned = @locks.swap_remove(owner) else return Map()
   for at in 0..owned.size {
+    invariant @marks.sets_no_more_aside(old @marks)
     invariant every node: Resource, mode: Mode, who: Age {
       @marks.count(node, mode, who)
         == (old @marks).count(node, mode, who)
@@ -108,8 +116,32 @@ pub fn LockTree.remove_all(edit self, owner: Age) -> ignorable Map<Resource, Acc
   owned
 }
 
+// Sets a rival's marks aside where it meets a lock. It holds just what it did.
+pub fn LockTree.set_aside(edit self, rival: Rival, lock: Lock) {
+  require rival.depth <= lock.resource.size
+  claim every who: Age, node: Resource { @get(who, node) == (old self).get(who, node) }
+  claim every who: Age {
+    who == rival.owner or @has_set_aside(who) == (old self).has_set_aside(who)
+  }
+
+  for mode in Mode.all {
+    invariant every node: Resource, kind: Mode, who: Age {
+      @marks.count(node, kind, who) == (old @marks).count(node, kind, who)
+        and (who == rival.owner
+          or @marks.is_aside(node, kind, who) == (old @marks).is_aside(node, kind, who))
+    }
+
+    @marks.set_aside(lock.resource[..rival.depth], mode, rival.owner)
+  }
+}
+
 // Returns the youngest of a lock's rivals that is older than the limit, if there is one.
-pub fn LockTree.youngest_rival(self, lock: Lock, older_than: Age? = none) -> Rival? {
+pub fn LockTree.youngest_rival(
+  self,
+  lock: Lock,
+  older_than: Age? = none,
+  skips_aside: Bool = false,
+) -> Rival? {
   claim if result is some(rival) {
     rival.depth <= lock.resource.size
       and rival.owner != lock.owner
@@ -118,7 +150,10 @@ pub fn LockTree.youngest_rival(self, lock: Lock, older_than: Age? = none) -> Riv
   }
 
   claim every other: Lock {
-    if @has(other) and conflict(lock, other) and is_within(other.owner, older_than) {
+    if @has(other)
+        and conflict(lock, other)
+        and is_within(other.owner, older_than)
+        and not (skips_aside and @has_set_aside(other.owner)) {
       result is some(rival) and other.owner <= rival.owner
     }
   }
@@ -129,12 +164,13 @@ pub fn LockTree.youngest_rival(self, lock: Lock, older_than: Age? = none) -> Riv
       if @has(other)
           and conflict(lock, other)
           and is_within(other.owner, older_than)
+          and not (skips_aside and @has_set_aside(other.owner))
           and min(lock.resource.size, other.resource.size) < depth {
         youngest is some(rival) and other.owner <= rival.owner
       }
     }
 
-    owner = @youngest_rival_at(lock, depth, older_than) else continue
+    owner = @youngest_rival_at(lock, depth, older_than, skips_aside) else continue
     if youngest is some(best) and best.owner >= owner { continue }
     youngest = Rival { owner, depth }
   }
@@ -143,7 +179,13 @@ pub fn LockTree.youngest_rival(self, lock: Lock, older_than: Age? = none) -> Riv
 }
 
 // The same, among those that it meets at this depth of its path.
-pub fn LockTree.youngest_rival_at(self, lock: Lock, depth: Size, older_than: Age? = none) -> Age? {
+pub fn LockTree.youngest_rival_at(
+  self,
+  lock: Lock,
+  depth: Size,
+  older_than: Age? = none,
+  skips_aside: Bool = false,
+) -> Age? {
   require depth <= lock.resource.size
   claim if result is some(owner) {
     owner != lock.owner
@@ -155,6 +197,7 @@ pub fn LockTree.youngest_rival_at(self, lock: Lock, depth: Size, older_than: Age
     if @has(other)
         and conflict(lock, other)
         and is_within(other.owner, older_than)
+        and not (skips_aside and @has_set_aside(other.owner))
         and min(lock.resource.size, other.resource.size) == depth {
       result is some(owner) and other.owner <= owner
     }
@@ -171,13 +214,14 @@ pub fn LockTree.youngest_rival_at(self, lock: Lock, depth: Size, older_than: Age
           and not are_compatible(wanted, kind)
           and who != lock.owner
           and is_within(who, older_than)
+          and not (skips_aside and @marks.is_aside(node, kind, who))
           and @marks.count(node, kind, who) > 0 {
         youngest is some(owner) and who <= owner
       }
     }
 
     if are_compatible(wanted, mode) { continue }
-    owner = @marks.youngest(node, mode, lock.owner, older_than) else continue
+    owner = @marks.youngest(node, mode, lock.owner, older_than, skips_aside) else continue
     proof mark_has_lock(self, owner, node, mode)
     youngest = max(owner, youngest else owner)
   }
@@ -201,7 +245,10 @@ fn mark_path(edit marks: Marks, owner: Age, resource: [Text], access: Access) {
         + Int(who == owner and mode_on(resource, access, node) == mode)
   }
 
+  claim marks.sets_no_more_aside(old marks)
+
   for depth in 0..resource.size + 1 {
+    invariant marks.sets_no_more_aside(old marks)
     invariant every node: Resource, mode: Mode, who: Age {
       marks.count(node, mode, who)
         == (old marks).count(node, mode, who)
@@ -223,7 +270,10 @@ fn unmark_path(edit marks: Marks, owner: Age, resource: [Text], access: Access) 
         - Int(who == owner and mode_on(resource, access, node) == mode)
   }
 
+  claim marks.sets_no_more_aside(old marks)
+
   for depth in 0..resource.size + 1 {
+    invariant marks.sets_no_more_aside(old marks)
     invariant every node: Resource, mode: Mode, who: Age {
       marks.count(node, mode, who)
         == (old marks).count(node, mode, who)
@@ -258,6 +308,16 @@ pub spec fn mode_on(resource: [Text], access: Access, node: [Text]) -> Mode? {
 
 pub spec fn LockTree.has(self, lock: Lock) -> Bool {
   @get(lock.owner, lock.resource) == lock.access
+}
+
+pub spec fn LockTree.has_set_aside(self, owner: Age) -> Bool {
+  any node: Resource, mode: Mode { @marks.is_aside(node, mode, owner) }
+}
+
+pub spec fn LockTree.sets_no_more_aside(self, before: LockTree) -> Bool {
+  every who: Age {
+    if @has_set_aside(who) { before.has_set_aside(who) }
+  }
 }
 
 // How many of a transaction's locks take a mode on a node.

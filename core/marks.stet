@@ -10,25 +10,35 @@ import ./resources { Resource }
 pub type Age = Int
 
 // How many marks each transaction has. One with none is left out.
-type Owners = SortedMap<Age, Int>
+type Counts = SortedMap<Age, Int>
+
+// A mark that has been set aside still counts, but a search can skip all of those at no cost.
+data Owners { active: Counts = SortedMap.new(), aside: Counts = SortedMap.new() }
 
 // There is a map for each mode, since a check only looks at the modes that it conflicts with.
 pub type Marks { by_mode: [Map<Resource, Owners>; 4] }
   claim every marked in @by_mode {
-    every _, owners in marked { is_tidy(owners) }
+    every _, owners in marked {
+      is_tidy(owners.active)
+        and is_tidy(owners.aside)
+        and every who: Age { not (owners.active.has(who) and owners.aside.has(who)) }
+    }
   }
 
 pub fn Marks.new() -> Marks {
-  claim every node: Resource, mode: Mode, owner: Age { result.count(node, mode, owner) == 0 }
+  claim every node: Resource, mode: Mode, owner: Age {
+    result.count(node, mode, owner) == 0 and not result.is_aside(node, mode, owner)
+  }
 
   Marks { by_mode: [Map(), Map(), Map(), Map()] }
 }
 
 pub fn Marks.count(self, resource: [Text], mode: Mode, owner: Age) -> Int {
   claim result >= 0
+  claim if @is_aside(resource, mode, owner) { result > 0 }
 
   owners = @by_mode[Int(mode)].get(resource) else return 0
-  owners.get(owner) else 0
+  owners.aside.get(owner) else owners.active.get(owner) else 0
 }
 
 pub fn Marks.add(edit self, resource: [Text], mode: Mode, owner: Age) {
@@ -38,8 +48,11 @@ pub fn Marks.add(edit self, resource: [Text], mode: Mode, owner: Age) {
       == (old self).count(node, kind, who) + Int(node == resource and kind == mode and who == owner)
   }
 
-  edit owners = @by_mode[Int(mode)].get_or_insert(resource, SortedMap.new())
-  _ = owners.put(owner, (owners.get(owner) else 0) + 1)
+  claim @sets_no_more_aside(old self)
+
+  edit owners = @by_mode[Int(mode)].get_or_insert(resource, Owners {})
+  edit counts = if owners.aside.has(owner) { owners.aside } else { owners.active }
+  _ = counts.put(owner, (counts.get(owner) else 0) + 1)
 }
 
 pub fn Marks.remove(edit self, resource: [Text], mode: Mode, owner: Age) {
@@ -49,29 +62,67 @@ pub fn Marks.remove(edit self, resource: [Text], mode: Mode, owner: Age) {
       == (old self).count(node, kind, who) - Int(node == resource and kind == mode and who == owner)
   }
 
+  claim @sets_no_more_aside(old self)
+
   edit marked = @by_mode[Int(mode)]
   edit owners = marked.get(resource) else never
-  count = owners.get(owner) else never
-  if count > 1 { _ = owners.put(owner, count - 1) } else { _ = owners.remove(owner) }
-  if owners.is_empty() { marked.swap_remove(resource) }
+  edit counts = if owners.aside.has(owner) { owners.aside } else { owners.active }
+  count = counts.get(owner) else never
+  if count > 1 { _ = counts.put(owner, count - 1) } else { _ = counts.remove(owner) }
+  if owners.active.is_empty() and owners.aside.is_empty() { marked.swap_remove(resource) }
+}
+
+// Sets a transaction's marks of one mode on a resource aside, if it has any, until they have gone.
+pub fn Marks.set_aside(edit self, resource: [Text], mode: Mode, owner: Age) {
+  claim every node: Resource, kind: Mode, who: Age {
+    @count(node, kind, who) == (old self).count(node, kind, who)
+  }
+
+  claim every node: Resource, kind: Mode, who: Age {
+    @is_aside(node, kind, who)
+      == if node == resource and kind == mode and who == owner {
+        @count(node, kind, who) > 0
+      } else {
+        (old self).is_aside(node, kind, who)
+      }
+  }
+
+  edit owners = @by_mode[Int(mode)].get(resource) else return
+  count = owners.active.remove(owner) else return
+  _ = owners.aside.put(owner, count)
 }
 
 // Returns the youngest transaction with this mark, other than `except`, that is older than the
 // limit if there is one.
-pub fn Marks.youngest(self, resource: [Text], mode: Mode, except: Age, older_than: Age?) -> Age? {
+pub fn Marks.youngest(
+  self,
+  resource: [Text],
+  mode: Mode,
+  except: Age,
+  older_than: Age?,
+  skips_aside: Bool = false,
+) -> Age? {
   claim if result is some(found) {
-    found != except and is_within(found, older_than) and @count(resource, mode, found) > 0
+    found != except
+      and is_within(found, older_than)
+      and @count(resource, mode, found) > 0
+      and not (skips_aside and @is_aside(resource, mode, found))
   }
 
   claim every who: Age {
-    if who != except and is_within(who, older_than) and @count(resource, mode, who) > 0 {
+    if who != except
+        and is_within(who, older_than)
+        and @count(resource, mode, who) > 0
+        and not (skips_aside and @is_aside(resource, mode, who)) {
       result is some(found) and who <= found
     }
   }
 
   owners = try @by_mode[Int(mode)].get(resource)
-  found = try youngest_of(owners, older_than)
-  if found == except { youngest_of(owners, except) } else { found }
+  active = youngest_other(owners.active, except, older_than)
+  if skips_aside { return active }
+  aside = youngest_other(owners.aside, except, older_than) else return active
+  max(aside, active else aside)
 }
 
 // Returns the oldest transaction with this mark.
@@ -81,18 +132,37 @@ pub fn Marks.oldest(self, resource: [Text], mode: Mode) -> Age? {
     if @count(resource, mode, who) > 0 { result is some(found) and found <= who }
   }
 
-  (try @by_mode[Int(mode)].get(resource)).first()?.key
+  owners = try @by_mode[Int(mode)].get(resource)
+  active = owners.active.first()?.key
+  aside = owners.aside.first()?.key else return active
+  min(aside, active else aside)
 }
 
-fn youngest_of(owners: Owners, older_than: Age?) -> Age? {
-  proved require owners.is_valid()
-  claim if result is some(found) { is_within(found, older_than) and owners.has(found) }
-  claim every who: Age {
-    if is_within(who, older_than) and owners.has(who) { result is some(found) and who <= found }
+fn youngest_other(counts: Counts, except: Age, older_than: Age?) -> Age? {
+  proved require counts.is_valid()
+  claim if result is some(found) {
+    found != except and is_within(found, older_than) and counts.has(found)
   }
 
-  limit = older_than else return owners.last()?.key
-  var older = owners.iter().less_than(limit).descending()
+  claim every who: Age {
+    if who != except and is_within(who, older_than) and counts.has(who) {
+      result is some(found) and who <= found
+    }
+  }
+
+  found = try youngest_of(counts, older_than)
+  if found == except { youngest_of(counts, except) } else { found }
+}
+
+fn youngest_of(counts: Counts, older_than: Age?) -> Age? {
+  proved require counts.is_valid()
+  claim if result is some(found) { is_within(found, older_than) and counts.has(found) }
+  claim every who: Age {
+    if is_within(who, older_than) and counts.has(who) { result is some(found) and who <= found }
+  }
+
+  limit = older_than else return counts.last()?.key
+  var older = counts.iter().less_than(limit).descending()
   older.next()?.key
 }
 
@@ -100,6 +170,16 @@ pub spec fn is_within(age: Age, older_than: Age?) -> Bool {
   if older_than is some(limit) { age < limit } else { true }
 }
 
-spec fn is_tidy(owners: Owners) -> Bool {
-  owners.is_valid() and every entry in owners.entries() { entry.value > 0 }
+pub spec fn Marks.is_aside(self, resource: [Text], mode: Mode, owner: Age) -> Bool {
+  @by_mode[Int(mode)].get(resource) is some(owners) and owners.aside.has(owner)
+}
+
+pub spec fn Marks.sets_no_more_aside(self, before: Marks) -> Bool {
+  every node: Resource, mode: Mode, who: Age {
+    if @is_aside(node, mode, who) { before.is_aside(node, mode, who) }
+  }
+}
+
+spec fn is_tidy(counts: Counts) -> Bool {
+  counts.is_valid() and every entry in counts.entries() { entry.value > 0 }
 }
