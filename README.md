@@ -97,8 +97,8 @@ Waits and wounds
 - A transaction has the age that `begin` was given, until its `finish`.
 
 Calls
-- A call is refused only for a transaction or a lock that isn't in the right state for it, and then
-  it changes nothing.
+- A call is refused only for a transaction or a lock that isn't in the right state for it. Its
+  `Refusal` says which, and it changes nothing.
 - Every call ends, and the package's own code never panics.
 
 ## Where the proofs stop
@@ -112,7 +112,7 @@ Calls
 
 ## What's only tested
 - Random histories are compared, call by call, with a plain model that has no intention locks or
-  indexes. That checks the order of a call's events and of `modes`, and which `Refusal` is given.
+  indexes. That checks the order of a call's events and of `modes`.
 - What `parse_path` returns has examples.
 - Tasks that share a table are simulated, with timeouts and without.
 - Nothing is left in the indexes once the locks have gone.

@@ -92,6 +92,10 @@ pub fn LockTable.new() -> LockTable {
 // Adds a transaction. Its id and its age can be used again once it has finished.
 pub fn LockTable.begin(edit self, id: Id, age: Age) fails Refusal {
   claim fails == (old @ages.has(id) or old @ids.has(age))
+  claim if fails {
+    if old @ages.has(id) { fails :id_in_use } else { fails :age_in_use }
+  }
+
   claim if fails { identical(self, old self) }
   claim every who: Id, node: Resource { @held(who, node) == (old self).held(who, node) }
   claim every who: Id {
@@ -123,6 +127,9 @@ pub fn LockTable.request(
   timeout: Duration? = none,
 ) -> List<Event> fails Refusal {
   claim fails == ((old self).status(id) != :running)
+  claim if (old self).status(id) is none { fails :unknown_transaction }
+  claim if (old self).status(id) == :waiting { fails :already_waiting }
+  claim if (old self).status(id) == :wounded { fails :wounded }
   claim if fails { identical(self, old self) }
   claim every who: Id, node: Resource { @still_holds(old self, who, node) }
 
@@ -255,6 +262,10 @@ pub fn LockTable.next_deadline(self) -> MonotonicTime? {
 // Withdraws a waiting request, which then gets no answer.
 pub fn LockTable.cancel(edit self, id: Id, now: MonotonicTime) -> List<Event> fails Refusal {
   claim fails == ((old self).status(id) != :waiting)
+  claim if fails {
+    if (old self).status(id) is none { fails :unknown_transaction } else { fails :not_waiting }
+  }
+
   claim if fails { identical(self, old self) }
   claim if succeeds {
     every who: Id {
@@ -293,6 +304,10 @@ pub fn LockTable.cancel(edit self, id: Id, now: MonotonicTime) -> List<Event> fa
 pub fn LockTable.release(edit self, id: Id, resource: [Text], now: MonotonicTime) -> List<Event>
     fails Refusal {
   claim fails == ((old self).held(id, resource) is none)
+  claim if fails {
+    if (old self).status(id) is none { fails :unknown_transaction } else { fails :not_held }
+  }
+
   claim if fails { identical(self, old self) }
   claim if succeeds {
     every who: Id {
@@ -339,6 +354,7 @@ pub fn LockTable.release(edit self, id: Id, resource: [Text], now: MonotonicTime
 // keeps its age, so those who began after it can never abort it.
 pub fn LockTable.restart(edit self, id: Id, now: MonotonicTime) -> List<Event> fails Refusal {
   claim fails == ((old self).status(id) is none)
+  claim if fails { fails :unknown_transaction }
   claim if fails { identical(self, old self) }
   claim if succeeds {
     every who: Id {
@@ -379,6 +395,7 @@ pub fn LockTable.restart(edit self, id: Id, now: MonotonicTime) -> List<Event> f
 // request.
 pub fn LockTable.finish(edit self, id: Id, now: MonotonicTime) -> List<Event> fails Refusal {
   claim fails == ((old self).status(id) is none)
+  claim if fails { fails :unknown_transaction }
   claim if fails { identical(self, old self) }
   claim if succeeds {
     every who: Id {
