@@ -49,7 +49,9 @@ tests/concurrent.tests shows tasks that share a table and sleep until they're an
 | `status(id)`, `held(id, resource)`, `modes(id, resource)` | Say whether a transaction is running, waiting or wounded, which lock it was granted, and all of its modes, with the intention ones. |
 
 A resource is a list of names, compared byte for byte, and `[]` is the root. For folders,
-`locktable.parse_path("./src/lib/")` gives `["src", "lib"]`. It doesn't follow links or fold case.
+`locktable.parse_path("./src/lib/")` gives `["src", "lib"]`. It refuses `..`, and doesn't follow
+links or fold case. It ignores a leading slash, and `""` is the root, so spell all paths from the
+same folder: a lock on `src` doesn't keep anyone out of `/project/src`.
 
 Each call that takes `now` returns a list of events, which may be about any transaction, so pass
 them all on, in order. A call that's refused fails with a `Refusal`, and changes nothing.
@@ -99,6 +101,8 @@ Waits and wounds
 Calls
 - A call is refused only for a transaction or a lock that isn't in the right state for it. Its
   `Refusal` says which, and it changes nothing.
+- `parse_path` gives just the names between the slashes, without the empty ones and `.`, and refuses
+  just the paths that have `..` as a name.
 - Every call ends, and the package's own code never panics.
 
 ## Where the proofs stop
@@ -113,7 +117,6 @@ Calls
 ## What's only tested
 - Random histories are compared, call by call, with a plain model that has no intention locks or
   indexes. That checks the order of a call's events and of `modes`.
-- What `parse_path` returns has examples.
 - Tasks that share a table are simulated, with timeouts and without.
 - Nothing is left in the indexes once the locks have gone.
 - The costs below are measured, and not proved.

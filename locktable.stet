@@ -81,7 +81,16 @@ pub type LockTable { ages: Map<Id, Age>, ids: Map<Age, Id>, arbiter: Arbiter }
   }
 
 // Turns a path such as "src/lib/" into a resource. It drops empty names and ".", and refuses "..".
-pub fn parse_path(path: Str) -> Resource fails ClimbingPath { resources.parse_path(path) }
+pub fn parse_path(path: Str) -> Resource fails ClimbingPath {
+  spec parts = path.bytes.parts('/')
+
+  claim fails == parts.has("..")
+  claim if succeeds {
+    result.map(name => name.bytes) == parts.filter(part => part != "" and part != ".")
+  }
+
+  resources.parse_path(path)
+}
 
 pub fn LockTable.new() -> LockTable {
   claim every who: Id { result.status(who) is none }
