@@ -103,7 +103,8 @@ Calls
   `Refusal` says which, and it changes nothing.
 - `parse_path` gives just the names between the slashes, without the empty ones and `.`, and refuses
   just the paths that have `..` as a name.
-- Every call ends, and the package's own code never panics.
+- Every call ends, and no index, sum or assumption in the package's own code can fail. That it has no
+  call of `panic` either is checked by test/no_panic.sh.
 
 ## Where the proofs stop
 - The library `sorted` panics if one map reaches 2^48 entries, and memory can run out long before.
