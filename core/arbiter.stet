@@ -433,18 +433,9 @@ fn wake_along(edit wakeups: Wakeups, held: LockTree, queue: Queue, gone: Lock) {
 
   for depth in 0..gone.resource.size + 1 {
     invariant woke_only_the_cleared(old wakeups, wakeups, held, queue)
-    invariant every wanted: Lock {
-      if queue.has(wanted)
-          and wakeups.obstacle_of(wanted.owner) is some(obstacle)
-          and collide_at(wanted, gone, obstacle.resource)
-          and obstacle.resource.size < depth {
-        is_blocked_at(held, queue, wanted, obstacle.resource)
-      }
-    }
 
     freed = mode_at(depth, gone.resource, gone.access)
     for at, mode in Mode.all {
-      invariant woke_only_the_cleared(old wakeups, wakeups, held, queue)
       invariant every wanted: Lock {
         if queue.has(wanted)
             and wakeups.obstacle_of(wanted.owner) is some(obstacle)

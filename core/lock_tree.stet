@@ -125,12 +125,6 @@ pub fn LockTree.set_aside(edit self, rival: Rival, lock: Lock) {
   }
 
   for mode in Mode.all {
-    invariant every node: Resource, kind: Mode, who: Age {
-      @marks.count(node, kind, who) == (old @marks).count(node, kind, who)
-        and (who == rival.owner
-          or @marks.is_aside(node, kind, who) == (old @marks).is_aside(node, kind, who))
-    }
-
     @marks.set_aside(lock.resource[..rival.depth], mode, rival.owner)
   }
 }
@@ -248,7 +242,6 @@ fn mark_path(edit marks: Marks, owner: Age, resource: [Text], access: Access) {
   claim marks.sets_no_more_aside(old marks)
 
   for depth in 0..resource.size + 1 {
-    invariant marks.sets_no_more_aside(old marks)
     invariant every node: Resource, mode: Mode, who: Age {
       marks.count(node, mode, who)
         == (old marks).count(node, mode, who)
@@ -273,7 +266,6 @@ fn unmark_path(edit marks: Marks, owner: Age, resource: [Text], access: Access) 
   claim marks.sets_no_more_aside(old marks)
 
   for depth in 0..resource.size + 1 {
-    invariant marks.sets_no_more_aside(old marks)
     invariant every node: Resource, mode: Mode, who: Age {
       marks.count(node, mode, who)
         == (old marks).count(node, mode, who)
