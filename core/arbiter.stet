@@ -431,6 +431,7 @@ fn wake_along(edit wakeups: Wakeups, held: LockTree, queue: Queue, gone: Lock) {
     }
   }
 
+  if not wakeups.has_sleepers() { return }
   for depth in 0..gone.resource.size + 1 {
     invariant woke_only_the_cleared(old wakeups, wakeups, held, queue)
 

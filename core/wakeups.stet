@@ -37,6 +37,12 @@ pub fn Wakeups.sleep(edit self, waiter: Age, take obstacle: Obstacle) {
   @obstacles[waiter] = obstacle
 }
 
+pub fn Wakeups.has_sleepers(self) -> Bool {
+  claim result or every who: Age { @obstacle_of(who) is none }
+
+  not @obstacles.is_empty()
+}
+
 // Returns the oldest of those who sleep until they can have a mode on a resource.
 pub fn Wakeups.oldest_sleeper(self, resource: [Text], mode: Mode) -> Age? {
   claim if result is some(waiter) { @sleeps_on(waiter, resource, mode) }
