@@ -8,6 +8,11 @@
   queue would have to abort it, and gain nothing.
 - **Does a request that won't wait wound anyone?** Here it doesn't. With a timeout of zero or less,
   it is granted or times out at once, so nobody's abort could help it.
+- **Should a request time out while it waits only for the wounded?** Here it does, and loses its
+  place. So a caller that keeps retrying with a timeout shorter than an abort takes can starve, and
+  keep aborting the younger ones too. README.md says to wait longer each time. The table could
+  instead hold the place, or stop the clock, but then a timeout wouldn't limit the wait or its
+  effect on others.
 
 ## What must always hold
 1. Two transactions never hold conflicting locks, even when one holds an ancestor of the other's

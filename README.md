@@ -66,6 +66,10 @@ A transaction has one request at a time. The request is granted once no other tr
 conflicting lock and no older one is waiting for one. Until then it takes nothing, not even
 intention locks.
 
+If you ask again after a timeout, wait longer each time. A request that has timed out keeps no place
+in line, so with a timeout that is shorter than an abort takes, even the oldest transaction can wound
+the same others over and over, and never get its lock.
+
 ## What's proved
 These hold for any transactions, paths, times and order of calls. See laws.stet, and the claims in
 locktable.stet.

@@ -249,6 +249,20 @@ test "a wound outlasts the request that gave it" {
   expect locks.advance(start + 1s) == [:timed_out(1)] and locks.status(2) == :wounded
 }
 
+test "a request keeps no place once it has timed out, so its timeout has to outlast an abort" {
+  var locks = new_table(), now = start
+  for _ in 0..3 {
+    expect locks.request(2, ["a"], :shared, now) == [:granted(2)]
+    expect locks.request(1, ["a"], :exclusive, now, 1s) == [:must_abort(2)]
+    now += 2s
+    expect locks.restart(2, now) == [:timed_out(1)]
+  }
+
+  expect locks.request(2, ["a"], :shared, now) == [:granted(2)]
+  expect locks.request(1, ["a"], :exclusive, now, 3s) == [:must_abort(2)]
+  expect locks.restart(2, now + 2s) == [:granted(1)]
+}
+
 test "a clock that steps back, or a huge timeout, times nothing out early" {
   var locks = new_table()
   _ = locks.own(1, "a")

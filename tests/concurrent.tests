@@ -21,7 +21,7 @@ shared port Bank = Ledger {
 
 type Ledger {
   locks: LockTable = LockTable(),
-  timeout: Duration? = none,  // Every request has this one.
+  timeout: Duration? = none,  // Each first try has this one.
   unanswered: Set<Id> = Set(),
   answers: Map<Id, Event> = Map(),
   timeout_count: Int = 0,
@@ -50,8 +50,16 @@ fn Ledger.begin(edit self, id: Id) {
   @locks.begin(id, age: id) catch why { panic("{why}") }
 }
 
-fn Ledger.request(edit self, id: Id, resource: [Text], access: Access, now: MonotonicTime) {
-  events = @locks.request(id, resource, access, now, @timeout) catch why {
+fn Ledger.request(
+  edit self,
+  id: Id,
+  resource: [Text],
+  access: Access,
+  now: MonotonicTime,
+  patience: Int,
+) {
+  timeout = @timeout.map(first => first * patience)
+  events = @locks.request(id, resource, access, now, timeout) catch why {
     if why == :wounded { return }  // Its answer is already there.
     panic("{why}")
   }
@@ -85,12 +93,17 @@ fn Ledger.set_balance(edit self, account: Int, balance: Int) { @balances[account
 
 // Returns false if the transaction must abort. After a timeout it asks again, and relies on the
 // locks that it had. It never gives up, so a deadlock or a lost answer would hang.
+//
+// Each try waits twice as long as the last. With a timeout that stayed shorter than an abort takes,
+// those that it wounded could take their locks again before each try, and nobody would commit.
 fn acquire(id: Id, resource: [Text], access: Access) -> Bool {
+  var patience = 1
   loop {
     _ = Timer.sleep(1ms)
-    Bank.request(id, resource, access, Clock.monotonic())
+    Bank.request(id, resource, access, Clock.monotonic(), patience)
     answer = answered.wait_for_item(() => Bank.take_answer(id))
     if answer != :ok(:timed_out(id)) { return answer == :ok(:granted(id)) }
+    patience *= 2
   }
 }
 
