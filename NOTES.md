@@ -13,6 +13,9 @@
   keep aborting the younger ones too. README.md says to wait longer each time. The table could
   instead hold the place, or stop the clock, but then a timeout wouldn't limit the wait or its
   effect on others.
+- **How deep can a path be?** SPEC.md gives no limit, so there is none, but one lock on a path of
+  10,000 names takes 2 GB. The table could refuse a path past a depth that the caller sets. Or it
+  could keep a tree of names, which costs only the depth, but means proving its indexes again.
 
 ## What must always hold
 1. Two transactions never hold conflicting locks, even when one holds an ancestor of the other's

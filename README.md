@@ -67,8 +67,8 @@ conflicting lock and no older one is waiting for one. Until then it takes nothin
 intention locks.
 
 If you ask again after a timeout, wait longer each time. A request that has timed out keeps no place
-in line, so with a timeout that is shorter than an abort takes, even the oldest transaction can wound
-the same others over and over, and never get its lock.
+in line, so with a timeout that is shorter than an abort takes, even the oldest transaction can
+wound the same others over and over, and never get its lock.
 
 ## What's proved
 These hold for any transactions, paths, times and order of calls. See laws.stet, and the claims in
@@ -107,14 +107,14 @@ Calls
   `Refusal` says which, and it changes nothing.
 - `parse_path` gives just the names between the slashes, without the empty ones and `.`, and refuses
   just the paths that have `..` as a name.
-- Every call ends, and no index, sum or assumption in the package's own code can fail. That it has no
-  call of `panic` either is checked by test/no_panic.sh.
+- Every call ends, and no index, sum or assumption in the package's own code can fail. That it has
+  no call of `panic` either is checked by test/no_panic.sh.
 
 ## Where the proofs stop
 - The library `sorted` panics if one map reaches 2^48 entries, and memory can run out long before.
   The package's proofs rely on that library's claims, and don't cover its panics.
 - `stet add` still counts one call of `panic`, though none is written in this package. It also counts
-  three loops that may not terminate, but each is proved to end by the claims (`must terminate`).
+  four loops that may not terminate, but each is proved to end by the claims (`must terminate`).
 - Nothing makes a caller do its part. A wait only ends if the others release their locks, or if
   `advance` is called when `next_deadline` comes, and if the events are passed on.
 - No rule depends on a check at run time.
@@ -131,10 +131,13 @@ A conflict is found by looking along one path, however many locks there are, and
 wakes those who waited at a resource where it has cleared the way. With a million transactions or
 locks, three names deep, each takes 1 to 10 µs from start to finish, and up to 2 KB
 (bench/main.stet). Three things cost more:
-- A request that has to wait takes a step for each holder that it wounds. One that is already wounded
-  is met just once more at each resource, however many requests come before it aborts.
-- A lock's cost grows with the square of its path's depth.
-- A waiter sleeps at one resource on its path, and is only woken once nobody is in its way there
-  (that much is proved). So it's woken at most once for each resource on its path, unless older
-  requests keep coming that block it at different levels by turns. Then each turn wakes it: 4,000
-  readers of a table, behind 4,000 writers of a row and of the whole database by turns, took 8 s.
+- A request that has to wait takes a step for each holder that it wounds. One that is already
+  wounded is met just once more at each resource, however many requests come before it aborts.
+- A lock's time and memory grow with the square of its path's depth, and there is no limit. One lock
+  takes about 20 MB at 1,000 names, and 2 GB at 10,000. Limit the depth of paths that you don't
+  trust.
+- A waiter sleeps at one resource on its path, and it's proved that no release or withdrawn request
+  wakes it while anyone is in its way there. So it's woken at most once for each resource on its
+  path, unless older requests keep coming that block it at different levels by turns. Then each turn
+  wakes it: 4,000 readers of a table, behind 4,000 writers of a row and of the whole database by
+  turns, took about 10 s.
