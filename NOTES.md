@@ -1,23 +1,10 @@
 # Notes
 
 ## Open questions
-- **Is a younger transaction wounded for a request that is only queued?** SPEC.md says that
-  wound-wait "covers queued requests", and leaves the queues to the builder. Here they are ordered
-  by age, so a younger request waits behind an older one, and an older one goes ahead of a younger
-  one without wounding it. It is wounded only if it *holds* something in the way. A first-come
-  queue would have to abort it, and gain nothing.
-- **Does a request that won't wait wound anyone?** Here it doesn't. With a timeout of zero or less,
-  it is granted or times out at once, so nobody's abort could help it.
-- **Should a request time out while it waits only for the wounded?** Here it does, and loses its
-  place. So a caller that keeps retrying with a timeout shorter than an abort takes can starve, and
-  keep aborting the younger ones too. README.md says to wait longer each time. The table could
-  instead hold the place, or stop the clock, but then a timeout wouldn't limit the wait or its
-  effect on others.
-- **How deep can a path be?** SPEC.md gives no limit, so there is none, but one lock on a path of
-  10,000 names takes 2 GB. The table could refuse a path past a depth that the caller sets. Or it
-  could keep a tree of names, which costs only the depth, but means proving its indexes again.
+None.
 
 ## What must always hold
+These hold for single requests, for lists of locks, and for any mix of them.
 1. Two transactions never hold conflicting locks, even when one holds an ancestor of the other's
    resource.
 2. Nobody is stuck in a deadlock. I only wait for someone older, or for someone who was told to
@@ -27,8 +14,26 @@
 5. I keep a lock until I release it, even if I'm wounded or my upgrade times out.
 6. Each request that I don't withdraw gets exactly one answer: granted, timed out or must abort.
 7. I'm only told to abort if I hold something that an older transaction asked for.
+8. I get all of the locks that I asked for together, in one call, or none of them.
+9. While I wait, the table names at least one transaction in my way, leaves none out, and names
+   nobody else.
 
 ## Other rules
+- Queues go by age. An older request goes ahead of a younger one that is only queued, and doesn't
+  wound it.
+- A request with a timeout of zero or less wounds nobody.
+- A timeout runs even while only the wounded are in the way.
+- A path's depth has no limit, and nor has a list's length.
+- A list is one request, with the refusals and the events of a single one. Its order changes no
+  event, its own locks never block each other, and an empty one is granted at once.
+- A resource that a list names twice is asked for once, as exclusive if either says so.
+- A waiting list holds nothing new, and keeps its place for every lock in it, even a free one. It
+  wounds the younger holders in the way of any of them, once each.
+- A timeout, a wound or a withdrawal drops a whole list. Once it's granted, each of its locks is
+  released by itself.
+- The question of who is in the way gives a waiter's blocked locks in the order first named, each
+  with the holders and older waiters that conflict with it, once each, oldest first. It takes no
+  time, so an overdue request still counts until a call times it out.
 - A deadline has come when `now` is at or past it, and nothing is granted after that, even if the
   lock is freed in the same call.
 - Time is whatever each call says. If it steps back, nothing is undone, and nothing is refused.
@@ -43,4 +48,4 @@
   is granted, and keeps exclusive. There is no downgrade.
 - A lock that was asked for below another is a lock of its own, and outlasts the release of the one
   above.
-- Releasing a shared lock while its upgrade waits leaves the request waiting.
+- Releasing a lock while a request waits leaves the request as it is, even if it names that lock.
