@@ -3,7 +3,7 @@
 // A request is granted whole, with the intention locks on its ancestors, or not at all. So one that
 // waits holds nothing new, and there is nothing to undo if it's given up.
 
-import ./lock_tree { Lock, LockTree, collide_at, conflict, mode_at, mode_on }
+import ./lock_tree { Lock, LockTree, conflict, mode_at, mode_on, rules_out }
 import ./marks { Age, is_within }
 import ./queue { Queue }
 import ./resources { Resource }
@@ -56,11 +56,9 @@ pub type Arbiter {
 
   // Nor is a wakeup wasted: a waiter sleeps on while anyone is in its way at that resource.
   claim every pub method {
-    every wanted: Lock {
-      if @queue.has(wanted)
-          and @wakeups.is_awake(wanted.owner)
-          and (old @wakeups).obstacle_of(wanted.owner) is some(obstacle) {
-        not is_blocked_at(@held, @queue, wanted, obstacle.resource)
+    every who: Age {
+      if @wakeups.is_awake(who) and (old @wakeups).obstacle_of(who) is some(obstacle) {
+        not is_blocked_at(@held, @queue, who, obstacle.resource, obstacle.mode)
       }
     }
   }
@@ -231,20 +229,21 @@ pub fn Arbiter.release_all(edit self, owner: Age) {
   @withdraw(owner)
   @wounded.swap_remove(owner)
   owned = @held.remove_all(owner)
-  prove every wanted: Lock, node: Resource {
-    if is_blocked_at(@held, @queue, wanted, node) { is_blocked_at(old @held, @queue, wanted, node) }
+  prove every who: Age, node: Resource, mode: Mode {
+    if is_blocked_at(@held, @queue, who, node, mode) {
+      is_blocked_at(old @held, @queue, who, node, mode)
+    }
   }
 
   spec before = @wakeups
   for resource, access in owned {
     invariant woke_only_the_cleared(before, @wakeups, @held, @queue)
-    invariant every wanted: Lock, gone: Lock {
-      if @queue.has(wanted)
-          and @wakeups.obstacle_of(wanted.owner) is some(obstacle)
+    invariant every who: Age, gone: Lock {
+      if @wakeups.obstacle_of(who) is some(obstacle)
           and owned.get(gone.resource) == gone.access
           and not _rest.has(gone.resource)
-          and collide_at(wanted, gone, obstacle.resource) {
-        is_blocked_at(@held, @queue, wanted, obstacle.resource)
+          and rules_out(gone, obstacle.resource, obstacle.mode) {
+        is_blocked_at(@held, @queue, who, obstacle.resource, obstacle.mode)
       }
     }
 
@@ -423,11 +422,10 @@ fn find_obstacle(held: LockTree, queue: Queue, lock: Lock) -> Obstacle? {
 fn wake_along(edit wakeups: Wakeups, held: LockTree, queue: Queue, gone: Lock) {
   proved require sleepers_are_queued(wakeups, queue) and no_waiter_holds_up_an_older(held, queue)
   claim woke_only_the_cleared(old wakeups, wakeups, held, queue)
-  claim every wanted: Lock {
-    if queue.has(wanted)
-        and wakeups.obstacle_of(wanted.owner) is some(obstacle)
-        and collide_at(wanted, gone, obstacle.resource) {
-      is_blocked_at(held, queue, wanted, obstacle.resource)
+  claim every who: Age {
+    if wakeups.obstacle_of(who) is some(obstacle)
+        and rules_out(gone, obstacle.resource, obstacle.mode) {
+      is_blocked_at(held, queue, who, obstacle.resource, obstacle.mode)
     }
   }
 
@@ -437,13 +435,12 @@ fn wake_along(edit wakeups: Wakeups, held: LockTree, queue: Queue, gone: Lock) {
 
     freed = mode_at(depth, gone.resource, gone.access)
     for at, mode in Mode.all {
-      invariant every wanted: Lock {
-        if queue.has(wanted)
-            and wakeups.obstacle_of(wanted.owner) is some(obstacle)
-            and collide_at(wanted, gone, obstacle.resource)
+      invariant every who: Age {
+        if wakeups.obstacle_of(who) is some(obstacle)
+            and rules_out(gone, obstacle.resource, obstacle.mode)
             and (obstacle.resource.size < depth
               or (obstacle.resource.size == depth and Int(obstacle.mode) < at)) {
-          is_blocked_at(held, queue, wanted, obstacle.resource)
+          is_blocked_at(held, queue, who, obstacle.resource, obstacle.mode)
         }
       }
 
@@ -459,27 +456,24 @@ fn wake_along(edit wakeups: Wakeups, held: LockTree, queue: Queue, gone: Lock) {
 fn wake_at(edit wakeups: Wakeups, held: LockTree, queue: Queue, resource: [Text], mode: Mode) {
   proved require sleepers_are_queued(wakeups, queue) and no_waiter_holds_up_an_older(held, queue)
   claim woke_only_the_cleared(old wakeups, wakeups, held, queue)
-  claim every wanted: Lock {
-    if queue.has(wanted) and wakeups.sleeps_on(wanted.owner, resource, mode) {
-      is_blocked_at(held, queue, wanted, resource)
-    }
+  claim every who: Age {
+    if wakeups.sleeps_on(who, resource, mode) { is_blocked_at(held, queue, who, resource, mode) }
   }
 
   while wakeups.oldest_sleeper(resource, mode) is some(waiter) {
     decreases wakeups.asleep_count()
     invariant woke_only_the_cleared(old wakeups, wakeups, held, queue)
 
-    lock = queue.get(waiter) else never
-    if has_blocker_at(held, queue, lock, resource.size) { return }
+    if has_blocker_at(held, queue, waiter, resource, mode) { return }
     wakeups.wake(waiter)
   }
 }
 
-fn has_blocker_at(held: LockTree, queue: Queue, lock: Lock, depth: Size) -> Bool {
-  require depth <= lock.resource.size
-  claim result == is_blocked_at(held, queue, lock, lock.resource[..depth])
+fn has_blocker_at(held: LockTree, queue: Queue, asker: Age, node: [Text], mode: Mode) -> Bool {
+  claim result == is_blocked_at(held, queue, asker, node, mode)
 
-  queue.has_rival_ahead_at(lock, depth) or held.youngest_rival_at(lock, depth) is not none
+  queue.has_rival_ahead_at(asker, node, mode)
+    or held.youngest_rival_at(asker, node, mode) is not none
 }
 
 // A request only has to do this once. While it waits, no younger one can get a lock in its way.
@@ -539,13 +533,15 @@ fn grant_queued(edit held: LockTree, edit queue: Queue, lock: Lock, edit notices
     added(old notices, notices, notice) == Int(notice == :granted(lock.owner))
   }
 
-  claim every wanted: Lock, node: Resource {
-    if is_blocked_at(old held, old queue, wanted, node) { is_blocked_at(held, queue, wanted, node) }
+  claim every who: Age, node: Resource, mode: Mode {
+    if is_blocked_at(old held, old queue, who, node, mode) {
+      is_blocked_at(held, queue, who, node, mode)
+    }
   } by {
     prove every other: Lock {
-      if blocks(old held, old queue, other, wanted) {
-        blocks(held, queue, other, wanted)
-          or blocks(held, queue, Lock { ..other, access: :exclusive }, wanted)
+      if is_ahead_of(old held, old queue, other, who) {
+        is_ahead_of(held, queue, other, who)
+          or is_ahead_of(held, queue, Lock { ..other, access: :exclusive }, who)
       }
     }
   }
@@ -578,13 +574,18 @@ fn grant(edit held: LockTree, lock: Lock, edit notices: List<Notice>) {
 
 // A request waits for a conflicting lock that is held, or that an older transaction is waiting for.
 pub spec fn blocks(held: LockTree, queue: Queue, other: Lock, wanted: Lock) -> Bool {
-  conflict(wanted, other) and (held.has(other) or (queue.has(other) and other.owner < wanted.owner))
+  conflict(wanted, other) and is_ahead_of(held, queue, other, wanted.owner)
 }
 
-// Whether a lock that blocks a request collides with it on this node of its path.
-spec fn is_blocked_at(held: LockTree, queue: Queue, wanted: Lock, node: [Text]) -> Bool {
+// Whether a lock is another transaction's, which holds it, or is older and is waiting for it.
+spec fn is_ahead_of(held: LockTree, queue: Queue, other: Lock, who: Age) -> Bool {
+  other.owner != who and (held.has(other) or (queue.has(other) and other.owner < who))
+}
+
+// Whether a lock that is ahead of a transaction keeps it from having a mode on a node.
+spec fn is_blocked_at(held: LockTree, queue: Queue, who: Age, node: [Text], mode: Mode) -> Bool {
   any other: Lock {
-    blocks(held, queue, other, wanted) and collide_at(wanted, other, node)
+    is_ahead_of(held, queue, other, who) and rules_out(other, node, mode)
   }
 }
 
@@ -663,7 +664,7 @@ pub spec fn held_after(before: LockTree, who: Age, node: Resource, granted: Lock
 // Whether an obstacle is really in a request's way.
 spec fn stands(held: LockTree, queue: Queue, obstacle: Obstacle, wanted: Lock) -> Bool {
   mode_on(wanted.resource, wanted.access, obstacle.resource) == obstacle.mode
-    and is_blocked_at(held, queue, wanted, obstacle.resource)
+    and is_blocked_at(held, queue, wanted.owner, obstacle.resource, obstacle.mode)
 }
 
 // Whether each sleeper has a request that needs the mode that it sleeps on.
@@ -697,8 +698,7 @@ spec fn woke_only_the_cleared(
       or (after.is_awake(who)
         and after.obstacle_of(who) is none
         and before.obstacle_of(who) is some(obstacle)
-        and queue.get(who) is some(lock)
-        and not is_blocked_at(held, queue, lock, obstacle.resource))
+        and not is_blocked_at(held, queue, who, obstacle.resource, obstacle.mode))
   }
 }
 

@@ -164,7 +164,9 @@ pub fn LockTree.youngest_rival(
       }
     }
 
-    owner = @youngest_rival_at(lock, depth, older_than, skips_aside) else continue
+    node = lock.resource[..depth]
+    wanted = mode_at(depth, lock.resource, lock.access)
+    owner = @youngest_rival_at(lock.owner, node, wanted, older_than, skips_aside) else continue
     if youngest is some(best) and best.owner >= owner { continue }
     youngest = Rival { owner, depth }
   }
@@ -172,41 +174,39 @@ pub fn LockTree.youngest_rival(
   youngest
 }
 
-// The same, among those that it meets at this depth of its path.
+// The same, among those that keep a transaction from having a mode on one resource.
 pub fn LockTree.youngest_rival_at(
   self,
-  lock: Lock,
-  depth: Size,
+  asker: Age,
+  node: [Text],
+  wanted: Mode,
   older_than: Age? = none,
   skips_aside: Bool = false,
 ) -> Age? {
-  require depth <= lock.resource.size
   claim if result is some(owner) {
-    owner != lock.owner
-      and is_within(owner, older_than)
-      and @obstructs(owner, lock, lock.resource[..depth])
+    owner != asker and is_within(owner, older_than) and any other: Lock {
+      @has(other) and other.owner == owner and rules_out(other, node, wanted)
+    }
   }
 
   claim every other: Lock {
     if @has(other)
-        and conflict(lock, other)
+        and other.owner != asker
+        and rules_out(other, node, wanted)
         and is_within(other.owner, older_than)
-        and not (skips_aside and @has_set_aside(other.owner))
-        and min(lock.resource.size, other.resource.size) == depth {
+        and not (skips_aside and @has_set_aside(other.owner)) {
       result is some(owner) and other.owner <= owner
     }
   } by {
-    lock_has_marks(self, other, lock.resource[..depth])
+    lock_has_marks(self, other, node)
   }
 
-  node = lock.resource[..depth]
-  wanted = mode_at(depth, lock.resource, lock.access)
   var youngest: Age? = none
   for at, mode in Mode.all {
     invariant every who: Age, kind: Mode {
       if Int(kind) < at
           and not are_compatible(wanted, kind)
-          and who != lock.owner
+          and who != asker
           and is_within(who, older_than)
           and not (skips_aside and @marks.is_aside(node, kind, who))
           and @marks.count(node, kind, who) > 0 {
@@ -215,7 +215,7 @@ pub fn LockTree.youngest_rival_at(
     }
 
     if are_compatible(wanted, mode) { continue }
-    owner = @marks.youngest(node, mode, lock.owner, older_than, skips_aside) else continue
+    owner = @marks.youngest(node, mode, asker, older_than, skips_aside) else continue
     proof mark_has_lock(self, owner, node, mode)
     youngest = max(owner, youngest else owner)
   }
@@ -287,9 +287,12 @@ pub spec fn conflict(a: Lock, b: Lock) -> Bool {
 
 // Whether two locks take modes on a node that can't be held side by side.
 pub spec fn collide_at(a: Lock, b: Lock, node: [Text]) -> Bool {
-  mode_on(a.resource, a.access, node) is some(first)
-    and mode_on(b.resource, b.access, node) is some(second)
-    and not are_compatible(first, second)
+  mode_on(a.resource, a.access, node) is some(mode) and rules_out(b, node, mode)
+}
+
+// Whether a lock takes a mode on a node that can't be held beside the given one.
+pub spec fn rules_out(lock: Lock, node: [Text], mode: Mode) -> Bool {
+  mode_on(lock.resource, lock.access, node) is some(taken) and not are_compatible(mode, taken)
 }
 
 // The mode that a lock takes on a node, if that's on its path.

@@ -1,8 +1,9 @@
 // The requests that are waiting. A transaction has at most one, and they are in order of age.
 
 import sorted { SortedMap }
-import ./lock_tree { Lock, LockTree, Rival, collide_at, conflict }
+import ./lock_tree { Lock, LockTree, Rival, collide_at, conflict, rules_out }
 import ./marks { Age }
+import ./modes { Mode }
 
 data Request { lock: Lock, deadline: MonotonicTime? }
 
@@ -90,14 +91,13 @@ pub fn Queue.rival_ahead(self, lock: Lock) -> Rival? {
   @wanted.youngest_rival(lock, older_than: lock.owner)
 }
 
-// Whether an older request conflicts with this one, and meets it at this depth of its path.
-pub fn Queue.has_rival_ahead_at(self, lock: Lock, depth: Size) -> Bool {
-  require depth <= lock.resource.size
+// Whether an older request keeps a transaction from having a mode on a resource.
+pub fn Queue.has_rival_ahead_at(self, asker: Age, node: [Text], mode: Mode) -> Bool {
   claim result == any other: Lock {
-    @has(other) and other.owner < lock.owner and collide_at(lock, other, lock.resource[..depth])
+    @has(other) and other.owner < asker and rules_out(other, node, mode)
   }
 
-  @wanted.youngest_rival_at(lock, depth, older_than: lock.owner) is not none
+  @wanted.youngest_rival_at(asker, node, mode, older_than: asker) is not none
 }
 
 pub spec fn Queue.has(self, lock: Lock) -> Bool { @get(lock.owner) == lock }
