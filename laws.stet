@@ -43,20 +43,6 @@ pub proof fn a_wait_is_for_a_conflict(locks: LockTable, waiter: Id, other: Id) {
         locks.arbiter.held.has(Lock { owner, resource: theirs, access })
       }
     }
-
-    if locks.ages.get(waiter) is some(age) and locks.arbiter.queue.get(age) is some(wanted) {
-      prove every theirs: Resource {
-        if locks.held(other, theirs) is some(access)
-            and blocks(
-              locks.arbiter.held,
-              locks.arbiter.queue,
-              Lock { owner, resource: theirs, access },
-              wanted,
-            ) {
-          locks.waits_for(waiter, other)
-        }
-      }
-    }
   }
 }
 
@@ -117,8 +103,11 @@ pub spec fn is_chain_of_waits(locks: LockTable, chain: [Id]) -> Bool {
 
 // Whether a waiter's request conflicts with a lock that the other holds, or is ahead in line for.
 pub spec fn LockTable.waits_for(self, waiter: Id, other: Id) -> Bool {
-  @ages.get(waiter) is some(age) and @arbiter.queue.get(age) is some(wanted) and any lock: Lock {
-    @ages.get(other) == lock.owner and blocks(@arbiter.held, @arbiter.queue, lock, wanted)
+  any wanted: Lock, lock: Lock {
+    @ages.get(waiter) == wanted.owner
+      and @arbiter.queue.has(wanted)
+      and @ages.get(other) == lock.owner
+      and blocks(@arbiter.held, @arbiter.queue, lock, wanted)
   }
 }
 
@@ -130,11 +119,11 @@ pub spec fn LockTable.still_holds(self, before: LockTable, id: Id, resource: [Te
     or @held(id, resource) == :exclusive
 }
 
-// Whether a transaction was waiting for a lock before a call, and now holds it.
+// Whether a transaction was waiting before a call, and now holds all that it waited for.
 pub spec fn LockTable.has_what_it_wanted(self, before: LockTable, id: Id) -> Bool {
   @ages.get(id) is some(age)
-    and before.arbiter.queue.get(age) is some(lock)
-    and covers(@arbiter.held, lock)
+    and before.arbiter.queue.get(age) is some(request)
+    and covers(@arbiter.held, request)
 }
 
 // If a transaction was wounded before a call, it still is.
@@ -170,12 +159,10 @@ pub spec fn mentions(events: [Event], id: Id) -> Bool {
     or events.count_of(:must_abort(id)) > 0
 }
 
-// The lock that a transaction is waiting for, if it's on just this resource.
+// The lock that a transaction is waiting for on just this resource.
 pub spec fn LockTable.wanted(self, id: Id, resource: [Text]) -> Access? {
-  if @ages.get(id) is some(age)
-      and @arbiter.queue.get(age) is some(lock)
-      and lock.resource == resource {
-    lock.access
+  if @ages.get(id) is some(age) and @arbiter.queue.get(age) is some(request) {
+    request.get(resource)
   } else {
     none
   }
@@ -186,8 +173,8 @@ pub spec fn LockTable.deadline(self, id: Id) -> MonotonicTime? {
   if @ages.get(id) is some(age) { @arbiter.queue.deadline(age) } else { none }
 }
 
-// Whether a transaction holds just what it did before a call, with the lock that it was waiting for
-// if the call's events grant that.
+// Whether a transaction holds just what it did before a call, with any lock that it was waiting for
+// there if the call's events grant its request.
 pub spec fn LockTable.holds_as_told(
   self,
   before: LockTable,

@@ -16,6 +16,7 @@ import ./core/arbiter { Arbiter, Notice, blocks, covers, is_due }
 import ./core/lock_tree { Lock, mode_on }
 import ./core/marks
 import ./core/modes
+import ./core/requests { Request }
 import ./core/resources
 
 pub type Access = modes.Access
@@ -227,7 +228,8 @@ pub fn LockTable.request(
   if @status(id) == :waiting { fail :already_waiting }
   if @status(id) == :wounded { fail :wounded }
 
-  notices = @arbiter.request(Lock { owner, resource, access }, timeout.map(wait => now + wait), now)
+  request = Request.single(Lock { owner, resource, access })
+  notices = @arbiter.request(request, timeout.map(wait => now + wait), now)
   @to_events(notices)
 }
 

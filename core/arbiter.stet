@@ -1,11 +1,12 @@
 // The rules: who gets a lock, who waits and who must abort.
 //
-// A request is granted whole, with the intention locks on its ancestors, or not at all. So one that
-// waits holds nothing new, and there is nothing to undo if it's given up.
+// A request is granted whole, with all of its locks and their intention locks, or not at all. So
+// one that waits holds nothing new, and there is nothing to undo if it's given up.
 
 import ./lock_tree { Lock, LockTree, conflict, mode_at, mode_on, rules_out }
 import ./marks { Age, is_within }
 import ./queue { Queue }
+import ./requests { Request, held_after }
 import ./resources { Resource }
 import ./wakeups { Obstacle, Wakeups }
 import ./modes { Access, Mode, are_compatible }
@@ -40,10 +41,9 @@ pub type Arbiter {
   }
 
   // No wakeup is lost: a waiter only sleeps on something that is still in its way.
-  claim every wanted: Lock {
-    if @queue.has(wanted) and not @wakeups.is_awake(wanted.owner) {
-      @wakeups.obstacle_of(wanted.owner) is some(obstacle)
-        and stands(@held, @queue, obstacle, wanted)
+  claim every who: Age {
+    if @queue.get(who) is some(request) and not @wakeups.is_awake(who) {
+      @wakeups.obstacle_of(who) is some(obstacle) and stands(@held, @queue, obstacle, request)
     }
   }
 
@@ -76,11 +76,11 @@ pub fn Arbiter.new() -> Arbiter {
 // mustn't be waiting or wounded.
 pub fn Arbiter.request(
   edit self,
-  lock: Lock,
+  request: Request,
   deadline: MonotonicTime?,
   now: MonotonicTime,
 ) -> List<Notice> {
-  require @queue.get(lock.owner) is none and not @wounded.has(lock.owner)
+  require @queue.get(request.owner) is none and not @wounded.has(request.owner)
   claim @is_settled()
   claim every who: Age, node: Resource {
     @held.get(who, node) == held_after(
@@ -89,8 +89,8 @@ pub fn Arbiter.request(
       node,
       if result.count_of(:granted(who)) == 0 {
         none
-      } else if who == lock.owner {
-        lock
+      } else if who == request.owner {
+        request
       } else {
         (old @queue).get(who)
       },
@@ -101,52 +101,52 @@ pub fn Arbiter.request(
     if (old @wounded).has(who) {
       @wounded.has(who)
     } else if @wounded.has(who) {
-      is_younger_rival(old @held, who, lock) and @queue.has(lock)
+      holds_up_an_older(old @held, who, request) and @queue.get(request.owner) == request
     }
   }
 
-  claim every who: Age { who == lock.owner or @answers(old self, result, who, now) }
+  claim every who: Age { who == request.owner or @answers(old self, result, who, now) }
   claim every who: Age {
-    if who != lock.owner and result.count_of(:granted(who)) > 0 {
+    if who != request.owner and result.count_of(:granted(who)) > 0 {
       (old @queue).get(who) is some(wanted) and covers(@held, wanted)
     }
   }
 
-  claim result.count_of(:must_abort(lock.owner)) == 0 and not @wounded.has(lock.owner)
+  claim result.count_of(:must_abort(request.owner)) == 0 and not @wounded.has(request.owner)
   claim @has_taken(
-    lock,
+    request,
     deadline,
     now,
-    result.count_of(:granted(lock.owner)),
-    result.count_of(:timed_out(lock.owner)),
+    result.count_of(:granted(request.owner)),
+    result.count_of(:timed_out(request.owner)),
   )
 
   var notices = List<Notice>()
   @expire(now, edit notices)
-  @admit(lock, deadline, now, edit notices)
+  @admit(request, deadline, now, edit notices)
   prove every who: Age {
-    if @wounded.has(who) and not (old @wounded).has(who) { @is_blocked(lock) }
+    if @wounded.has(who) and not (old @wounded).has(who) { @must_wait(request) }
   }
 
   @grant_ready(edit notices)
   notices
 }
 
-// Grants a lock, or else queues the request and wounds the younger holders in its way.
+// Grants a request, or else queues it and wounds the younger holders in its way.
 fn Arbiter.admit(
   edit self,
-  lock: Lock,
+  request: Request,
   deadline: MonotonicTime?,
   now: MonotonicTime,
   edit notices: List<Notice>,
 ) {
-  require @queue.get(lock.owner) is none and not @wounded.has(lock.owner)
+  require @queue.get(request.owner) is none and not @wounded.has(request.owner)
   claim every who: Age, node: Resource {
     @held.get(who, node) == held_after(
       old @held,
       who,
       node,
-      if added(old notices, notices, :granted(who)) == 0 { none } else { lock },
+      if added(old notices, notices, :granted(who)) == 0 { none } else { request },
     )
   }
 
@@ -154,12 +154,12 @@ fn Arbiter.admit(
     if (old @wounded).has(who) {
       @wounded.has(who)
     } else if @wounded.has(who) {
-      is_younger_rival(old @held, who, lock) and @queue.has(lock)
+      holds_up_an_older(old @held, who, request) and @queue.get(request.owner) == request
     }
   }
 
   claim every who: Age {
-    who == lock.owner or @wounded.has(who) or @queue.treats_alike(old @queue, who)
+    who == request.owner or @wounded.has(who) or @queue.treats_alike(old @queue, who)
   }
 
   claim every who: Age {
@@ -168,33 +168,33 @@ fn Arbiter.admit(
   }
 
   claim every who: Age {
-    who == lock.owner
+    who == request.owner
       or (added(old notices, notices, :granted(who)) == 0
         and added(old notices, notices, :timed_out(who)) == 0)
   }
 
   claim @has_taken(
-    lock,
+    request,
     deadline,
     now,
-    added(old notices, notices, :granted(lock.owner)),
-    added(old notices, notices, :timed_out(lock.owner)),
+    added(old notices, notices, :granted(request.owner)),
+    added(old notices, notices, :timed_out(request.owner)),
   )
 
-  obstacle = find_obstacle(@held, @queue, lock) else {
-    grant(edit @held, lock, edit notices)
+  obstacle = find_obstacle(@held, @queue, request) else {
+    grant(edit @held, request, edit notices)
     return
   }
 
   // Nobody is wounded for a request that won't wait, since it couldn't gain by that.
   if deadline is some(time) and time <= now {
-    notices.push(:timed_out(lock.owner))
+    notices.push(:timed_out(request.owner))
     return
   }
 
-  @wound_younger_rivals(lock, edit notices)
-  @queue.put(lock, deadline)
-  @wakeups.sleep(lock.owner, obstacle)
+  @wound_for(request, edit notices)
+  @queue.put(request, deadline)
+  @wakeups.sleep(request.owner, obstacle)
 }
 
 pub fn Arbiter.release(edit self, owner: Age, resource: [Text]) {
@@ -268,10 +268,9 @@ pub fn Arbiter.withdraw(edit self, owner: Age) {
 
   claim @queue.size() == (old @queue).size() - Int((old @queue).get(owner) is not none)
 
-  lock = copy @queue.get(owner) else return
-  @queue.remove(owner)
+  request = @queue.remove(owner) else return
   @wakeups.forget(owner)
-  wake_along(edit @wakeups, @held, @queue, lock)
+  for lock in request.locks { wake_along(edit @wakeups, @held, @queue, lock) }
 }
 
 // Ends a call. Timeouts come first, so that nothing is granted after its deadline.
@@ -289,7 +288,7 @@ pub fn Arbiter.settle(edit self, now: MonotonicTime) -> List<Notice> {
   claim every who: Age { @answers(old self, result, who, now) }
   claim every who: Age {
     if result.count_of(:granted(who)) > 0 {
-      (old @queue).get(who) is some(lock) and covers(@held, lock)
+      (old @queue).get(who) is some(request) and covers(@held, request)
     }
   }
 
@@ -358,7 +357,7 @@ fn Arbiter.grant_ready(edit self, edit notices: List<Notice>) {
   }
 
   claim every who: Age {
-    if (old @queue).get(who) is some(lock) and @queue.get(who) is none { covers(@held, lock) }
+    if (old @queue).get(who) is some(request) and @queue.get(who) is none { covers(@held, request) }
   }
 
   // A grant never clears the way for another.
@@ -394,28 +393,34 @@ fn Arbiter.grant_ready(edit self, edit notices: List<Notice>) {
         == Int(notice is :granted(who) and has_left(old @queue, @queue, who))
     }
 
-    lock = copy @queue.get(waiter) else never
-    if find_obstacle(@held, @queue, lock) is some(obstacle) {
+    request = @queue.get(waiter) else never
+    if find_obstacle(@held, @queue, request) is some(obstacle) {
       @wakeups.sleep(waiter, obstacle)
     } else {
-      grant_queued(edit @held, edit @queue, lock, edit notices)
+      grant_queued(edit @held, edit @queue, waiter, edit notices)
     }
   }
 }
 
-// Returns a place on a request's path where someone is in its way.
-fn find_obstacle(held: LockTree, queue: Queue, lock: Lock) -> Obstacle? {
+// Returns a place on the path of one of a request's locks where someone is in its way.
+fn find_obstacle(held: LockTree, queue: Queue, request: Request) -> Obstacle? {
   claim if result is none {
-    every other: Lock { not blocks(held, queue, other, lock) }
+    every wanted: Lock, other: Lock {
+      not (request.has(wanted) and blocks(held, queue, other, wanted))
+    }
   }
 
-  claim if result is some(obstacle) { stands(held, queue, obstacle, lock) }
+  claim if result is some(obstacle) { stands(held, queue, obstacle, request) }
 
-  rival = try (queue.rival_ahead(lock) else held.youngest_rival(lock))
-  Obstacle {
-    resource: lock.resource[..rival.depth],
-    mode: mode_at(rival.depth, lock.resource, lock.access),
+  for lock in request.locks {
+    rival = (queue.rival_ahead(lock) else held.youngest_rival(lock)) else continue
+    return Obstacle {
+      resource: lock.resource[..rival.depth],
+      mode: mode_at(rival.depth, lock.resource, lock.access),
+    }
   }
+
+  none
 }
 
 // Wakes those whose obstacle has cleared, now that a lock or a request has gone.
@@ -476,11 +481,12 @@ fn has_blocker_at(held: LockTree, queue: Queue, asker: Age, node: [Text], mode: 
     or held.youngest_rival_at(asker, node, mode) is not none
 }
 
+// Wounds the younger holders in the way of any of a request's locks, and tells the youngest first.
 // A request only has to do this once. While it waits, no younger one can get a lock in its way.
-fn Arbiter.wound_younger_rivals(edit self, lock: Lock, edit notices: List<Notice>) {
+fn Arbiter.wound_for(edit self, request: Request, edit notices: List<Notice>) {
   claim every who: Age, node: Resource { @held.get(who, node) == (old @held).get(who, node) }
   claim every who: Age {
-    @wounded.has(who) == ((old @wounded).has(who) or is_younger_rival(@held, who, lock))
+    @wounded.has(who) == ((old @wounded).has(who) or holds_up_an_older(old @held, who, request))
   }
 
   claim every who: Age {
@@ -491,6 +497,28 @@ fn Arbiter.wound_younger_rivals(edit self, lock: Lock, edit notices: List<Notice
   claim every notice: Notice {
     added(old notices, notices, notice)
       == Int(notice is :must_abort(who) and @wounded.has(who) and not (old @wounded).has(who))
+  }
+
+  var victims = List<Age>()
+  for lock in request.locks { @wound_younger_rivals(lock, edit victims) }
+  victims.sort()
+  for victim in reverse victims { notices.push(:must_abort(victim)) }
+}
+
+fn Arbiter.wound_younger_rivals(edit self, lock: Lock, edit victims: List<Age>) {
+  claim every who: Age, node: Resource { @held.get(who, node) == (old @held).get(who, node) }
+  claim every who: Age {
+    @wounded.has(who) == ((old @wounded).has(who) or is_younger_rival(@held, who, lock))
+  }
+
+  claim every who: Age {
+    @queue.get(who) == if @wounded.has(who) { none } else { (old @queue).get(who) }
+  }
+
+  claim every who: Age { @wounded.has(who) or @queue.treats_alike(old @queue, who) }
+  claim every who: Age {
+    victims.count_of(who) - (old victims).count_of(who)
+      == Int(@wounded.has(who) and not (old @wounded).has(who))
   }
 
   var limit: Age? = none
@@ -514,23 +542,23 @@ fn Arbiter.wound_younger_rivals(edit self, lock: Lock, edit notices: List<Notice
     // It keeps its locks, but stops waiting, so that no cycle of waits can pass through it.
     @withdraw(rival.owner)
     @wounded.add(rival.owner)
-    notices.push(:must_abort(rival.owner))
+    victims.push(rival.owner)
   }
 }
 
-// Whoever a request kept asleep is just as blocked by its lock, so this wakes nobody.
-fn grant_queued(edit held: LockTree, edit queue: Queue, lock: Lock, edit notices: List<Notice>) {
-  proved require queue.has(lock)
+// Whoever a request kept asleep is just as blocked by its locks, so this wakes nobody.
+fn grant_queued(edit held: LockTree, edit queue: Queue, owner: Age, edit notices: List<Notice>) {
+  proved require queue.get(owner) is not none
   claim every who: Age, node: Resource {
     held.get(who, node)
-      == held_after(old held, who, node, if who == lock.owner { lock } else { none })
+      == held_after(old held, who, node, if who == owner { (old queue).get(owner) } else { none })
   }
 
   claim held.sets_no_more_aside(old held)
-  claim queue.get(lock.owner) is none
-  claim every who: Age { who == lock.owner or queue.treats_alike(old queue, who) }
+  claim queue.get(owner) is none
+  claim every who: Age { who == owner or queue.treats_alike(old queue, who) }
   claim every notice: Notice {
-    added(old notices, notices, notice) == Int(notice == :granted(lock.owner))
+    added(old notices, notices, notice) == Int(notice == :granted(owner))
   }
 
   claim every who: Age, node: Resource, mode: Mode {
@@ -546,28 +574,21 @@ fn grant_queued(edit held: LockTree, edit queue: Queue, lock: Lock, edit notices
     }
   }
 
-  queue.remove(lock.owner)
-  grant(edit held, lock, edit notices)
+  request = queue.remove(owner) else never
+  grant(edit held, request, edit notices)
 }
 
-fn grant(edit held: LockTree, lock: Lock, edit notices: List<Notice>) {
+fn grant(edit held: LockTree, request: Request, edit notices: List<Notice>) {
   claim every who: Age, node: Resource {
     held.get(who, node)
-      == if who == lock.owner
-          and node == lock.resource
-          and (old held).get(who, node) != :exclusive {
-            some(lock.access)
-          } else {
-            (old held).get(who, node)
-          }
+      == held_after(old held, who, node, if who == request.owner { request } else { none })
   }
 
   claim held.sets_no_more_aside(old held)
-  claim notices == old notices + [:granted(lock.owner)]
+  claim notices == old notices + [:granted(request.owner)]
 
-  // Asking for less than one has doesn't give anything up.
-  if held.get(lock.owner, lock.resource) != :exclusive { held.put(lock) }
-  notices.push(:granted(lock.owner))
+  request.add_to(edit held)
+  notices.push(:granted(request.owner))
 }
 
 // The claims are written in these terms.
@@ -595,6 +616,11 @@ pub spec fn is_younger_rival(held: LockTree, who: Age, lock: Lock) -> Bool {
   }
 }
 
+// Whether a transaction is younger than a request's owner, and holds something in its way.
+pub spec fn holds_up_an_older(held: LockTree, who: Age, request: Request) -> Bool {
+  any lock: Lock { request.has(lock) and is_younger_rival(held, who, lock) }
+}
+
 // Whether a call's notices tell a transaction, once, just what became of it.
 pub spec fn Arbiter.answers(
   self,
@@ -614,22 +640,22 @@ pub spec fn Arbiter.answers(
 // Whether a new request was rightly answered once, or else waits until a deadline that hasn't come.
 pub spec fn Arbiter.has_taken(
   self,
-  lock: Lock,
+  request: Request,
   deadline: MonotonicTime?,
   now: MonotonicTime,
   grants: Int,
   timeouts: Int,
 ) -> Bool {
-  if @queue.get(lock.owner) is not none {
+  if @queue.get(request.owner) is not none {
     grants == 0
       and timeouts == 0
-      and @queue.has(lock)
-      and @queue.deadline(lock.owner) == deadline
+      and @queue.get(request.owner) == request
+      and @queue.deadline(request.owner) == deadline
       and not is_due(deadline, now)
   } else if timeouts == 0 {
-    grants == 1 and covers(@held, lock)
+    grants == 1 and covers(@held, request)
   } else {
-    grants == 0 and timeouts == 1 and is_due(deadline, now) and @is_blocked(lock)
+    grants == 0 and timeouts == 1 and is_due(deadline, now) and @must_wait(request)
   }
 }
 
@@ -646,33 +672,33 @@ pub spec fn is_due(deadline: MonotonicTime?, now: MonotonicTime) -> Bool {
   deadline is some(time) and time <= now
 }
 
-// Whether a lock's owner holds it, or a stronger one on the same resource.
-pub spec fn covers(held: LockTree, lock: Lock) -> Bool {
-  held.has(lock) or held.get(lock.owner, lock.resource) == :exclusive
-}
-
-// What a transaction holds on a node once it has been granted a lock, or none.
-pub spec fn held_after(before: LockTree, who: Age, node: Resource, granted: Lock?) -> Access? {
-  had = before.get(who, node)
-  if granted is some(lock) and lock.resource == node and had != :exclusive {
-    lock.access
-  } else {
-    had
+// Whether a request's owner holds each of its locks, or a stronger one on the same resource.
+pub spec fn covers(held: LockTree, request: Request) -> Bool {
+  every node: Resource {
+    if request.get(node) is some(access) {
+      held.get(request.owner, node) == access or held.get(request.owner, node) == :exclusive
+    }
   }
 }
 
 // Whether an obstacle is really in a request's way.
-spec fn stands(held: LockTree, queue: Queue, obstacle: Obstacle, wanted: Lock) -> Bool {
-  mode_on(wanted.resource, wanted.access, obstacle.resource) == obstacle.mode
-    and is_blocked_at(held, queue, wanted.owner, obstacle.resource, obstacle.mode)
+spec fn stands(held: LockTree, queue: Queue, obstacle: Obstacle, request: Request) -> Bool {
+  needs(request, obstacle)
+    and is_blocked_at(held, queue, request.owner, obstacle.resource, obstacle.mode)
+}
+
+// Whether one of a request's locks takes an obstacle's mode on its resource.
+spec fn needs(request: Request, obstacle: Obstacle) -> Bool {
+  any lock: Lock {
+    request.has(lock) and mode_on(lock.resource, lock.access, obstacle.resource) == obstacle.mode
+  }
 }
 
 // Whether each sleeper has a request that needs the mode that it sleeps on.
 spec fn sleepers_are_queued(wakeups: Wakeups, queue: Queue) -> Bool {
   every who: Age {
     if wakeups.obstacle_of(who) is some(obstacle) {
-      queue.get(who) is some(lock)
-        and mode_on(lock.resource, lock.access, obstacle.resource) == obstacle.mode
+      queue.get(who) is some(request) and needs(request, obstacle)
     }
   }
 }
@@ -706,9 +732,13 @@ pub spec fn Arbiter.is_blocked(self, wanted: Lock) -> Bool {
   any other: Lock { blocks(@held, @queue, other, wanted) }
 }
 
+pub spec fn Arbiter.must_wait(self, request: Request) -> Bool {
+  any wanted: Lock { request.has(wanted) and @is_blocked(wanted) }
+}
+
 // Nobody waits unless something is in the way.
 pub spec fn Arbiter.is_settled(self) -> Bool {
-  every wanted: Lock {
-    if @queue.has(wanted) { @is_blocked(wanted) }
+  every who: Age {
+    if @queue.get(who) is some(request) { @must_wait(request) }
   }
 }

@@ -3,7 +3,7 @@ import random
 const now = MonotonicTime.distant_past()
 
 fn Arbiter.ask(edit self, owner: Age, resource: [Text], access: Access) {
-  _ = @request(Lock { owner, resource, access }, none, now)
+  _ = @request(Request.single(Lock { owner, resource, access }), none, now)
 }
 
 // Ends a transaction, and returns how many waiters that woke.
@@ -71,7 +71,7 @@ test "nothing is kept once every lock has been released" (seed: u64) {
     if arbiter.queue.get(lock.owner) is not none or arbiter.wounded.has(lock.owner) {
       _ = arbiter.leave(lock.owner)
     } else {
-      _ = arbiter.request(lock, now + 1s, now)
+      _ = arbiter.request(Request.single(lock), now + 1s, now)
     }
   }
 

@@ -4,24 +4,25 @@ import sorted { SortedMap }
 import ./lock_tree { Lock, LockTree, Rival, collide_at, conflict, rules_out }
 import ./marks { Age }
 import ./modes { Mode }
+import ./requests { Request }
 
-data Request { lock: Lock, deadline: MonotonicTime? }
+data Entry { request: Request, deadline: MonotonicTime? }
 
 pub type Queue {
-  requests: Map<Age, Request>,
+  requests: Map<Age, Entry>,
   wanted: LockTree,
   by_deadline: SortedMap<(MonotonicTime, Age), ()>,
 }
-  claim every owner, request in @requests { request.lock.owner == owner }
+  claim every owner, entry in @requests { entry.request.owner == owner }
   claim every lock: Lock {
-    @wanted.has(lock) == (@requests.get(lock.owner) is some(request) and request.lock == lock)
+    @wanted.has(lock) == (@requests.get(lock.owner) is some(entry) and entry.request.has(lock))
   }
   claim @by_deadline.is_valid()
-  claim every owner, request in @requests {
-    if request.deadline is some(time) { @by_deadline.has((time, owner)) }
+  claim every owner, entry in @requests {
+    if entry.deadline is some(time) { @by_deadline.has((time, owner)) }
   }
-  claim every entry in @by_deadline.entries() {
-    @requests.get(entry.key.1) is some(request) and request.deadline == entry.key.0
+  claim every due in @by_deadline.entries() {
+    @requests.get(due.key.1) is some(entry) and entry.deadline == due.key.0
   }
 
 pub fn Queue.new() -> Queue {
@@ -30,38 +31,40 @@ pub fn Queue.new() -> Queue {
   Queue { requests: Map(), wanted: LockTree(), by_deadline: SortedMap.new() }
 }
 
-// Returns the lock that a transaction is waiting for.
-pub fn Queue.get(self, owner: Age) -> read Lock? {
-  claim if result is some(lock) { lock.owner == owner }
+// Returns what a transaction is waiting for.
+pub fn Queue.get(self, owner: Age) -> read Request? {
+  claim if result is some(request) { request.owner == owner }
 
-  (try @requests.get(owner)).lock
+  (try @requests.get(owner)).request
 }
 
 // Adds a request, in place of any that its owner has.
-pub fn Queue.put(edit self, take lock: Lock, deadline: MonotonicTime?) {
-  claim @get(old lock.owner) == old lock and @deadline(old lock.owner) == deadline
+pub fn Queue.put(edit self, request: Request, deadline: MonotonicTime?) {
+  claim @get(request.owner) == request and @deadline(request.owner) == deadline
   claim every who: Age {
-    who == old lock.owner
+    who == request.owner
       or (@get(who) == (old self).get(who) and @deadline(who) == (old self).deadline(who))
   }
 
-  @remove(lock.owner)
-  @wanted.put(lock)
-  if deadline is some(time) { _ = @by_deadline.put((time, lock.owner), ()) }
-  @requests[lock.owner] = Request { lock, deadline }
+  @remove(request.owner)
+  request.add_to(edit @wanted)
+  if deadline is some(time) { _ = @by_deadline.put((time, request.owner), ()) }
+  @requests[request.owner] = Entry { request, deadline }
 }
 
-pub fn Queue.remove(edit self, owner: Age) {
-  claim @get(owner) is none
+// Removes and returns a transaction's request, if it has one.
+pub fn Queue.remove(edit self, owner: Age) -> ignorable Request? {
+  claim result == (old self).get(owner) and @get(owner) is none
   claim @size() == (old self).size() - Int((old self).get(owner) is not none)
   claim every who: Age {
     who == owner
       or (@get(who) == (old self).get(who) and @deadline(who) == (old self).deadline(who))
   }
 
-  request = @requests.swap_remove(owner) else return
+  entry = try @requests.swap_remove(owner)
   @wanted.remove_all(owner)
-  if request.deadline is some(time) { _ = @by_deadline.remove((time, owner)) }
+  if entry.deadline is some(time) { _ = @by_deadline.remove((time, owner)) }
+  entry.request
 }
 
 // Returns the earliest deadline, and whose it is.
@@ -78,10 +81,11 @@ pub fn Queue.first_due(self) -> (MonotonicTime, Age)? {
 // for a lock that conflicts with it.
 pub fn Queue.rival_ahead(self, lock: Lock) -> Rival? {
   claim if result is some(rival) {
-    rival.depth <= lock.resource.size
-      and rival.owner < lock.owner
-      and @get(rival.owner) is some(other)
-      and collide_at(lock, other, lock.resource[..rival.depth])
+    rival.depth <= lock.resource.size and rival.owner < lock.owner and any other: Lock {
+      @has(other)
+        and other.owner == rival.owner
+        and collide_at(lock, other, lock.resource[..rival.depth])
+    }
   }
 
   claim every other: Lock {
@@ -100,12 +104,14 @@ pub fn Queue.has_rival_ahead_at(self, asker: Age, node: [Text], mode: Mode) -> B
   @wanted.youngest_rival_at(asker, node, mode, older_than: asker) is not none
 }
 
-pub spec fn Queue.has(self, lock: Lock) -> Bool { @get(lock.owner) == lock }
+pub spec fn Queue.has(self, lock: Lock) -> Bool {
+  @get(lock.owner) is some(request) and request.has(lock)
+}
 
 pub spec fn Queue.size(self) -> Int { @requests.size }
 
 pub spec fn Queue.deadline(self, owner: Age) -> MonotonicTime? {
-  if @requests.get(owner) is some(request) { request.deadline } else { none }
+  if @requests.get(owner) is some(entry) { entry.deadline } else { none }
 }
 
 pub spec fn Queue.treats_alike(self, other: Queue, owner: Age) -> Bool {

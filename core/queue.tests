@@ -3,7 +3,7 @@ fn writer(owner: Age, name: Str) -> Lock { Lock { owner, resource: [name], acces
 test "a request is behind the older ones that it conflicts with, whenever they came" {
   var queue = Queue()
   for (owner, name) in [(9, "a"), (3, "a"), (4, "b"), (1, "a")] {
-    queue.put(writer(owner, name), none)
+    queue.put(Request.single(writer(owner, name)), none)
   }
 
   expect queue.rival_ahead(writer(5, "a"))?.owner == 3
@@ -16,11 +16,11 @@ test "a request is behind the older ones that it conflicts with, whenever they c
 test "a deadline goes with its request" {
   start = MonotonicTime.distant_past()
   var queue = Queue()
-  queue.put(writer(1, "a"), start + 2s)
-  queue.put(writer(2, "a"), start + 1s)
+  queue.put(Request.single(writer(1, "a")), start + 2s)
+  queue.put(Request.single(writer(2, "a")), start + 1s)
   expect queue.first_due() == (start + 1s, 2)
   queue.remove(2)
   expect queue.first_due() == (start + 2s, 1)
-  queue.put(writer(1, "a"), none)
+  queue.put(Request.single(writer(1, "a")), none)
   expect queue.first_due() is none
 }

@@ -1,0 +1,53 @@
+// The locks that a transaction asks for together.
+
+import ./lock_tree { Lock, LockTree }
+import ./marks { Age }
+import ./modes { Access }
+import ./resources { Resource }
+
+pub type Request { pub readonly owner: Age, pub readonly locks: List<Lock> }
+  claim every lock in @locks { @has(lock) }
+
+pub fn Request.single(take lock: Lock) -> Request {
+  claim result.locks == [old lock]
+  claim every other: Lock { result.has(other) == (other == old lock) }
+
+  Request { owner: lock.owner, locks: [lock] }
+}
+
+// Adds all of its locks to a tree.
+pub fn Request.add_to(self, edit tree: LockTree) {
+  claim every who: Age, node: Resource {
+    tree.get(who, node) == held_after(old tree, who, node, if who == @owner { self } else { none })
+  }
+
+  claim tree.sets_no_more_aside(old tree)
+
+  for lock in @locks {
+    // Asking for less than one has doesn't give anything up.
+    if tree.get(@owner, lock.resource) != :exclusive { tree.put(lock) }
+  }
+}
+
+// The claims are written in these terms.
+
+// The lock that is asked for on just this resource.
+pub spec fn Request.get(self, resource: [Text]) -> Access? { access_in(@locks, resource) }
+
+pub spec fn Request.has(self, lock: Lock) -> Bool {
+  lock.owner == @owner and @get(lock.resource) == lock.access
+}
+
+// What a transaction holds on a node once it has been granted a request, or none.
+pub spec fn held_after(before: LockTree, who: Age, node: Resource, granted: Request?) -> Access? {
+  had = before.get(who, node)
+  if granted is some(request) and request.get(node) is some(access) and had != :exclusive {
+    access
+  } else {
+    had
+  }
+}
+
+spec fn access_in(locks: [Lock], resource: [Text]) -> Access? {
+  locks.first_where(lock => lock.resource == resource)?.access
+}
