@@ -16,12 +16,13 @@ import ./core/arbiter { Arbiter, Notice, blocks, covers, is_due }
 import ./core/lock_tree { Lock, mode_on }
 import ./core/marks
 import ./core/modes
-import ./core/requests { Request }
+import ./core/requests { Request, asked }
 import ./core/resources
 
 pub type Access = modes.Access
 pub type Mode = modes.Mode
 pub type Resource = resources.Resource
+pub type Need = requests.Need
 pub type ClimbingPath = resources.ClimbingPath
 
 // The caller's own number for a transaction.
@@ -207,9 +208,11 @@ pub fn LockTable.request(
 
   claim if succeeds and @status(id) != :running {
     @status(id) == :waiting
-      and @wanted(id, resource) == access
       and @deadline(id) == deadline
       and not is_due(deadline, now)
+      and every node: Resource {
+        @wanted(id, node) == if node == resource { access } else { none }
+      }
   }
 
   // It only times out at once if it won't wait, and something is in its way.
@@ -224,11 +227,114 @@ pub fn LockTable.request(
     }
   }
 
-  owner = @age_of(id)
-  if @status(id) == :waiting { fail :already_waiting }
-  if @status(id) == :wounded { fail :wounded }
+  request = Request.single(Lock { owner: @age_of_running(id), resource, access })
+  notices = @arbiter.request(request, timeout.map(wait => now + wait), now)
+  @to_events(notices)
+}
 
-  request = Request.single(Lock { owner, resource, access })
+// Asks for several locks in one request, which gets one answer, as `request` does. It takes none of
+// them until it can have them all, and meanwhile keeps its place for each, even one that is free.
+// A resource that is named twice is asked for once, as exclusive if either says so.
+pub fn LockTable.request_all(
+  edit self,
+  id: Id,
+  needs: [Need],
+  now: MonotonicTime,
+  timeout: Duration? = none,
+) -> List<Event> fails Refusal {
+  claim fails == ((old self).status(id) != :running)
+  claim if (old self).status(id) is none { fails :unknown_transaction }
+  claim if (old self).status(id) == :waiting { fails :already_waiting }
+  claim if (old self).status(id) == :wounded { fails :wounded }
+  claim if fails { identical(self, old self) }
+  claim every who: Id, node: Resource { @still_holds(old self, who, node) }
+
+  claim if succeeds {
+    every who: Id {
+      if result.has(:granted(who)) {
+        if who == id {
+          every need in needs {
+            @held(id, need.resource) == need.access or @held(id, need.resource) == :exclusive
+          }
+        } else {
+          @has_what_it_wanted(old self, who)
+        }
+      }
+    }
+  }
+
+  claim if succeeds {
+    every who: Id {
+      result.has(:must_abort(who))
+        == (@status(who) == :wounded and (old self).status(who) != :wounded)
+    }
+  }
+
+  // Only a younger transaction that holds something in the way is wounded.
+  claim every who: Id {
+    if @status(who) == :wounded and (old self).status(who) != :wounded {
+      @ages[who] > @ages[id] and any mine: Resource, theirs: Resource {
+        asked(needs, mine) is some(access)
+          and excludes((old self).held(who, theirs), access)
+          and (theirs.is_prefix_of(mine) or mine.is_prefix_of(theirs))
+      }
+    }
+  }
+
+  claim if succeeds {
+    every who: Id { who == id or @answers(old self, result, who, now) }
+  }
+
+  claim if succeeds {
+    every who: Id, node: Resource { who == id or @holds_as_told(old self, result, who, node) }
+  }
+
+  claim if succeeds {
+    every who: Id { @passed_nobody(result, who) }
+  }
+
+  // It gains all of the locks that it asked for if that is reported as granted, and else none.
+  claim if succeeds {
+    every node: Resource {
+      @held(id, node)
+        == if result.has(:granted(id)) and asked(needs, node) is some(access) {
+          stronger((old self).held(id, node), access)
+        } else {
+          (old self).held(id, node)
+        }
+    }
+  }
+
+  // The request is answered once, or else all of it waits, until a deadline that hasn't come.
+  spec deadline = timeout.map(wait => now + wait)
+
+  claim if succeeds {
+    result.count_of(:granted(id)) + result.count_of(:timed_out(id)) == Int(@status(id) == :running)
+      and not result.has(:must_abort(id))
+  }
+
+  claim if succeeds and @status(id) != :running {
+    @status(id) == :waiting
+      and @deadline(id) == deadline
+      and not is_due(deadline, now)
+      and every node: Resource { @wanted(id, node) == asked(needs, node) }
+  }
+
+  // It only times out at once if it won't wait, and something is in the way of one of its locks.
+  claim if succeeds and result.has(:timed_out(id)) {
+    is_due(deadline, now) and any node: Resource {
+      asked(needs, node) is some(access) and @is_blocked(id, node, access)
+    }
+  }
+
+  // Nobody is wounded unless it does wait.
+  claim if succeeds {
+    every who: Id {
+      if result.has(:must_abort(who)) { @status(id) == :waiting }
+    }
+  }
+
+  request = Request(@age_of_running(id), needs)
   notices = @arbiter.request(request, timeout.map(wait => now + wait), now)
   @to_events(notices)
 }
@@ -476,6 +582,14 @@ pub fn LockTable.modes(self, id: Id, resource: [Text]) -> List<Mode> {
 
 fn LockTable.age_of(self, id: Id) -> Age fails Refusal {
   @ages.get(id) else fail :unknown_transaction
+}
+
+// Only a transaction that is running can make a request.
+fn LockTable.age_of_running(self, id: Id) -> Age fails Refusal {
+  owner = @age_of(id)
+  if @status(id) == :waiting { fail :already_waiting }
+  if @status(id) == :wounded { fail :wounded }
+  owner
 }
 
 // Names each notice's transaction by its id, and not by its age.

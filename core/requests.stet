@@ -5,8 +5,24 @@ import ./marks { Age }
 import ./modes { Access }
 import ./resources { Resource }
 
+// One of the locks in a list.
+pub data Need { resource: Resource, access: Access }
+
+// Its locks are in the order first named, with one for each resource.
 pub type Request { pub readonly owner: Age, pub readonly locks: List<Lock> }
   claim every lock in @locks { @has(lock) }
+
+pub fn Request.new(owner: Age, needs: [Need]) -> Request {
+  claim result.owner == owner
+  claim every node: Resource { result.get(node) == asked(needs, node) }
+
+  var merged = Map<Resource, Access>()
+  for need in needs {
+    if merged.get(need.resource) != :exclusive { merged[need.resource] = need.access }
+  }
+
+  Request { owner, locks: merged.map((resource, access) => Lock { owner, resource, access }) }
+}
 
 pub fn Request.single(take lock: Lock) -> Request {
   claim result.locks == [old lock]
@@ -30,6 +46,12 @@ pub fn Request.add_to(self, edit tree: LockTree) {
 }
 
 // The claims are written in these terms.
+
+// What a list asks for on just this resource, which is exclusive if any of its mentions says so.
+pub spec fn asked(needs: [Need], resource: Resource) -> Access? {
+  if needs.has(Need { resource, access: :exclusive }) { return :exclusive }
+  if needs.has(Need { resource, access: :shared }) { :shared } else { none }
+}
 
 // The lock that is asked for on just this resource.
 pub spec fn Request.get(self, resource: [Text]) -> Access? { access_in(@locks, resource) }

@@ -1,7 +1,7 @@
 // Runs made-up histories of calls through the table and the model. Each call has to give the same
 // answer in both, and has to keep the rules in NOTES.md.
 
-import locktable { Access, Event, LockTable, Refusal }
+import locktable { Access, Event, LockTable, Need, Refusal }
 import random
 import ./model { Lock, Model, clash }
 
@@ -23,6 +23,7 @@ type Seconds = Int where -1 <= it <= 4
 type Step =
   | begin(Id, i8)
   | request(Id, Place, Access, Seconds?)
+  | request_all(Id, List<(Place, Access)>, Seconds?)
   | cancel(Id)
   | release(Id, Place)
   | restart(Id)
@@ -53,6 +54,10 @@ fn call_table(edit locks: LockTable, step: Step, now: MonotonicTime) -> List<Eve
     }
     :request(id, place, access, wait) =>
       locks.request(id, paths[place], access, now, wait.map(n => n * 1s))
+    :request_all(id, list, wait) => {
+      needs = list.map(((place, access)) => Need { resource: paths[place], access })
+      locks.request_all(id, needs, now, wait.map(n => n * 1s))
+    }
     :cancel(id) => locks.cancel(id, now)
     :release(id, place) => locks.release(id, paths[place], now)
     :restart(id) => locks.restart(id, now)
@@ -69,7 +74,11 @@ fn call_model(edit model: Model, step: Step, now: MonotonicTime) -> List<Event> 
       []
     }
     :request(id, place, access, wait) =>
-      model.request(id, Lock { path: paths[place], access }, now, wait.map(n => n * 1s))
+      model.request(id, [Lock { path: paths[place], access }], now, wait.map(n => n * 1s))
+    :request_all(id, list, wait) => {
+      wanted = list.map(((place, access)) => Lock { path: paths[place], access })
+      model.request(id, wanted, now, wait.map(n => n * 1s))
+    }
     :cancel(id) => model.cancel(id, now)
     :release(id, place) => model.release(id, paths[place], now)
     :restart(id) => model.restart(id, now)
@@ -121,11 +130,21 @@ fn expect_no_deadlock(take locks: LockTable) {
   for id in 0..6 { expect locks.status(id) is none }
 }
 
+fn random_access(edit rng: random.Rng) -> Access {
+  if rng.below(3) == 0 { :exclusive } else { :shared }
+}
+
+fn random_list(edit rng: random.Rng) -> Step {
+  list = List.filled_by(rng.below(5), _ => (Place(rng.below(7)), random_access(edit rng)))
+  wait: Seconds? = if rng.below(2) == 0 { none } else { Seconds(rng.below(6) - 1) }
+  :request_all(Id(rng.below(6)), list, wait)
+}
+
 fn random_step(edit rng: random.Rng) -> Step {
   id = Id(rng.below(6))
   place = Place(rng.below(7))
   seconds = Seconds(rng.below(6) - 1)
-  access = if rng.below(3) == 0 { Access.exclusive } else { Access.shared }
+  access = random_access(edit rng)
   match rng.below(20) {
     0..=4 => :request(id, place, access, none)
     5..=9 => :request(id, place, access, seconds)
@@ -148,4 +167,12 @@ test "long, busy histories agree with the model" {
   set_time_limit(120s)
   var world = new_world(), rng = random.new(each(1, 2, 3, 4))
   for _ in 0..5000 { world.take_step(random_step(edit rng)) }
+}
+
+test "long histories that mix lists with single requests agree with the model" {
+  set_time_limit(120s)
+  var world = new_world(), rng = random.new(each(1, 2, 3, 4))
+  for _ in 0..5000 {
+    world.take_step(if rng.below(3) == 0 { random_list(edit rng) } else { random_step(edit rng) })
+  }
 }

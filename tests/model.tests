@@ -9,7 +9,7 @@ pub data Transaction {
   id: Int,
   age: Int,
   locks: List<Lock> = [],
-  wants: Lock? = none,
+  wants: List<Lock>? = none,
   deadline: MonotonicTime? = none,
   is_wounded: Bool = false,
 }
@@ -22,6 +22,20 @@ pub fn clash(a: Lock, b: Lock) -> Bool {
   a.path[..common] == b.path[..common] and (a.access == :exclusive or b.access == :exclusive)
 }
 
+fn clashes(locks: [Lock], lock: Lock) -> Bool { locks.any(other => clash(other, lock)) }
+
+// Each resource stays where it was first named, and is exclusive if any of its mentions is.
+fn without_repeats(list: [Lock]) -> List<Lock> {
+  var wanted = List<Lock>()
+  for lock in list {
+    if wanted.any(earlier => earlier.path == lock.path) { continue }
+    exclusive = Lock { path: lock.path, access: :exclusive }
+    wanted.push(if list.has(exclusive) { exclusive } else { lock })
+  }
+
+  wanted
+}
+
 pub fn Model.begin(edit self, id: Int, age: Int) {
   if @transactions.any(other => other.id == id) { fail Refusal.id_in_use }
   if @transactions.any(other => other.age == age) { fail Refusal.age_in_use }
@@ -32,7 +46,7 @@ pub fn Model.begin(edit self, id: Int, age: Int) {
 pub fn Model.request(
   edit self,
   id: Int,
-  lock: Lock,
+  list: [Lock],
   now: MonotonicTime,
   timeout: Duration?,
 ) -> List<Event> {
@@ -40,16 +54,17 @@ pub fn Model.request(
   if @transactions[at].wants is not none { fail Refusal.already_waiting }
   if @transactions[at].is_wounded { fail Refusal.wounded }
   var events = @expire(now)
-  if not @is_blocked(at, lock) {
-    events.push(@grant(at, lock))
+  wanted = without_repeats(list)
+  if not wanted.any(lock => @is_blocked(at, lock)) {
+    events.push(@grant(at, wanted))
   } else if timeout is some(wait) and wait <= 0s {
     events.push(:timed_out(id))
   } else {
-    @transactions[at].wants = lock
+    @transactions[at].wants = wanted
     @transactions[at].deadline = timeout.map(wait => now + wait)
     for younger in reverse at + 1..@transactions.size {
       edit other = @transactions[younger]
-      if not other.is_wounded and other.locks.any(held => clash(held, lock)) {
+      if not other.is_wounded and wanted.any(lock => clashes(other.locks, lock)) {
         other.is_wounded = true
         other.wants = none
         events.push(:must_abort(other.id))
@@ -88,8 +103,8 @@ pub fn Model.finish(edit self, id: Int, now: MonotonicTime) -> List<Event> {
 pub fn Model.advance(edit self, now: MonotonicTime) -> List<Event> {
   var events = @expire(now)
   for at in 0..@transactions.size {
-    if @transactions[at].wants is some(lock) and not @is_blocked(at, lock) {
-      events.push(@grant(at, lock))
+    if @transactions[at].wants is some(wanted) and not wanted.any(lock => @is_blocked(at, lock)) {
+      events.push(@grant(at, wanted))
     }
   }
 
@@ -127,17 +142,18 @@ fn Model.position(self, id: Int) -> Int {
 
 fn Model.is_blocked(self, at: Int, lock: Lock) -> Bool {
   for position, other in @transactions {
-    if position != at and other.locks.any(held => clash(held, lock)) { return true }
-    if position < at and other.wants is some(wanted) and clash(wanted, lock) { return true }
+    if position != at and clashes(other.locks, lock) { return true }
+    if position < at and other.wants is some(wanted) and clashes(wanted, lock) { return true }
   }
 
   false
 }
 
-fn Model.grant(edit self, at: Int, lock: Lock) -> Event {
+fn Model.grant(edit self, at: Int, wanted: [Lock]) -> Event {
   edit owner = @transactions[at]
   owner.wants = none
-  if not owner.locks.has(Lock { path: lock.path, access: :exclusive }) {
+  for lock in wanted {
+    if owner.locks.has(Lock { path: lock.path, access: :exclusive }) { continue }
     owner.locks.retain(held => held.path != lock.path)
     owner.locks.push(lock)
   }
