@@ -1,5 +1,5 @@
 // Times the table on large loads. The optional argument is how many transactions or locks each has.
-import locktable { Access, Event, LockTable }
+import locktable { Access, Event, LockTable, Need }
 import random
 
 const start = MonotonicTime.distant_past()
@@ -24,6 +24,10 @@ fn in_order(order: Order, size: Int) -> List<Int> {
 }
 
 fn row(n: Int) -> List<Text> { ["db", "table", "{n}"] }
+
+fn read_rows(size: Int) -> List<Need> {
+  List.filled_by(size, n => Need { resource: row(n), access: :shared })
+}
 
 fn grants(events: [Event]) -> Int { events.count(event => event is :granted(_)) }
 
@@ -84,6 +88,11 @@ fn run_loads(size: Int) {
     granted + finish_all(edit locks, 1)
   })
 
+  time("one transaction with a list of many rows", 1, (edit locks) => {
+    locks.begin(0, age: 0)
+    grants(locks.request_all(0, read_rows(size), start)) + finish_all(edit locks, 1)
+  })
+
   time("many transactions with a row each", size, (edit locks) => {
     var granted = 0
     for id in 0..size { granted += arrive(edit locks, id, row(id), :exclusive) }
@@ -114,6 +123,15 @@ fn run_loads(size: Int) {
       var granted = 0
       for id in 0..size { granted += arrive(edit locks, id, row(id), :exclusive) }
       for id in size..2 * size { granted += arrive(edit locks, id, ["db", "table"], :shared) }
+      for id in in_order(order, size) { granted += grants(locks.finish(id, start)) }
+      granted
+    })
+
+    time("a list of rows outwaits their writers, {order.title}", size + 1, (edit locks) => {
+      var granted = 0
+      for id in 0..size { granted += arrive(edit locks, id, row(id), :exclusive) }
+      locks.begin(size, age: size)
+      granted += grants(locks.request_all(size, read_rows(size), start))
       for id in in_order(order, size) { granted += grants(locks.finish(id, start)) }
       granted
     })

@@ -3,6 +3,7 @@
 // A request is granted whole, with all of its locks and their intention locks, or not at all. So
 // one that waits holds nothing new, and there is nothing to undo if it's given up.
 
+import ./checklists { Checklists }
 import ./lock_tree { Lock, LockTree, conflict, mode_at, mode_on, rules_out }
 import ./marks { Age, is_within }
 import ./queue { Queue }
@@ -18,6 +19,7 @@ pub type Arbiter {
   pub readonly queue: Queue,
   pub readonly wounded: Set<Age>,
   wakeups: Wakeups,
+  checklists: Checklists,
 }
   // Conflicting holders never coexist.
   claim every a: Lock, b: Lock {
@@ -69,7 +71,13 @@ pub fn Arbiter.new() -> Arbiter {
     result.queue.get(who) is none and not result.wounded.has(who)
   }
 
-  Arbiter { held: LockTree(), queue: Queue(), wounded: Set(), wakeups: Wakeups() }
+  Arbiter {
+    held: LockTree(),
+    queue: Queue(),
+    wounded: Set(),
+    wakeups: Wakeups(),
+    checklists: Checklists(),
+  }
 }
 
 // Makes a whole call of a request, with the timeouts before it and the grants after it. Its owner
@@ -183,6 +191,7 @@ fn Arbiter.admit(
 
   obstacle = find_obstacle(@held, @queue, request) else {
     grant(edit @held, request, edit notices)
+    @checklists.reopen_behind(request)
     return
   }
 
@@ -195,6 +204,8 @@ fn Arbiter.admit(
   @wound_for(request, edit notices)
   @queue.put(request, deadline)
   @wakeups.sleep(request.owner, obstacle)
+  @checklists.reopen_behind(request)
+  @checklists.add(request)
 }
 
 pub fn Arbiter.release(edit self, owner: Age, resource: [Text]) {
@@ -270,6 +281,7 @@ pub fn Arbiter.withdraw(edit self, owner: Age) {
 
   request = @queue.remove(owner) else return
   @wakeups.forget(owner)
+  @checklists.forget(request)
   for lock in request.locks { wake_along(edit @wakeups, @held, @queue, lock) }
 }
 
@@ -394,9 +406,10 @@ fn Arbiter.grant_ready(edit self, edit notices: List<Notice>) {
     }
 
     request = @queue.get(waiter) else never
-    if find_obstacle(@held, @queue, request) is some(obstacle) {
+    if next_obstacle(edit @checklists, @held, @queue, request) is some(obstacle) {
       @wakeups.sleep(waiter, obstacle)
     } else {
+      @checklists.forget(request)
       grant_queued(edit @held, edit @queue, waiter, edit notices)
     }
   }
@@ -421,6 +434,30 @@ fn find_obstacle(held: LockTree, queue: Queue, request: Request) -> Obstacle? {
   }
 
   none
+}
+
+// The same for a waiter that was woken, which first looks where it may still be blocked.
+fn next_obstacle(
+  edit checklists: Checklists,
+  held: LockTree,
+  queue: Queue,
+  request: Request,
+) -> Obstacle? {
+  proved require queue.get(request.owner) == request
+  claim if result is none {
+    every wanted: Lock, other: Lock {
+      not (request.has(wanted) and blocks(held, queue, other, wanted))
+    }
+  }
+
+  claim if result is some(obstacle) { stands(held, queue, obstacle, request) }
+
+  listed = checklists.next_blocked(
+    request.owner,
+    place => has_blocker_at(held, queue, request.owner, place.resource, place.mode)
+      and queue.needs(request.owner, place.resource, place.mode),
+  )
+  listed else find_obstacle(held, queue, request)
 }
 
 // Wakes those whose obstacle has cleared, now that a lock or a request has gone.

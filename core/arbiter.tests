@@ -1,4 +1,5 @@
 import random
+import ./requests { Need }
 
 const now = MonotonicTime.distant_past()
 
@@ -59,19 +60,20 @@ test "a waiter is woken once if each of those in its way comes before the last h
 // No claim sees an empty entry that is left in an index, but it would leak for as long as a table
 // is used.
 test "nothing is kept once every lock has been released" (seed: u64) {
+  most_locks = each(1, 4)
   paths: List<Resource> = [[], ["a"], ["b"], ["a", "x"], ["a", "y"]]
   var arbiter = Arbiter(), rng = random.new(seed)
   for _ in 0..40 {
-    lock = Lock {
-      owner: rng.below(8),
+    owner = rng.below(8)
+    list = List.filled_by(1 + rng.below(most_locks), _ => Need {
       resource: paths[rng.below(5)],
       access: Access.all[rng.below(2)],
-    }
+    })
 
-    if arbiter.queue.get(lock.owner) is not none or arbiter.wounded.has(lock.owner) {
-      _ = arbiter.leave(lock.owner)
+    if arbiter.queue.get(owner) is not none or arbiter.wounded.has(owner) {
+      _ = arbiter.leave(owner)
     } else {
-      _ = arbiter.request(Request.single(lock), now + 1s, now)
+      _ = arbiter.request(Request(owner, list), now + 1s, now)
     }
   }
 

@@ -1,7 +1,7 @@
 // The requests that are waiting. A transaction has at most one, and they are in order of age.
 
 import sorted { SortedMap }
-import ./lock_tree { Lock, LockTree, Rival, collide_at, conflict, rules_out }
+import ./lock_tree { Lock, LockTree, Rival, collide_at, conflict, mode_on, rules_out }
 import ./marks { Age }
 import ./modes { Mode }
 import ./requests { Request }
@@ -102,6 +102,15 @@ pub fn Queue.has_rival_ahead_at(self, asker: Age, node: [Text], mode: Mode) -> B
   }
 
   @wanted.youngest_rival_at(asker, node, mode, older_than: asker) is not none
+}
+
+// Whether a transaction is waiting for a lock that takes a mode on a resource.
+pub fn Queue.needs(self, owner: Age, node: [Text], mode: Mode) -> Bool {
+  claim result == any lock: Lock {
+    @has(lock) and lock.owner == owner and mode_on(lock.resource, lock.access, node) == mode
+  }
+
+  @wanted.modes(owner, node).has(mode)
 }
 
 pub spec fn Queue.has(self, lock: Lock) -> Bool {

@@ -1,0 +1,87 @@
+// Keeps track of where each waiting list may still be blocked, so that it doesn't look at all of
+// its locks whenever it's woken. A place that was found clear stays so until an older request
+// comes.
+//
+// This only saves work, and no rule relies on it: a list is looked at in full before it's granted.
+
+import ./lock_tree { mode_at }
+import ./marks { Age, Marks }
+import ./modes { Mode, are_compatible }
+import ./requests { Request }
+import ./wakeups { Obstacle }
+
+// Each mode that a list needs on a resource is either unchecked or clear.
+pub type Checklists { unchecked: Map<Age, Set<Obstacle>>, clear: Marks }
+
+pub fn Checklists.new() -> Checklists { Checklists { unchecked: Map(), clear: Marks() } }
+
+// Starts the checklist of a request that has to wait. A single lock doesn't need one.
+pub fn Checklists.add(edit self, request: Request) {
+  if request.locks.size < 2 { return }
+  var places = Set<Obstacle>()
+  each_place(request, (resource, mode) => { places.put(Obstacle { resource, mode }) })
+  @unchecked[request.owner] = places
+}
+
+// Checks off a waiter's places until one is blocked, and returns that one.
+pub fn Checklists.next_blocked(
+  edit self,
+  waiter: Age,
+  is_blocked: pure fn(Obstacle) -> Bool,
+) -> Obstacle? {
+  claim if result is some(place) { is_blocked(place) }
+
+  edit places = try @unchecked.get(waiter)
+  while not places.is_empty() {
+    decreases places.size
+
+    place = copy places.key_at(places.size - 1)
+    if is_blocked(place) { return place }
+    places.swap_remove(place)
+    if @clear.count(place.resource, place.mode, waiter) == 0 {
+      @clear.add(place.resource, place.mode, waiter)
+    }
+  }
+
+  none
+}
+
+// Has the younger lists check again wherever a new request has gone ahead of them.
+pub fn Checklists.reopen_behind(edit self, request: Request) {
+  if @unchecked.is_empty() { return }
+  each_place(request, (resource, taken) => {
+    for mode in Mode.all {
+      if not are_compatible(mode, taken) { @reopen(resource, mode, request.owner) }
+    }
+  })
+}
+
+// Forgets a request that has stopped waiting.
+pub fn Checklists.forget(edit self, request: Request) {
+  if @unchecked.swap_remove(request.owner) is none { return }
+  each_place(request, (resource, mode) => {
+    if @clear.count(resource, mode, request.owner) > 0 {
+      @clear.remove(resource, mode, request.owner)
+    }
+  })
+}
+
+fn Checklists.reopen(edit self, resource: [Text], mode: Mode, newcomer: Age) {
+  var limit: Age? = none
+  while @clear.youngest(resource, mode, newcomer, limit) is some(waiter) and waiter > newcomer {
+    decreases if limit is some(age) { age - newcomer } else { 1 << 64 }
+
+    limit = waiter
+    @clear.remove(resource, mode, waiter)
+    @unchecked.get_or_insert(waiter, Set()).put(Obstacle { resource, mode })
+  }
+}
+
+// Visits each resource on the path of each of a request's locks, with the mode that it needs there.
+fn each_place(request: Request, visit: fn([Text], Mode)) {
+  for lock in request.locks {
+    for depth in 0..lock.resource.size + 1 {
+      visit(lock.resource[..depth], mode_at(depth, lock.resource, lock.access))
+    }
+  }
+}
