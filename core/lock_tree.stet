@@ -152,6 +152,7 @@ pub fn LockTree.youngest_rival(
     }
   }
 
+  if @locks.is_empty() { return none }
   var youngest: Rival? = none
   for depth in 0..lock.resource.size + 1 {
     invariant every other: Lock {
