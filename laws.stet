@@ -111,6 +111,42 @@ pub spec fn LockTable.waits_for(self, waiter: Id, other: Id) -> Bool {
   }
 }
 
+// Whether the other holds a lock that conflicts with a given one, or is ahead in line for one.
+pub spec fn LockTable.stands_between(
+  self,
+  other: Id,
+  waiter: Id,
+  mine: Resource,
+  access: Access,
+) -> Bool {
+  other != waiter and any theirs: Resource {
+    (mine.is_prefix_of(theirs) or theirs.is_prefix_of(mine))
+      and (excludes(@held(other, theirs), access)
+        or (excludes(@wanted(other, theirs), access)
+          and @ages.get(waiter) is some(age)
+          and @ages[other] < age))
+  }
+}
+
+// Whether this is a lock that a transaction waits for, with just those who are in its way. There is
+// at least one, and each is older than the next.
+pub spec fn LockTable.explains(self, blocked: Blocked, id: Id) -> Bool {
+  @wanted(id, blocked.resource) == blocked.access
+    and not blocked.blockers.is_empty()
+    and @is_oldest_first(blocked.blockers)
+    and every other: Id {
+      blocked.blockers.has(other) == @stands_between(other, id, blocked.resource, blocked.access)
+    }
+}
+
+pub spec fn LockTable.is_oldest_first(self, ids: [Id]) -> Bool {
+  every at in 1..ids.size {
+    @ages.get(ids[at - 1]) is some(older)
+      and @ages.get(ids[at]) is some(younger)
+      and older < younger
+  }
+}
+
 // If a lock was held before a call, it still is, or has been upgraded. This is the harm that must
 // never happen, and `holds_as_told` is the exact rule.
 pub spec fn LockTable.still_holds(self, before: LockTable, id: Id, resource: [Text]) -> Bool {

@@ -40,6 +40,9 @@ pub type Event =
   // until the caller has undone its work and calls `restart` or `finish`.
   | must_abort(Id)
 
+// A lock that a transaction is waiting for, and those who are in its way, oldest first.
+pub data Blocked { resource: Resource, access: Access, blockers: List<Id> }
+
 pub type Status = running | waiting | wounded
 
 pub type Refusal =
@@ -558,6 +561,31 @@ pub fn LockTable.status(self, id: Id) -> Status? {
   if @arbiter.queue.get(owner) is not none { :waiting } else { :running }
 }
 
+// Returns each lock of a transaction's waiting request that is blocked, in the order first named.
+// Those in its way hold a conflicting lock, wounded or not, or are older and are waiting for one.
+pub fn LockTable.in_the_way(self, id: Id) -> List<Blocked> {
+  claim result.is_empty() == (@status(id) != :waiting)
+  claim every blocked in result { @explains(blocked, id) }
+
+  // No lock that is blocked is left out.
+  claim every node: Resource, other: Id {
+    if @wanted(id, node) is some(access) and @stands_between(other, id, node, access) {
+      any blocked in result { blocked.resource == node }
+    }
+  }
+
+  owner = @ages.get(id) else return []
+  request = @arbiter.queue.get(owner) else return []
+  var found = List<Blocked>()
+  for lock in request.locks {
+    blockers = @blockers(lock)
+    if blockers.is_empty() { continue }
+    found.push(Blocked { resource: lock.resource, access: lock.access, blockers })
+  }
+
+  found
+}
+
 // Returns the lock that a transaction was granted on just this resource, and not on an ancestor.
 pub fn LockTable.held(self, id: Id, resource: [Text]) -> Access? {
   @arbiter.held.get(try @ages.get(id), resource)
@@ -590,6 +618,10 @@ fn LockTable.age_of_running(self, id: Id) -> Age fails Refusal {
   if @status(id) == :waiting { fail :already_waiting }
   if @status(id) == :wounded { fail :wounded }
   owner
+}
+
+fn LockTable.blockers(self, lock: Lock) -> List<Id> {
+  @arbiter.blockers(lock).map(age => @ids[age])
 }
 
 // Names each notice's transaction by its id, and not by its age.

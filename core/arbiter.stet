@@ -310,6 +310,20 @@ pub fn Arbiter.settle(edit self, now: MonotonicTime) -> List<Notice> {
   notices
 }
 
+// Returns the transactions that are in a lock's way, once each and oldest first.
+pub fn Arbiter.blockers(self, lock: Lock) -> List<Age> {
+  claim every who: Age {
+    result.has(who) == any other: Lock { other.owner == who and blocks(@held, @queue, other, lock) }
+  }
+
+  claim every at in 1..result.size { result[at - 1] < result[at] }
+
+  var found = @held.rivals(lock) + @queue.rivals_ahead(lock)
+  found.sort()
+  found.dedup()
+  found
+}
+
 // Drops each request whose deadline has come, earliest first.
 fn Arbiter.expire(edit self, now: MonotonicTime, edit notices: List<Notice>) {
   claim identical(@held, old @held) and identical(@wounded, old @wounded)

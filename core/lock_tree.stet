@@ -129,6 +129,31 @@ pub fn LockTree.set_aside(edit self, rival: Rival, lock: Lock) {
   }
 }
 
+// Returns all of a lock's rivals that are older than the limit, if there is one.
+pub fn LockTree.rivals(self, lock: Lock, older_than: Age? = none) -> List<Age> {
+  claim every who: Age {
+    result.has(who) == (is_within(who, older_than) and @has_rival(who, lock))
+  }
+
+  var found = List<Age>(), limit = older_than
+  while @youngest_rival(lock, limit) is some(rival) {
+    decreases if limit is some(age) { age + (1 << 63) } else { 1 << 64 }
+    invariant every who: Age {
+      if is_within(who, limit) { is_within(who, older_than) }
+    }
+
+    invariant every who: Age {
+      found.has(who)
+        == (is_within(who, older_than) and not is_within(who, limit) and @has_rival(who, lock))
+    }
+
+    found.push(rival.owner)
+    limit = rival.owner
+  }
+
+  found
+}
+
 // Returns the youngest of a lock's rivals that is older than the limit, if there is one.
 pub fn LockTree.youngest_rival(
   self,
@@ -304,6 +329,11 @@ pub spec fn mode_on(resource: [Text], access: Access, node: [Text]) -> Mode? {
 
 pub spec fn LockTree.has(self, lock: Lock) -> Bool {
   @get(lock.owner, lock.resource) == lock.access
+}
+
+// Whether a transaction has a lock here that conflicts with the given one.
+pub spec fn LockTree.has_rival(self, who: Age, lock: Lock) -> Bool {
+  any other: Lock { @has(other) and other.owner == who and conflict(lock, other) }
 }
 
 pub spec fn LockTree.has_set_aside(self, owner: Age) -> Bool {

@@ -95,6 +95,17 @@ pub fn Queue.rival_ahead(self, lock: Lock) -> Rival? {
   @wanted.youngest_rival(lock, older_than: lock.owner)
 }
 
+// Returns all of the older transactions that are waiting for a lock that conflicts with this one.
+pub fn Queue.rivals_ahead(self, lock: Lock) -> List<Age> {
+  claim every who: Age {
+    result.has(who)
+      == (who < lock.owner
+        and any other: Lock { @has(other) and other.owner == who and conflict(lock, other) })
+  }
+
+  @wanted.rivals(lock, older_than: lock.owner)
+}
+
 // Whether an older request keeps a transaction from having a mode on a resource.
 pub fn Queue.has_rival_ahead_at(self, asker: Age, node: [Text], mode: Mode) -> Bool {
   claim result == any other: Lock {

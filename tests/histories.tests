@@ -96,6 +96,7 @@ fn World.take_step(edit self, step: Step) {
   expect @locks.next_deadline() == @model.next_deadline()
   for id in 0..6 {
     expect @locks.status(id) == @model.status(id)
+    expect @locks.in_the_way(id) == @model.in_the_way(id)
     for path in paths {
       expect @locks.held(id, path) == @model.held(id, path)
       expect @locks.modes(id, path) == @model.modes(id, path)

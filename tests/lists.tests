@@ -1,6 +1,7 @@
-// Requests for several locks at once. A transaction's id is its age, so 1 is the oldest.
+// Requests for several locks at once, and who is in their way. A transaction's id is its age, so 1
+// is the oldest.
 
-import locktable { Access, Event, Id, LockTable, Need, parse_path }
+import locktable { Access, Blocked, Event, Id, LockTable, Need, parse_path }
 
 const start = MonotonicTime.distant_past() + 24h
 
@@ -14,6 +15,10 @@ fn new_table() -> LockTable {
 fn need(lock: Str) -> Need {
   access = if lock.starts_with("X") { Access.exclusive } else { Access.shared }
   Need { resource: parse_path(lock[2..]), access }
+}
+
+fn blocked(lock: Str, blockers: [Id]) -> Blocked {
+  Blocked { resource: need(lock).resource, access: need(lock).access, blockers }
 }
 
 fn LockTable.ask(edit self, id: Id, lock: Str) -> List<Event> {
@@ -35,14 +40,18 @@ test "a waiting list takes nothing, and keeps its place for a lock that is free"
   expect locks.ask_all(2, ["S a", "X b"]).is_empty()
   expect locks.modes(2, parse_path(each("a", "b", ""))).is_empty()
   expect locks.ask(3, "S b/x").is_empty()
+  expect locks.in_the_way(2) == [blocked("S a", [1])]
+  expect locks.in_the_way(3) == [blocked("S b/x", [2])]
   expect locks.finish(1, start) == [:granted(2)]
   expect locks.held(2, ["a"]) == :shared and locks.held(2, ["b"]) == :exclusive
+  expect locks.in_the_way(2).is_empty()
   expect locks.finish(2, start) == [:granted(3)]
 }
 
 test "a list wounds each younger holder in its way once, youngest first" {
   var locks = holding([(2, "X t/1"), (2, "X t/2"), (3, "S v"), (4, "S u"), (4, "X t/3")])
   expect locks.ask_all(1, ["S v", "S t", "X u"]) == [:must_abort(4), :must_abort(2)]
+  expect locks.in_the_way(1) == [blocked("S t", [2, 4]), blocked("X u", [4])]
   expect locks.restart(2, start).is_empty() and locks.modes(1, []).is_empty()
   expect locks.restart(4, start) == [:granted(1)]
   expect locks.status(3) == :running
@@ -77,6 +86,7 @@ test "a list can repeat and nest its resources, and each is then a lock of its o
   expect locks.held(1, ["a", "x"]) == :exclusive and locks.held(1, ["a", "y"]) == :shared
   expect locks.ask_all(2, ["S a/y"]) == [:granted(2)]
   expect locks.ask_all(2, ["S a/y", "S a/x"]).is_empty()
+  expect locks.in_the_way(2) == [blocked("S a/x", [1])]
 }
 
 test "a wound drops a whole list, and those behind it go on" {
@@ -84,7 +94,7 @@ test "a wound drops a whole list, and those behind it go on" {
   expect locks.ask_all(3, ["S a", "X b"]).is_empty()
   expect locks.ask(4, "S b").is_empty()
   expect locks.ask(2, "S c") == [:must_abort(3), :granted(4)]
-  expect locks.held(3, ["c"]) == :exclusive
+  expect locks.held(3, ["c"]) == :exclusive and locks.in_the_way(3).is_empty()
   expect locks.modes(3, ["a"]).is_empty() and locks.modes(3, ["b"]).is_empty()
   expect locks.ask_all(3, []) fails :wounded
   expect locks.restart(3, start) == [:granted(2)]
@@ -94,9 +104,11 @@ test "an older request goes ahead of a waiting list, at any of its locks" {
   var locks = holding([(1, "X a")])
   expect locks.ask_all(3, ["X b", "X a"]).is_empty()
   expect locks.ask(2, "X b") == [:granted(2)] and locks.status(3) == :waiting
+  expect locks.in_the_way(3) == [blocked("X b", [2]), blocked("X a", [1])]
   expect locks.finish(1, start).is_empty()
   expect locks.ask(2, "X a") == [:granted(2)]
   expect locks.release(2, ["b"], start).is_empty()
+  expect locks.in_the_way(3) == [blocked("X a", [2])]
   expect locks.finish(2, start) == [:granted(3)]
 }
 
@@ -114,4 +126,27 @@ test "a lock that is released while a list names it comes back as the list asked
   _ = locks.ask_all(2, ["S b", "S a"])
   expect locks.release(2, ["b"], start).is_empty() and locks.ask(3, "X b").is_empty()
   expect locks.finish(1, start) == [:granted(2)] and locks.held(2, ["b"]) == :shared
+}
+
+test "one that both holds and waits in the way is named once, and a younger waiter isn't" {
+  var locks = holding([(1, "S a"), (2, "S a")])
+  for id in [2, 5, 3] { _ = locks.ask(id, "X a") }
+  _ = locks.ask_all(4, ["S a", "S b", "X a/x", "X a"])
+  expect locks.in_the_way(4) == [blocked("X a", [1, 2, 3]), blocked("X a/x", [1, 2, 3])]
+  expect locks.in_the_way(2) == [blocked("X a", [1])]
+}
+
+test "nobody is in the way of a transaction that is unknown or running" {
+  expect holding([(1, "X a")]).in_the_way(each(1, 2, 50)).is_empty()
+}
+
+test "those in the way are named by id and ordered by age, which can be any number" {
+  var locks = LockTable()
+  for (id, age) in [(1, Int.max_value()), (2, 0), (3, Int.min_value()), (4, 7)] {
+    locks.begin(id, age)
+  }
+
+  for id in 1..=3 { _ = locks.ask(id, "S a") }
+  expect locks.ask(4, "X a") == [:must_abort(1)]
+  expect locks.in_the_way(4) == [blocked("X a", [3, 2, 1])]
 }

@@ -1,7 +1,7 @@
 // A list of 50,000 files. If it looked at all of them whenever something in its way had gone, these
 // loads would be quadratic, and they'd run out of time.
 
-import locktable { Access, Event, Id, LockTable, Need }
+import locktable { Access, Blocked, Event, Id, LockTable, Need }
 import random
 
 const start = MonotonicTime.distant_past()
@@ -81,4 +81,16 @@ test "a list wounds many readers, though each is in the way of all of its locks"
   wounds = in_order(:youngest_first).map(id => Event.must_abort(id))
   expect locks.request_all(0, every_file(:exclusive), start) == wounds
   expect in_order(:shuffled).flat_map(id => locks.restart(id, start)) == [:granted(0)]
+}
+
+test "the table names the holder of each of a list's files, and every holder in one lock's way" {
+  set_time_limit(60s)
+  var locks = new_table()
+  for id in 1..=size { _ = locks.request(id, file(id), :exclusive, start) }
+  _ = locks.request_all(job, every_file(:shared), start)
+  ids = in_order(:oldest_first)
+  expect locks.in_the_way(job)
+    == ids.map(id => Blocked { resource: file(id), access: :shared, blockers: [id] })
+  _ = locks.request(0, ["t"], :shared, start)
+  expect locks.in_the_way(0) == [Blocked { resource: ["t"], access: :shared, blockers: ids }]
 }

@@ -1,7 +1,7 @@
 // A slow and plain lock table, written from SPEC.md and NOTES.md. It has no intention locks and no
 // indexes: it compares every pair of locks by their paths, and looks at every waiter in each call.
 
-import locktable { Access, Event, Mode, Refusal, Status }
+import locktable { Access, Blocked, Event, Mode, Refusal, Status }
 
 pub data Lock { path: List<Text>, access: Access }
 
@@ -136,17 +136,33 @@ pub fn Model.modes(self, id: Int, path: [Text]) -> List<Mode> {
   })
 }
 
+pub fn Model.in_the_way(self, id: Int) -> List<Blocked> {
+  at = @transactions.find_where(each => each.id == id) else return []
+  wanted = @transactions[at].wants else return []
+  all = wanted.map(lock => Blocked {
+    resource: lock.path,
+    access: lock.access,
+    blockers: @blockers(at, lock),
+  })
+
+  all.filter(each => not each.blockers.is_empty())
+}
+
 fn Model.position(self, id: Int) -> Int {
   @transactions.find_where(each => each.id == id) else fail Refusal.unknown_transaction
 }
 
-fn Model.is_blocked(self, at: Int, lock: Lock) -> Bool {
+fn Model.is_blocked(self, at: Int, lock: Lock) -> Bool { not @blockers(at, lock).is_empty() }
+
+fn Model.blockers(self, at: Int, lock: Lock) -> List<Int> {
+  var ids = List<Int>()
   for position, other in @transactions {
-    if position != at and clashes(other.locks, lock) { return true }
-    if position < at and other.wants is some(wanted) and clashes(wanted, lock) { return true }
+    holds = position != at and clashes(other.locks, lock)
+    is_ahead = position < at and other.wants is some(wanted) and clashes(wanted, lock)
+    if holds or is_ahead { ids.push(other.id) }
   }
 
-  false
+  ids
 }
 
 fn Model.grant(edit self, at: Int, wanted: [Lock]) -> Event {
