@@ -1,7 +1,7 @@
 // Several tasks share one table, and use it to guard the balances of a bank. Each of them sleeps
 // between reading a balance and writing it, so any hole in the locking loses money.
 
-import locktable { Access, Event, Id, LockTable }
+import locktable { Access, Event, Id, LockTable, Need }
 import tasks
 
 const answered = tasks.Notify.new()
@@ -15,6 +15,7 @@ shared port Bank = Ledger {
   finish,
   finished,
   timeouts,
+  has_lists,
   balance,
   set_balance,
 }
@@ -22,6 +23,7 @@ shared port Bank = Ledger {
 type Ledger {
   locks: LockTable = LockTable(),
   timeout: Duration? = none,  // Each first try has this one.
+  mixes_lists: Bool = false,  // The transfers with odd ids then ask for both accounts at once.
   unanswered: Set<Id> = Set(),
   answers: Map<Id, Event> = Map(),
   timeout_count: Int = 0,
@@ -43,6 +45,7 @@ fn Ledger.deliver(edit self, events: [Event]) {
     if event is :timed_out(_) { @timeout_count += 1 }
   }
 
+  for id in @unanswered { expect not @locks.in_the_way(id).is_empty() }
   answered.wake_all()
 }
 
@@ -50,16 +53,12 @@ fn Ledger.begin(edit self, id: Id) {
   @locks.begin(id, age: id) catch why { panic("{why}") }
 }
 
-fn Ledger.request(
-  edit self,
-  id: Id,
-  resource: [Text],
-  access: Access,
-  now: MonotonicTime,
-  patience: Int,
-) {
+fn Ledger.request(edit self, id: Id, needs: [Need], now: MonotonicTime, patience: Int) {
   timeout = @timeout.map(first => first * patience)
-  events = @locks.request(id, resource, access, now, timeout) catch why {
+  events = match needs {
+    [need] => @locks.request(id, need.resource, need.access, now, timeout)
+    else => @locks.request_all(id, needs, now, timeout)
+  } catch why {
     if why == :wounded { return }  // Its answer is already there.
     panic("{why}")
   }
@@ -87,6 +86,8 @@ fn Ledger.finished(self) -> Int { @finished_count }
 
 fn Ledger.timeouts(self) -> Int { @timeout_count }
 
+fn Ledger.has_lists(self) -> Bool { @mixes_lists }
+
 fn Ledger.balance(self, account: Int) -> Int { @balances[account] }
 
 fn Ledger.set_balance(edit self, account: Int, balance: Int) { @balances[account] = balance }
@@ -96,11 +97,11 @@ fn Ledger.set_balance(edit self, account: Int, balance: Int) { @balances[account
 //
 // Each try waits twice as long as the last. With a timeout that stayed shorter than an abort takes,
 // those that it wounded could take their locks again before each try, and nobody would commit.
-fn acquire(id: Id, resource: [Text], access: Access) -> Bool {
+fn acquire(id: Id, needs: [Need]) -> Bool {
   var patience = 1
   loop {
     _ = Timer.sleep(1ms)
-    Bank.request(id, resource, access, Clock.monotonic(), patience)
+    Bank.request(id, needs, Clock.monotonic(), patience)
     answer = answered.wait_for_item(() => Bank.take_answer(id))
     if answer != :ok(:timed_out(id)) { return answer == :ok(:granted(id)) }
     patience *= 2
@@ -109,8 +110,9 @@ fn acquire(id: Id, resource: [Text], access: Access) -> Bool {
 
 fn try_transfer(id: Id, from: Int, to: Int) -> Bool {
   for access in [Access.shared, Access.exclusive] {
-    for account in [from, to] {
-      if not acquire(id, ["accounts", "{account}"], access) { return false }
+    needs = [from, to].map(account => Need { resource: ["accounts", "{account}"], access })
+    for together in needs.chunks(if Bank.has_lists() and id % 2 == 1 { 2 } else { 1 }) {
+      if not acquire(id, together) { return false }
     }
   }
 
@@ -124,7 +126,7 @@ fn try_transfer(id: Id, from: Int, to: Int) -> Bool {
 }
 
 fn try_audit(id: Id) -> Bool {
-  if not acquire(id, ["accounts"], :shared) { return false }
+  if not acquire(id, [Need { resource: ["accounts"], access: :shared }]) { return false }
   var total = 0
   for account in 0..3 {
     total += Bank.balance(account)
@@ -181,5 +183,13 @@ test "they do so if their requests keep timing out" with Bank = Ledger { timeout
 }
 
 test "they do so with timeouts, in whatever order they run" with Bank = Ledger { timeout: 2ms } {
+  simulate(() => run_with_timer())
+}
+
+test "they do so if some of them ask by lists" with Bank = Ledger { mixes_lists: true } {
+  simulate(() => { _ = run_all() })
+}
+
+test "they do so if lists time out" with Bank = Ledger { mixes_lists: true, timeout: 2ms } {
   simulate(() => run_with_timer())
 }
