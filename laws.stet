@@ -97,6 +97,57 @@ pub proof fn a_timeout_changes_no_lock(
   claim if events.has(:timed_out(id)) { after.held(id, resource) == before.held(id, resource) }
 }
 
+// These two say in terms of ids and paths what the arbiter says in terms of ages and locks.
+proof fn standing_between_is_blocking(locks: LockTable, other: Id, waiter: Id, wanted: Lock) {
+  require locks.ages.get(waiter) == wanted.owner
+  claim locks.stands_between(other, waiter, wanted.resource, wanted.access) == any lock: Lock {
+    locks.ages.get(other) == lock.owner
+      and blocks(locks.arbiter.held, locks.arbiter.queue, lock, wanted)
+  }
+
+  if locks.ages.get(other) is some(owner) {
+    prove every theirs: Resource {
+      if locks.held(other, theirs) is some(access) {
+        locks.arbiter.held.has(Lock { owner, resource: theirs, access })
+      }
+    }
+
+    prove every theirs: Resource {
+      if locks.wanted(other, theirs) is some(access) {
+        locks.arbiter.queue.has(Lock { owner, resource: theirs, access })
+      }
+    }
+
+    prove every lock: Lock {
+      if lock.owner == owner and blocks(locks.arbiter.held, locks.arbiter.queue, lock, wanted) {
+        excludes(locks.held(other, lock.resource), wanted.access)
+          or (excludes(locks.wanted(other, lock.resource), wanted.access) and owner < wanted.owner)
+      }
+    }
+  }
+}
+
+proof fn rivals_hold_conflicts(locks: LockTable, request: Request) {
+  claim every who: Id {
+    if locks.ages.get(who) is some(age) and holds_up_an_older(locks.arbiter.held, age, request) {
+      any mine: Resource, theirs: Resource {
+        request.get(mine) is some(access)
+          and excludes(locks.held(who, theirs), access)
+          and (theirs.is_prefix_of(mine) or mine.is_prefix_of(theirs))
+      }
+    }
+  }
+
+  prove every who: Id, wanted: Lock, other: Lock {
+    if request.has(wanted)
+        and locks.arbiter.held.has(other)
+        and locks.ages.get(who) == other.owner {
+      request.get(wanted.resource) == wanted.access
+        and locks.held(who, other.resource) == other.access
+    }
+  }
+}
+
 pub spec fn is_chain_of_waits(locks: LockTable, chain: [Id]) -> Bool {
   every at in 1..chain.size { locks.waits_for(chain[at - 1], chain[at]) }
 }

@@ -12,7 +12,7 @@ must terminate
 
 part laws
 
-import ./core/arbiter { Arbiter, Notice, blocks, covers, is_due }
+import ./core/arbiter { Arbiter, Notice, blocks, covers, holds_up_an_older, is_due }
 import ./core/lock_tree { Lock, mode_on }
 import ./core/marks
 import ./core/modes
@@ -231,6 +231,7 @@ pub fn LockTable.request(
   }
 
   request = Request.single(Lock { owner: @age_of_running(id), resource, access })
+  proof rivals_hold_conflicts(self, request)
   notices = @arbiter.request(request, timeout.map(wait => now + wait), now)
   @to_events(notices)
 }
@@ -338,6 +339,7 @@ pub fn LockTable.request_all(
   }
 
   request = Request(@age_of_running(id), needs)
+  proof rivals_hold_conflicts(self, request)
   notices = @arbiter.request(request, timeout.map(wait => now + wait), now)
   @to_events(notices)
 }
@@ -577,7 +579,19 @@ pub fn LockTable.in_the_way(self, id: Id) -> List<Blocked> {
   owner = @ages.get(id) else return []
   request = @arbiter.queue.get(owner) else return []
   var found = List<Blocked>()
-  for lock in request.locks {
+  for at, lock in request.locks {
+    invariant every blocked in found { @explains(blocked, id) }
+    invariant every i: Int, other: Id {
+      if 0 <= i < at
+          and @stands_between(other, id, request.locks[i].resource, request.locks[i].access) {
+        any blocked in found { blocked.resource == request.locks[i].resource }
+      }
+    }
+
+    invariant if found.is_empty() {
+      every done in request.locks[..at] { not @arbiter.is_blocked(done) }
+    }
+
     blockers = @blockers(lock)
     if blockers.is_empty() { continue }
     found.push(Blocked { resource: lock.resource, access: lock.access, blockers })
@@ -621,6 +635,21 @@ fn LockTable.age_of_running(self, id: Id) -> Age fails Refusal {
 }
 
 fn LockTable.blockers(self, lock: Lock) -> List<Id> {
+  proved require @ids.has(lock.owner)
+  claim result.is_empty() == not @arbiter.is_blocked(lock)
+  claim @is_oldest_first(result)
+  claim every other: Id {
+    result.has(other) == @stands_between(other, @ids[lock.owner], lock.resource, lock.access)
+  }
+
+  prove every other: Id {
+    @stands_between(other, @ids[lock.owner], lock.resource, lock.access) == any rival: Lock {
+      @ages.get(other) == rival.owner and blocks(@arbiter.held, @arbiter.queue, rival, lock)
+    }
+  } by {
+    standing_between_is_blocking(self, other, @ids[lock.owner], lock)
+  }
+
   @arbiter.blockers(lock).map(age => @ids[age])
 }
 

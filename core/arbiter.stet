@@ -282,7 +282,26 @@ pub fn Arbiter.withdraw(edit self, owner: Age) {
   request = @queue.remove(owner) else return
   @wakeups.forget(owner)
   @checklists.forget(request)
-  for lock in request.locks { wake_along(edit @wakeups, @held, @queue, lock) }
+  prove every who: Age, node: Resource, mode: Mode {
+    if is_blocked_at(old @held, old @queue, who, node, mode) {
+      is_blocked_at(@held, @queue, who, node, mode)
+        or any gone in request.locks { rules_out(gone, node, mode) }
+    }
+  }
+
+  spec before = @wakeups
+  for at, lock in request.locks {
+    invariant woke_only_the_cleared(before, @wakeups, @held, @queue)
+    invariant every who: Age, i: Int {
+      if 0 <= i < at
+          and @wakeups.obstacle_of(who) is some(obstacle)
+          and rules_out(request.locks[i], obstacle.resource, obstacle.mode) {
+        is_blocked_at(@held, @queue, who, obstacle.resource, obstacle.mode)
+      }
+    }
+
+    wake_along(edit @wakeups, @held, @queue, lock)
+  }
 }
 
 // Ends a call. Timeouts come first, so that nothing is granted after its deadline.
@@ -551,9 +570,43 @@ fn Arbiter.wound_for(edit self, request: Request, edit notices: List<Notice>) {
   }
 
   var victims = List<Age>()
-  for lock in request.locks { @wound_younger_rivals(lock, edit victims) }
+  for at, lock in request.locks {
+    invariant every who: Age, node: Resource { @held.get(who, node) == (old @held).get(who, node) }
+    invariant every who: Age {
+      if (old @wounded).has(who) { @wounded.has(who) }
+    }
+
+    invariant every who: Age {
+      if @wounded.has(who) {
+        (old @wounded).has(who) or holds_up_an_older(old @held, who, request)
+      }
+    }
+
+    invariant every i: Int, other: Lock {
+      if 0 <= i < at
+          and (old @held).has(other)
+          and other.owner > request.owner
+          and conflict(request.locks[i], other) {
+        @wounded.has(other.owner)
+      }
+    }
+
+    invariant every who: Age {
+      victims.count_of(who) == Int(@wounded.has(who) and not (old @wounded).has(who))
+    }
+
+    @wound_younger_rivals(lock, edit victims)
+  }
+
   victims.sort()
-  for victim in reverse victims { notices.push(:must_abort(victim)) }
+  for at, victim in reverse victims {
+    invariant every notice: Notice {
+      added(old notices, notices, notice)
+        == if notice is :must_abort(who) { victims[at..].count_of(who) } else { 0 }
+    }
+
+    notices.push(:must_abort(victim))
+  }
 }
 
 fn Arbiter.wound_younger_rivals(edit self, lock: Lock, edit victims: List<Age>) {
@@ -669,7 +722,9 @@ pub spec fn is_younger_rival(held: LockTree, who: Age, lock: Lock) -> Bool {
 
 // Whether a transaction is younger than a request's owner, and holds something in its way.
 pub spec fn holds_up_an_older(held: LockTree, who: Age, request: Request) -> Bool {
-  any lock: Lock { request.has(lock) and is_younger_rival(held, who, lock) }
+  who > request.owner and any wanted: Lock, other: Lock {
+    request.has(wanted) and held.has(other) and other.owner == who and conflict(wanted, other)
+  }
 }
 
 // Whether a call's notices tell a transaction, once, just what became of it.

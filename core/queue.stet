@@ -5,6 +5,7 @@ import ./lock_tree { Lock, LockTree, Rival, collide_at, conflict, mode_on, rules
 import ./marks { Age }
 import ./modes { Mode }
 import ./requests { Request }
+import ./resources { Resource }
 
 data Entry { request: Request, deadline: MonotonicTime? }
 
@@ -47,7 +48,15 @@ pub fn Queue.put(edit self, request: Request, deadline: MonotonicTime?) {
   }
 
   @remove(request.owner)
+  prove every node: Resource {
+    if @wanted.get(request.owner, node) is some(access) {
+      @wanted.has(Lock { owner: request.owner, resource: node, access })
+    }
+  }
+
+  prove every node: Resource { @wanted.get(request.owner, node) is none }
   request.add_to(edit @wanted)
+  prove every node: Resource { @wanted.get(request.owner, node) == request.get(node) }
   if deadline is some(time) { _ = @by_deadline.put((time, request.owner), ()) }
   @requests[request.owner] = Entry { request, deadline }
 }

@@ -17,11 +17,20 @@ pub fn Request.new(owner: Age, needs: [Need]) -> Request {
   claim every node: Resource { result.get(node) == asked(needs, node) }
 
   var merged = Map<Resource, Access>()
-  for need in needs {
+  for at, need in needs {
+    invariant every node: Resource { merged.get(node) == asked(needs[..at], node) }
+
     if merged.get(need.resource) != :exclusive { merged[need.resource] = need.access }
   }
 
-  Request { owner, locks: merged.map((resource, access) => Lock { owner, resource, access }) }
+  locks = merged.map((resource, access) => Lock { owner, resource, access })
+  prove every lock in locks {
+    lock.owner == owner and merged.get(lock.resource) == lock.access
+  }
+
+  prove every resource, access in merged { locks.has(Lock { owner, resource, access }) }
+  prove every node: Resource { access_in(locks, node) == merged.get(node) }
+  Request { owner, locks }
 }
 
 pub fn Request.single(take lock: Lock) -> Request {
@@ -39,7 +48,17 @@ pub fn Request.add_to(self, edit tree: LockTree) {
 
   claim tree.sets_no_more_aside(old tree)
 
-  for lock in @locks {
+  for at, lock in @locks {
+    invariant tree.sets_no_more_aside(old tree)
+    invariant every who: Age, node: Resource {
+      tree.get(who, node) == (old tree).get(who, node)
+        or (who == @owner and tree.get(who, node) == held_after(old tree, who, node, self))
+    }
+
+    invariant every done in @locks[..at] {
+      tree.get(@owner, done.resource) == held_after(old tree, @owner, done.resource, self)
+    }
+
     // Asking for less than one has doesn't give anything up.
     if tree.get(@owner, lock.resource) != :exclusive { tree.put(lock) }
   }
