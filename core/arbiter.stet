@@ -485,12 +485,19 @@ fn next_obstacle(
 
   claim if result is some(obstacle) { stands(held, queue, obstacle, request) }
 
-  listed = checklists.next_blocked(
-    request.owner,
-    place => has_blocker_at(held, queue, request.owner, place.resource, place.mode)
-      and queue.needs(request.owner, place.resource, place.mode),
-  )
-  listed else find_obstacle(held, queue, request)
+  waiter = request.owner
+  while checklists.next(waiter) is some(place) {
+    decreases checklists.unchecked_count(waiter)
+
+    if has_blocker_at(held, queue, waiter, place.resource, place.mode)
+        and queue.needs(waiter, place.resource, place.mode) {
+      return place
+    }
+
+    checklists.check_off(waiter)
+  }
+
+  find_obstacle(held, queue, request)
 }
 
 // Wakes those whose obstacle has cleared, now that a lock or a request has gone.

@@ -23,27 +23,23 @@ pub fn Checklists.add(edit self, request: Request) {
   @unchecked[request.owner] = places
 }
 
-// Checks off a waiter's places until one is blocked, and returns that one.
-pub fn Checklists.next_blocked(
-  edit self,
-  waiter: Age,
-  is_blocked: pure fn(Obstacle) -> Bool,
-) -> Obstacle? {
-  claim if result is some(place) { is_blocked(place) }
+// Returns a place that a waiter still has to check.
+pub fn Checklists.next(self, waiter: Age) -> Obstacle? {
+  claim (result is none) == (@unchecked_count(waiter) == 0)
 
-  edit places = try @unchecked.get(waiter)
-  while not places.is_empty() {
-    decreases places.size
+  places = try @unchecked.get(waiter)
+  if places.is_empty() { none } else { places.key_at(places.size - 1) }
+}
 
-    place = copy places.key_at(places.size - 1)
-    if is_blocked(place) { return place }
-    places.swap_remove(place)
-    if @clear.count(place.resource, place.mode, waiter) == 0 {
-      @clear.add(place.resource, place.mode, waiter)
-    }
+// Notes that the place which `next` gave is clear.
+pub fn Checklists.check_off(edit self, waiter: Age) {
+  claim @unchecked_count(waiter) == max((old self).unchecked_count(waiter) - 1, 0)
+
+  place = @next(waiter) else return
+  @unchecked[waiter].swap_remove(place)
+  if @clear.count(place.resource, place.mode, waiter) == 0 {
+    @clear.add(place.resource, place.mode, waiter)
   }
-
-  none
 }
 
 // Has the younger lists check again wherever a new request has gone ahead of them.
@@ -84,4 +80,8 @@ fn each_place(request: Request, visit: fn([Text], Mode)) {
       visit(lock.resource[..depth], mode_at(depth, lock.resource, lock.access))
     }
   }
+}
+
+pub spec fn Checklists.unchecked_count(self, waiter: Age) -> Int {
+  if @unchecked.get(waiter) is some(places) { places.size } else { 0 }
 }
