@@ -97,6 +97,22 @@ pub proof fn a_timeout_changes_no_lock(
   claim if events.has(:timed_out(id)) { after.held(id, resource) == before.held(id, resource) }
 }
 
+// Nobody is left with a part of what it waited for: a call gives it every lock, or changes none.
+// Each call claims what this requires, of all but a transaction that lets go of locks in that call.
+pub proof fn a_request_is_granted_whole(
+  before: LockTable,
+  after: LockTable,
+  events: [Event],
+  id: Id,
+) {
+  require every node: Resource { after.holds_as_told(before, events, id, node) }
+  claim every node: Resource, other: Resource {
+    if after.held(id, node) != before.held(id, node) and before.wanted(id, other) is some(access) {
+      after.held(id, other) == access or after.held(id, other) == :exclusive
+    }
+  }
+}
+
 // These two say in terms of ids and paths what the arbiter says in terms of ages and locks.
 proof fn standing_between_is_blocking(locks: LockTable, other: Id, waiter: Id, wanted: Lock) {
   require locks.ages.get(waiter) == wanted.owner
