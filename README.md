@@ -41,12 +41,14 @@ tests/concurrent.tests shows tasks that share a table and sleep until they're an
 |-|-|
 | `begin(id, age)` | Adds a transaction. No other unfinished one may have that id or that age. |
 | `request(id, resource, access, now, timeout)` | Asks for a `:shared` or `:exclusive` lock on a resource and all below it. To upgrade, ask again for `:exclusive`. With no timeout it waits as long as it takes, and with `0s` it doesn't wait. |
+| `request_all(id, needs, now, timeout)` | Asks for a list of locks in one request, and gets all of them or none. |
 | `cancel(id, now)` | Withdraws a waiting request. |
 | `release(id, resource, now)` | Releases one lock early. |
 | `restart(id, now)` | Releases everything for a retry, which keeps its age. |
 | `finish(id, now)` | Releases everything and forgets the transaction, after a commit or an abort. |
 | `advance(now)` | Times out what is due. Call it when `next_deadline()` comes. |
 | `status(id)`, `held(id, resource)`, `modes(id, resource)` | Say whether a transaction is running, waiting or wounded, which lock it was granted, and all of its modes, with the intention ones. |
+| `in_the_way(id)` | Returns each blocked lock of a waiting request, with the transactions in its way. |
 
 A resource is a list of names, compared byte for byte, and `[]` is the root. For folders,
 `locktable.parse_path("./src/lib/")` gives `["src", "lib"]`. It refuses `..`, and doesn't follow
@@ -58,7 +60,7 @@ them all on, in order. A call that's refused fails with a `Refusal`, and changes
 
 | Event | What the transaction should know |
 |-|-|
-| `:granted(id)` | It has the lock that it asked for. |
+| `:granted(id)` | It has every lock that it asked for. |
 | `:timed_out(id)` | Its request was dropped. It keeps what it held, such as the shared lock that it tried to upgrade. |
 | `:must_abort(id)` | It's wounded: any waiting request was dropped, and new ones are refused. It keeps its locks until you call `restart` or `finish`. This can come at any time, and not just while it waits. |
 
@@ -70,15 +72,64 @@ If you ask again after a timeout, wait longer each time. A request that has time
 in line, so with a timeout that is shorter than an abort takes, even the oldest transaction can
 wound the same others over and over, and never get its lock.
 
+## Several locks at once
+A build job knows its inputs and its output before it starts. If it asks for them together, it holds
+none of them while it waits, so no older job aborts it for them.
+
+```stet
+import local/locktable { LockTable, Need }
+
+fn main() {
+  now = Clock.monotonic()
+  var locks = LockTable()
+  locks.begin(1, age: 100)
+  locks.begin(2, age: 101)
+
+  // Job 1 is still writing an object file when job 2 wants to link it.
+  _ = locks.request(1, ["obj", "main.o"], :exclusive, now)
+  link = [
+    Need { resource: ["obj", "main.o"], access: :shared },
+    Need { resource: ["obj", "util.o"], access: :shared },
+    Need { resource: ["bin", "app"], access: :exclusive },
+  ]
+
+  Console.print("{locks.request_all(2, link, now, timeout: 60s)}")
+  for blocked in locks.in_the_way(2) {
+    Console.print("job 2 is stuck on {blocked.resource.join("/")}, behind {blocked.blockers}")
+  }
+
+  Console.print("{locks.finish(1, now)}")
+}
+```
+```text
+[]
+job 2 is stuck on obj/main.o, behind [1]
+[granted(2)]
+```
+
+A list is one request, with one answer. If it has to wait, it wounds every younger holder in the way
+of any of its locks, and a timeout, a wound or a withdrawal drops all of it. It may name locks that
+are held, upgrades, and resources above or below each other. One that is named twice is asked for
+once, as exclusive if either says so. Once granted, each lock is released by itself.
+
+**A waiting list can leave a free resource idle.** It keeps its place for every lock in it. Above,
+nobody holds `bin/app` while job 2 waits, and yet a younger job that asks for it has to wait too.
+
+`in_the_way` answers for single requests as well. It gives the blocked locks in the order first
+named. With each come the ids of those that hold a conflicting lock, wounded or not, and of the
+older ones waiting for one, oldest first. It's empty if the transaction is unknown or isn't waiting.
+
 ## What's proved
-These hold for any transactions, paths, times and order of calls. See laws.stet, and the claims in
-locktable.stet.
+These hold for any transactions, paths, times and order of calls, with any mix of lists and single
+requests. See laws.stet, and the claims in locktable.stet.
 
 Locks
 - Two transactions never hold conflicting locks, even when one holds an ancestor of the other's
   resource.
 - A lock is only gained or upgraded by its owner's request, in the call that reports it as granted,
-  and it's the lock that was asked for.
+  and it's a lock that was asked for.
+- That call gives every lock of the request, and until then it has gained none. A resource that is
+  named twice is asked for as exclusive if either says so.
 - A lock is only lost by its owner's `release`, `restart` or `finish`, and those do let go. A wound
   or a timeout changes none, so an upgrade that times out leaves just the original lock.
 - `modes` gives the modes of just the locks that are held, with their intention locks.
@@ -100,6 +151,8 @@ Waits and wounds
 - A transaction is only wounded by an older one's request that has to wait, for a lock that it holds
   in that request's way, and that call reports it once. It stays wounded until its own `restart` or
   `finish`.
+- `in_the_way` is empty just when a transaction isn't waiting. Otherwise it gives just the locks of
+  its request that are blocked, each with just the transactions in its way, once each, oldest first.
 - A transaction has the age that `begin` was given, until its `finish`.
 
 Calls
@@ -114,15 +167,16 @@ Calls
 - The library `sorted` panics if one map reaches 2^48 entries, and memory can run out long before.
   The package's proofs rely on that library's claims, and don't cover its panics.
 - `stet add` still counts one call of `panic`, though none is written in this package. It also counts
-  four loops that may not terminate, but each is proved to end by the claims (`must terminate`).
+  seven loops that may not terminate, but each is proved to end by the claims (`must terminate`).
 - Nothing makes a caller do its part. A wait only ends if the others release their locks, or if
   `advance` is called when `next_deadline` comes, and if the events are passed on.
 - No rule depends on a check at run time.
 
 ## What's only tested
 - Random histories are compared, call by call, with a plain model that has no intention locks or
-  indexes. That checks the order of a call's events and of `modes`.
-- Tasks that share a table are simulated, with timeouts and without.
+  indexes. That checks the order of a call's events and of `modes`, and that `in_the_way` gives each
+  lock once, in the order first named.
+- Tasks that share a table are simulated, with timeouts and lists, and without.
 - Nothing is left in the indexes once the locks have gone.
 - The costs below are measured, and not proved.
 
@@ -130,14 +184,22 @@ Calls
 A conflict is found by looking along one path, however many locks there are, and a release only
 wakes those who waited at a resource where it has cleared the way. With a million transactions or
 locks, three names deep, each takes 1 to 10 µs from start to finish, and up to 2 KB
-(bench/main.stet). Three things cost more:
+(bench/main.stet).
+
+A list has no limit, and takes about as long as asking for its locks one by one. That holds in
+whatever order their holders leave, and if older requests keep taking the ones that are free. 50,000
+writers and a list that outwaits them took 0.6 s in all, and a million took 13 s and 2 GB.
+`in_the_way` takes a step for each lock of the request and each id in its answer.
+
+Three things cost more:
 - A request that has to wait takes a step for each holder that it wounds. One that is already
   wounded is met just once more at each resource, however many requests come before it aborts.
 - A lock's time and memory grow with the square of its path's depth, and there is no limit. One lock
   takes about 20 MB at 1,000 names, and 2 GB at 10,000. Limit the depth of paths that you don't
   trust.
-- A waiter sleeps at one resource on its path, and it's proved that no release or withdrawn request
-  wakes it while anyone is in its way there. So it's woken at most once for each resource on its
-  path, unless older requests keep coming that block it at different levels by turns. Then each turn
-  wakes it: 4,000 readers of a table, behind 4,000 writers of a row and of the whole database by
-  turns, took about 10 s.
+- A waiter sleeps until it can have one mode on one resource of its paths, and it's proved that no
+  release or withdrawn request wakes it while anyone is in the way of that. So it's woken at most
+  once for each of those, unless older requests keep coming that block it by turns, at different
+  levels or at different locks of its list. Then each turn wakes it: 4,000 readers of a table,
+  behind 4,000 writers of a row and of the whole database by turns, took about 10 s. So did 4,000
+  lists of the same two files, behind 4,000 writers of one and the other by turns.

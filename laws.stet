@@ -98,7 +98,7 @@ pub proof fn a_timeout_changes_no_lock(
 }
 
 // Nobody is left with a part of what it waited for: a call gives it every lock, or changes none.
-// Each call claims what this requires, of all but a transaction that lets go of locks in that call.
+// Each call claims what this requires, of all but the transaction that the call names.
 pub proof fn a_request_is_granted_whole(
   before: LockTable,
   after: LockTable,
