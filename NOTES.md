@@ -32,8 +32,8 @@ These hold for single requests, for lists of locks, and for any mix of them.
 - A timeout, a wound or a withdrawal drops a whole list. Once it's granted, each of its locks is
   released by itself.
 - The question of who is in the way gives a waiter's blocked locks in the order first named, each
-  with the holders and older waiters that conflict with it, once each, oldest first. It takes no
-  time, so an overdue request still counts until a call times it out.
+  with the holders and older waiters that conflict with it, once each, oldest first. It isn't
+  told the time, so an overdue request still counts until a call times it out.
 - A deadline has come when `now` is at or past it, and nothing is granted after that, even if the
   lock is freed in the same call.
 - Time is whatever each call says. If it steps back, nothing is undone, and nothing is refused.
