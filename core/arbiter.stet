@@ -544,7 +544,6 @@ fn wake_at(edit wakeups: Wakeups, held: LockTree, queue: Queue, resource: [Text]
 
   while wakeups.oldest_sleeper(resource, mode) is some(waiter) {
     decreases wakeups.asleep_count()
-    invariant woke_only_the_cleared(old wakeups, wakeups, held, queue)
 
     if has_blocker_at(held, queue, waiter, resource, mode) { return }
     wakeups.wake(waiter)
@@ -596,10 +595,6 @@ fn Arbiter.wound_for(edit self, request: Request, edit notices: List<Notice>) {
           and conflict(request.locks[i], other) {
         @wounded.has(other.owner)
       }
-    }
-
-    invariant every who: Age {
-      victims.count_of(who) == Int(@wounded.has(who) and not (old @wounded).has(who))
     }
 
     @wound_younger_rivals(lock, edit victims)

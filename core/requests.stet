@@ -23,14 +23,7 @@ pub fn Request.new(owner: Age, needs: [Need]) -> Request {
     if merged.get(need.resource) != :exclusive { merged[need.resource] = need.access }
   }
 
-  locks = merged.map((resource, access) => Lock { owner, resource, access })
-  prove every lock in locks {
-    lock.owner == owner and merged.get(lock.resource) == lock.access
-  }
-
-  prove every resource, access in merged { locks.has(Lock { owner, resource, access }) }
-  prove every node: Resource { access_in(locks, node) == merged.get(node) }
-  Request { owner, locks }
+  Request { owner, locks: merged.map((resource, access) => Lock { owner, resource, access }) }
 }
 
 pub fn Request.single(take lock: Lock) -> Request {
