@@ -166,8 +166,9 @@ Calls
 ## Where the proofs stop
 - The library `sorted` panics if one map reaches 2^48 entries, and memory can run out long before.
   The package's proofs rely on that library's claims, and don't cover its panics.
-- `stet add` still counts one call of `panic`, though none is written in this package. It also counts
-  seven loops that may not terminate, but each is proved to end by the claims (`must terminate`).
+- `stet add` still counts one call of `panic`, though none is written in this package. It also
+  counts seven loops that may not terminate, but each is proved to end by the claims
+  (`must terminate`).
 - Nothing makes a caller do its part. A wait only ends if the others release their locks, or if
   `advance` is called when `next_deadline` comes, and if the events are passed on.
 - No rule depends on a check at run time.
