@@ -192,6 +192,24 @@ fn Arbiter.admit(
   obstacle = find_obstacle(@held, @queue, request) else {
     grant(edit @held, request, edit notices)
     @checklists.reopen_behind(request)
+
+    // The new locks are just the request's, and whatever was in someone's way still is.
+    prove every other: Lock {
+      if @held.has(other) { (old @held).has(other) or request.has(other) }
+    }
+
+    prove every other: Lock {
+      if (old @held).has(other) {
+        @held.has(other) or @held.has(Lock { ..other, access: :exclusive })
+      }
+    }
+
+    prove every who: Age, node: Resource, mode: Mode {
+      if is_blocked_at(old @held, @queue, who, node, mode) {
+        is_blocked_at(@held, @queue, who, node, mode)
+      }
+    }
+
     return
   }
 
@@ -202,7 +220,23 @@ fn Arbiter.admit(
   }
 
   @wound_for(request, edit notices)
+
+  // The obstacle is a holder or an older request, and a wound removes neither.
+  prove is_blocked_at(@held, @queue, request.owner, obstacle.resource, obstacle.mode)
+  spec before = @queue
   @queue.put(request, deadline)
+
+  // The queue has just gained the request's locks, so whatever was in someone's way still is.
+  prove every other: Lock {
+    @queue.has(other) == (before.has(other) or request.has(other))
+  }
+
+  prove every who: Age, node: Resource, mode: Mode {
+    if is_blocked_at(@held, before, who, node, mode) {
+      is_blocked_at(@held, @queue, who, node, mode)
+    }
+  }
+
   @wakeups.sleep(request.owner, obstacle)
   @checklists.reopen_behind(request)
   @checklists.add(request)
@@ -239,7 +273,18 @@ pub fn Arbiter.release_all(edit self, owner: Age) {
 
   @withdraw(owner)
   @wounded.swap_remove(owner)
+  spec was_held = @held
   owned = @held.remove_all(owner)
+
+  // Whatever was in someone's way still is, unless it was one of these locks.
+  prove every who: Age, node: Resource, mode: Mode {
+    if is_blocked_at(was_held, @queue, who, node, mode) {
+      is_blocked_at(@held, @queue, who, node, mode) or any gone: Lock {
+        owned.get(gone.resource) == gone.access and rules_out(gone, node, mode)
+      }
+    }
+  }
+
   prove every who: Age, node: Resource, mode: Mode {
     if is_blocked_at(@held, @queue, who, node, mode) {
       is_blocked_at(old @held, @queue, who, node, mode)
@@ -259,6 +304,15 @@ pub fn Arbiter.release_all(edit self, owner: Age) {
     }
 
     wake_along(edit @wakeups, @held, @queue, Lock { owner, resource, access })
+  }
+
+  // So whoever is still asleep is still blocked there.
+  prove every who: Age {
+    if @wakeups.obstacle_of(who) is some(obstacle) {
+      before.obstacle_of(who) == obstacle
+        and is_blocked_at(was_held, @queue, who, obstacle.resource, obstacle.mode)
+        and is_blocked_at(@held, @queue, who, obstacle.resource, obstacle.mode)
+    }
   }
 }
 
@@ -383,6 +437,7 @@ fn Arbiter.expire(edit self, now: MonotonicTime, edit notices: List<Notice>) {
 fn Arbiter.grant_ready(edit self, edit notices: List<Notice>) {
   claim identical(@wounded, old @wounded)
   claim @is_settled()
+  claim every who: Age { not @wakeups.is_awake(who) }
   claim every who: Age {
     @queue.get(who) is none or @queue.treats_alike(old @queue, who)
   }
@@ -443,7 +498,30 @@ fn Arbiter.grant_ready(edit self, edit notices: List<Notice>) {
       @wakeups.sleep(waiter, obstacle)
     } else {
       @checklists.forget(request)
+      spec was_held = @held
+      spec was_queued = @queue
+
+      // Its locks can only be in the way of younger waiters.
+      prove every wanted: Lock, other: Lock {
+        if @queue.has(wanted) and request.has(other) and conflict(wanted, other) {
+          other.owner < wanted.owner
+        }
+      } by {
+        prove not blocks(@held, @queue, wanted, other)
+      }
+
       grant_queued(edit @held, edit @queue, waiter, edit notices)
+
+      // Nobody else has gained a lock or a request.
+      prove every other: Lock {
+        if @held.has(other) {
+          was_held.has(other) or (other.owner == waiter and was_queued.has(other))
+        }
+      }
+
+      prove every wanted: Lock {
+        if @queue.has(wanted) { was_queued.has(wanted) }
+      }
     }
   }
 }
