@@ -285,12 +285,6 @@ pub fn Arbiter.release_all(edit self, owner: Age) {
     }
   }
 
-  prove every who: Age, node: Resource, mode: Mode {
-    if is_blocked_at(@held, @queue, who, node, mode) {
-      is_blocked_at(old @held, @queue, who, node, mode)
-    }
-  }
-
   spec before = @wakeups
   for resource, access in owned {
     invariant woke_only_the_cleared(before, @wakeups, @held, @queue)
@@ -506,8 +500,6 @@ fn Arbiter.grant_ready(edit self, edit notices: List<Notice>) {
         if @queue.has(wanted) and request.has(other) and conflict(wanted, other) {
           other.owner < wanted.owner
         }
-      } by {
-        prove not blocks(@held, @queue, wanted, other)
       }
 
       grant_queued(edit @held, edit @queue, waiter, edit notices)

@@ -42,7 +42,6 @@ pub fn Request.add_to(self, edit tree: LockTree) {
   claim tree.sets_no_more_aside(old tree)
 
   for at, lock in @locks {
-    invariant tree.sets_no_more_aside(old tree)
     invariant every who: Age, node: Resource {
       tree.get(who, node) == (old tree).get(who, node)
         or (who == @owner and tree.get(who, node) == held_after(old tree, who, node, self))
