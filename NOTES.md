@@ -1,22 +1,30 @@
 # Notes
 
 ## Open questions
-None.
+The ticket for handing a lock over clashes with the rules below in two cases that it doesn't
+mention. The rules are kept, and the call is refused. Is that what's wanted?
+- The giver has another lock, above or below, that would conflict with the receiver's (rule 1). The
+  other way out is to move that lock too, but the ticket says that the giver's other locks stay.
+- Someone older than the receiver is waiting for a conflicting lock (rules 2 and 4). The other way
+  out is to move the lock and wound the receiver, but that still passes the waiter, and the ticket
+  says that the move has no event.
 
 ## What must always hold
-These hold for single requests, for lists of locks, and for any mix of them.
+These hold for single requests, for lists of locks, for hand-overs, and for any mix of them.
 1. Two transactions never hold conflicting locks, even when one holds an ancestor of the other's
    resource.
 2. Nobody is stuck in a deadlock. I only wait for someone older, or for someone who was told to
    abort and is waiting for nothing.
 3. I never wait when nothing is in my way.
 4. Nobody younger can abort me or pass me in the queue, and that stays so when I retry.
-5. I keep a lock until I release it, even if I'm wounded or my upgrade times out.
+5. I keep a lock until I release it or hand it over, even if I'm wounded or my upgrade times out.
 6. Each request that I don't withdraw gets exactly one answer: granted, timed out or must abort.
 7. I'm only told to abort if I hold something that an older transaction asked for.
 8. I get all of the locks that I asked for together, in one call, or none of them.
 9. While I wait, the table names at least one transaction in my way, leaves none out, and names
    nobody else.
+10. A lock that I hand over is never free in between. Either the receiver has it when the call
+    returns, or the call is refused and nothing has changed.
 
 ## Other rules
 - Queues go by age. An older request goes ahead of a younger one that is only queued, and doesn't
@@ -49,3 +57,9 @@ These hold for single requests, for lists of locks, and for any mix of them.
 - A lock that was asked for below another is a lock of its own, and outlasts the release of the one
   above.
 - Releasing a lock while a request waits leaves the request as it is, even if it names that lock.
+- A hand-over moves one lock as it is, shared or exclusive, with no event of its own. For the giver
+  it's a release of that lock. A receiver that already held it as shared still has one lock.
+- A hand-over checks that the giver is running, that it holds just that lock, that the receiver is
+  running, that no lock left with the giver would conflict, and that no older waiter would be
+  passed, in that order. A waiter whose deadline has come isn't passed, since the call times it out.
+- Handing a lock to oneself leaves it where it is, whatever else one holds, and reports what is due.
