@@ -55,6 +55,20 @@ pub fn LockTree.modes(self, owner: Age, resource: [Text]) -> List<Mode> {
   Mode.all.filter(mode => @marks.count(resource, mode, owner) > 0)
 }
 
+// Whether a lock's owner has another, above or below it, that would conflict with it if they had
+// different owners.
+pub fn LockTree.is_entangled(self, lock: Lock) -> Bool {
+  claim result == any other: Lock { @has(other) and entangle(lock, other) }
+
+  for depth in 0..lock.resource.size {
+    above = @get(lock.owner, lock.resource[..depth]) else continue
+    if above == :exclusive or lock.access == :exclusive { return true }
+  }
+
+  modes = @modes(lock.owner, lock.resource)
+  modes.has(:intention_exclusive) or (modes.has(:intention_shared) and lock.access == :exclusive)
+}
+
 // Adds a lock, in place of any that its owner has on that resource.
 pub fn LockTree.put(edit self, lock: Lock) {
   claim every who: Age, node: Resource {
@@ -307,6 +321,14 @@ fn unmark_path(edit marks: Marks, owner: Age, resource: [Text], access: Access) 
 // What it means for two locks to conflict, with no mention of intention locks.
 pub spec fn conflict(a: Lock, b: Lock) -> Bool {
   a.owner != b.owner
+    and (a.resource.is_prefix_of(b.resource) or b.resource.is_prefix_of(a.resource))
+    and (a.access == :exclusive or b.access == :exclusive)
+}
+
+// Whether two locks only escape a conflict because they have the same owner.
+pub spec fn entangle(a: Lock, b: Lock) -> Bool {
+  a.owner == b.owner
+    and a.resource != b.resource
     and (a.resource.is_prefix_of(b.resource) or b.resource.is_prefix_of(a.resource))
     and (a.access == :exclusive or b.access == :exclusive)
 }

@@ -50,3 +50,17 @@ test "rivals are found youngest first, wherever they are on the path" {
   expect tree.youngest_rival(wanted, 5) == Rival { owner: 3, depth: 2 }
   expect tree.youngest_rival(wanted, 3) is none
 }
+
+test "a lock is entangled with another of its owner's just if two owners couldn't hold them" {
+  a = each("", "a", "a/x", "a/x/1", "a/y", "ab")
+  b = each("", "a", "a/x", "a/x/1", "a/y", "ab")
+  first = each(Access.all)
+  second = each(Access.all)
+  var tree = LockTree()
+  tree.put(lock(1, a, first))
+  would_conflict = tree.youngest_rival(lock(2, b, second)) is not none
+  expect not tree.is_entangled(lock(2, b, second))
+
+  tree.put(lock(1, b, second))
+  expect tree.is_entangled(lock(1, b, second)) == (a != b and would_conflict)
+}
