@@ -115,6 +115,29 @@ pub fn Queue.rivals_ahead(self, lock: Lock) -> List<Age> {
   @wanted.rivals(lock, older_than: lock.owner)
 }
 
+// Whether an older request that conflicts with a lock is still within its deadline, if it has one.
+pub fn Queue.has_live_rival_ahead(self, lock: Lock, now: MonotonicTime) -> Bool {
+  claim result == any other: Lock {
+    @is_live(other, now) and other.owner < lock.owner and conflict(lock, other)
+  }
+
+  var limit = lock.owner
+  while @wanted.youngest_rival(lock, older_than: limit) is some(rival) {
+    decreases limit + (1 << 63)
+    invariant limit <= lock.owner
+    invariant every other: Lock {
+      not (@is_live(other, now) and limit <= other.owner < lock.owner and conflict(lock, other))
+    }
+
+    entry = @requests.get(rival.owner) else never
+    deadline = entry.deadline else return true
+    if now < deadline { return true }
+    limit = rival.owner
+  }
+
+  false
+}
+
 // Whether an older request keeps a transaction from having a mode on a resource.
 pub fn Queue.has_rival_ahead_at(self, asker: Age, node: [Text], mode: Mode) -> Bool {
   claim result == any other: Lock {
@@ -135,6 +158,11 @@ pub fn Queue.needs(self, owner: Age, node: [Text], mode: Mode) -> Bool {
 
 pub spec fn Queue.has(self, lock: Lock) -> Bool {
   @get(lock.owner) is some(request) and request.has(lock)
+}
+
+// Whether a lock is waited for by a request whose deadline hasn't come.
+pub spec fn Queue.is_live(self, lock: Lock, now: MonotonicTime) -> Bool {
+  @has(lock) and not (@deadline(lock.owner) is some(time) and time <= now)
 }
 
 pub spec fn Queue.size(self) -> Int { @requests.size }

@@ -24,3 +24,15 @@ test "a deadline goes with its request" {
   queue.put(Request.single(writer(1, "a")), none)
   expect queue.first_due() is none
 }
+
+test "a request that is overdue isn't a live rival, and doesn't hide one that is" {
+  start = MonotonicTime.distant_past()
+  var queue = Queue()
+  queue.put(Request.single(writer(1, "b")), none)
+  queue.put(Request.single(writer(2, "a")), start + 2s)
+  queue.put(Request.single(writer(3, "a")), start + 1s)
+  queue.put(Request.single(writer(5, "a")), none)
+  expect queue.has_live_rival_ahead(writer(4, "a"), start + 1s)
+  expect not queue.has_live_rival_ahead(writer(4, "a"), start + 2s)
+  expect queue.has_live_rival_ahead(writer(6, "a"), start + 2s)
+}
