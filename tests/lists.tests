@@ -1,25 +1,8 @@
 // Requests for several locks at once, and who is in their way. A transaction's id is its age, so 1
 // is the oldest.
 
-import locktable { Access, Blocked, Event, Id, LockTable, Need, parse_path }
-
-const start = MonotonicTime.distant_past() + 24h
-
-fn new_table() -> LockTable {
-  var locks = LockTable()
-  for id in 1..=9 { locks.begin(id, age: id) }
-  locks
-}
-
-// Reads a lock such as "S a/x", where S is shared and X is exclusive.
-fn need(lock: Str) -> Need {
-  access = if lock.starts_with("X") { Access.exclusive } else { Access.shared }
-  Need { resource: parse_path(lock[2..]), access }
-}
-
-fn blocked(lock: Str, blockers: [Id]) -> Blocked {
-  Blocked { resource: need(lock).resource, access: need(lock).access, blockers }
-}
+import locktable { Event, Id, LockTable, parse_path }
+import ./shorthand { blocked, holding, need, new_table, start }
 
 fn LockTable.ask(edit self, id: Id, lock: Str) -> List<Event> {
   @request(id, need(lock).resource, need(lock).access, start)
@@ -27,12 +10,6 @@ fn LockTable.ask(edit self, id: Id, lock: Str) -> List<Event> {
 
 fn LockTable.ask_all(edit self, id: Id, list: [Str], timeout: Duration? = none) -> List<Event> {
   @request_all(id, list.map(lock => need(lock)), start, timeout)
-}
-
-fn holding(held: [(Id, Str)]) -> LockTable {
-  var locks = new_table()
-  for (id, lock) in held { expect locks.ask(id, lock) == [:granted(id)] }
-  locks
 }
 
 test "a waiting list takes nothing, and keeps its place for a lock that is free" {
