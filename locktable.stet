@@ -53,6 +53,8 @@ pub type Refusal =
   | wounded
   | not_waiting
   | not_held
+  | would_conflict
+  | would_pass_waiter
 
 pub Refusal is Shown {
   fn text(self) -> Text {
@@ -64,6 +66,9 @@ pub Refusal is Shown {
       :wounded => "that transaction was told to abort, and has to restart or finish"
       :not_waiting => "that transaction isn't waiting for a lock"
       :not_held => "that transaction wasn't granted a lock on that resource"
+      :would_conflict =>
+        "the giver has a lock above or below that one, which would conflict with it"
+      :would_pass_waiter => "a transaction that is older than the receiver is waiting for that lock"
     }
   }
 }
@@ -472,6 +477,28 @@ pub fn LockTable.release(edit self, id: Id, resource: [Text], now: MonotonicTime
   @to_events(notices)
 }
 
+// Moves a lock from one running transaction to another, shared or exclusive as it is, so that it's
+// never free in between. The move has no event, and the giver's other locks stay.
+//
+// It's refused if one of those would then conflict with it, or if a transaction that is older than
+// the receiver would be left waiting for it.
+pub fn LockTable.hand_over(
+  edit self,
+  giver: Id,
+  receiver: Id,
+  resource: [Text],
+  now: MonotonicTime,
+) -> List<Event> fails Refusal {
+  owner = @age_of_running(giver)
+  access = @held(giver, resource) else fail :not_held
+  lock = Lock { owner, resource, access }
+  moved = Lock { ..lock, owner: @age_of_running(receiver) }
+  if giver != receiver and @arbiter.held.is_entangled(lock) { fail :would_conflict }
+  if @arbiter.queue.has_live_rival_ahead(moved, now) { fail :would_pass_waiter }
+  notices = @arbiter.hand_over(lock, moved.owner, now)
+  @to_events(notices)
+}
+
 // Starts a transaction again after an abort. It loses its locks, its request and its wound, but
 // keeps its age, so those who began after it can never abort it.
 pub fn LockTable.restart(edit self, id: Id, now: MonotonicTime) -> List<Event> fails Refusal {
@@ -626,7 +653,7 @@ fn LockTable.age_of(self, id: Id) -> Age fails Refusal {
   @ages.get(id) else fail :unknown_transaction
 }
 
-// Only a transaction that is running can make a request.
+// Only a transaction that is running can make a request, or give or receive a lock.
 fn LockTable.age_of_running(self, id: Id) -> Age fails Refusal {
   owner = @age_of(id)
   if @status(id) == :waiting { fail :already_waiting }

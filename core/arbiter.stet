@@ -255,6 +255,15 @@ pub fn Arbiter.release(edit self, owner: Age, resource: [Text]) {
   wake_along(edit @wakeups, @held, @queue, Lock { owner, resource, access })
 }
 
+// Makes a whole call of a hand-over. The timeouts come first, so that the receiver isn't in the way
+// of an overdue request. Whoever waited for the lock still does, so the move wakes nobody.
+pub fn Arbiter.hand_over(edit self, lock: Lock, receiver: Age, now: MonotonicTime) -> List<Notice> {
+  notices = @settle(now)
+  @held.remove(lock.owner, lock.resource)
+  @held.put(Lock { ..lock, owner: receiver })
+  notices
+}
+
 // Drops a transaction's request and all of its locks, which heals any wound.
 pub fn Arbiter.release_all(edit self, owner: Age) {
   claim every who: Age, node: Resource {

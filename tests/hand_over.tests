@@ -1,0 +1,123 @@
+// Handing a lock to another transaction. A transaction's id is its age, so 1 is the oldest.
+
+import locktable { Event, Id, LockTable, parse_path }
+import ./shorthand { blocked, holding, need, new_table, start }
+
+fn LockTable.ask(edit self, id: Id, lock: Str, timeout: Duration? = none) -> List<Event> {
+  @request(id, need(lock).resource, need(lock).access, start, timeout)
+}
+
+fn LockTable.hand(edit self, giver: Id, path: Str, receiver: Id, at: Duration = 0s) -> List<Event> {
+  @hand_over(giver, receiver, parse_path(path), start + at)
+}
+
+test "a helper hands its output to its job, and a waiting reader doesn't get in between" {
+  var locks = holding([(2, "X out/app")])
+  expect locks.ask(3, "S out/app").is_empty()
+  expect locks.hand(2, "out/app", 1).is_empty()
+  expect locks.held(1, ["out", "app"]) == :exclusive
+  expect locks.modes(1, ["out"]) == [:intention_exclusive]
+  expect locks.status(2) == :running and locks.modes(2, []).is_empty()
+  expect locks.in_the_way(3) == [blocked("S out/app", [1])]
+  expect locks.finish(2, start).is_empty()
+  expect locks.release(1, ["out", "app"], start) == [:granted(3)]
+}
+
+test "a giver keeps its other locks, and can wound a younger receiver to get the lock back" {
+  var locks = holding([(1, "X a"), (1, "S b")])
+  expect locks.hand(1, "a", 2).is_empty()
+  expect locks.held(2, ["a"]) == :exclusive
+  expect locks.held(1, ["b"]) == :shared and locks.modes(1, []) == [:intention_shared]
+  expect locks.release(1, ["a"], start) fails :not_held
+  expect locks.ask(1, "S a") == [:must_abort(2)]
+  expect locks.restart(2, start) == [:granted(1)]
+}
+
+test "a receiver that already shared the lock still has one, which takes one release" {
+  var locks = holding([(1, "S a"), (2, "S a")])
+  expect locks.hand(1, "a", 2).is_empty()
+  expect locks.modes(1, []).is_empty() and locks.held(2, ["a"]) == :shared
+  expect locks.ask(3, "X a").is_empty()
+  expect locks.in_the_way(3) == [blocked("X a", [2])]
+  expect locks.release(2, ["a"], start) == [:granted(3)]
+}
+
+test "one lock of a list can be handed on, handed to oneself and upgraded" {
+  var locks = new_table()
+  expect locks.request_all(1, [need("X a"), need("S b")], start) == [:granted(1)]
+  for (giver, receiver) in [(1, 2), (2, 3), (3, 3)] {
+    expect locks.hand(giver, "b", receiver).is_empty()
+  }
+
+  expect locks.modes(2, []).is_empty() and locks.held(3, ["b"]) == :shared
+  expect locks.ask(3, "X b") == [:granted(3)]
+  expect locks.request_all(4, [need("S a"), need("S b")], start).is_empty()
+  expect locks.in_the_way(4) == [blocked("S a", [1]), blocked("S b", [3])]
+}
+
+test "the giver is checked first, then its lock, and then the receiver" {
+  var locks = holding([(1, "X t/1"), (3, "X c")])
+  expect locks.hand(50, "t", 51) fails :unknown_transaction
+  expect locks.hand(1, "t", 50) fails :not_held
+  expect locks.hand(1, "t/1", 50) fails :unknown_transaction
+  expect locks.ask(4, "S c").is_empty()
+  expect locks.hand(1, "t/1", 4) fails :already_waiting
+  expect locks.hand(4, "d", each(4, 50)) fails :already_waiting
+  expect locks.ask(2, "S c") == [:must_abort(3)]
+  expect locks.hand(1, "t/1", 3) fails :wounded
+  expect locks.hand(3, each("c", "d"), each(1, 3)) fails :wounded
+  expect locks.held(1, ["t", "1"]) == :exclusive
+}
+
+test "a hand-over reports the timeouts that are due, and the grants that follow" {
+  receiver = each(1, 2, 5)
+  var locks = holding([(1, "X a")])
+  expect locks.request_all(3, [need("S a"), need("X b")], start, 5s).is_empty()
+  expect locks.ask(4, "S b").is_empty()
+  expect locks.hand(1, "a", receiver, at: 5s) == [:timed_out(3), :granted(4)]
+  expect locks.held(receiver, ["a"]) == :exclusive
+  expect receiver == 1 or locks.modes(1, []).is_empty()
+}
+
+test "a lock isn't parted from one above or below it that would then conflict" {
+  (above, below) = each(("X a", "X a/x"), ("X a", "S a/x"), ("S a", "X a/x"))
+  path = each("a", "a/x")
+  var locks = holding([(2, above), (2, below)])
+  expect locks.hand(2, path, each(1, 3)) fails :would_conflict
+  expect locks.modes(1, []).is_empty() and locks.modes(3, []).is_empty()
+  expect locks.hand(2, path, 50) fails :unknown_transaction
+  expect locks.hand(2, path, 2).is_empty()
+  expect locks.held(2, ["a"]) == need(above).access
+  expect locks.held(2, ["a", "x"]) == need(below).access
+}
+
+test "nested shared locks can be parted" {
+  (given, kept) = each(("a", "a/x"), ("a/x", "a"))
+  var locks = holding([(1, "S a"), (1, "S a/x")])
+  expect locks.hand(1, given, 2).is_empty()
+  expect locks.held(2, parse_path(given)) == :shared and locks.held(1, parse_path(kept)) == :shared
+}
+
+// Had 3 got the lock, it could have asked for b, and then 2 and 3 would each wait for the other.
+test "a lock isn't handed past an older waiter" {
+  var locks = holding([(1, each("X a/x", "S a/x")), (2, "X b")])
+  expect locks.ask(2, each("X a", "X a/x", "X a/x/1")).is_empty()
+  expect locks.hand(1, "a/x", 3) fails :would_pass_waiter
+  expect locks.cancel(2, start).is_empty()
+  expect locks.hand(1, "a/x", 3).is_empty()
+}
+
+test "an older waiter that doesn't conflict with the lock isn't passed" {
+  var locks = holding([(1, "S a"), (1, "X b")])
+  expect locks.request_all(2, [need("S a"), need("S b")], start).is_empty()
+  expect locks.hand(1, "a", 3).is_empty()
+  expect locks.release(1, ["b"], start) == [:granted(2)]
+}
+
+test "a waiter counts until its deadline, and a refusal times nobody out" {
+  var locks = holding([(1, "X a")])
+  expect locks.ask(2, "S a", 5s).is_empty() and locks.ask(3, "S a", 1s).is_empty()
+  expect locks.hand(1, "a", 4, at: 4s) fails :would_pass_waiter
+  expect locks.status(3) == :waiting
+  expect locks.hand(1, "a", 4, at: 5s) == [:timed_out(3), :timed_out(2)]
+}
