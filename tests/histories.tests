@@ -26,6 +26,7 @@ type Step =
   | request_all(Id, List<(Place, Access)>, Seconds?)
   | cancel(Id)
   | release(Id, Place)
+  | hand_over(Id, Id, Place)
   | restart(Id)
   | finish(Id)
   | advance
@@ -60,6 +61,7 @@ fn call_table(edit locks: LockTable, step: Step, now: MonotonicTime) -> List<Eve
     }
     :cancel(id) => locks.cancel(id, now)
     :release(id, place) => locks.release(id, paths[place], now)
+    :hand_over(giver, receiver, place) => locks.hand_over(giver, receiver, paths[place], now)
     :restart(id) => locks.restart(id, now)
     :finish(id) => locks.finish(id, now)
     :advance => locks.advance(now)
@@ -81,6 +83,7 @@ fn call_model(edit model: Model, step: Step, now: MonotonicTime) -> List<Event> 
     }
     :cancel(id) => model.cancel(id, now)
     :release(id, place) => model.release(id, paths[place], now)
+    :hand_over(giver, receiver, place) => model.hand_over(giver, receiver, paths[place], now)
     :restart(id) => model.restart(id, now)
     :finish(id) => model.finish(id, now)
     :advance => model.advance(now)
@@ -88,7 +91,7 @@ fn call_model(edit model: Model, step: Step, now: MonotonicTime) -> List<Event> 
   }
 }
 
-fn World.take_step(edit self, step: Step) {
+fn World.take_step(edit self, step: Step) -> ignorable Answer {
   if step is :move_clock(seconds) { @now += seconds * 1s }
   answer = Answer.events(call_table(edit @locks, step, @now)) catch why { Answer.refused(why) }
   wanted = Answer.events(call_model(edit @model, step, @now)) catch why { Answer.refused(why) }
@@ -105,6 +108,7 @@ fn World.take_step(edit self, step: Step) {
 
   expect_no_conflict(@locks)
   expect_no_deadlock(@locks)
+  answer
 }
 
 fn expect_no_conflict(locks: LockTable) {
@@ -139,6 +143,21 @@ fn random_list(edit rng: random.Rng) -> Step {
   list = List.filled_by(rng.below(5), _ => (Place(rng.below(7)), random_access(edit rng)))
   wait: Seconds? = if rng.below(2) == 0 { none } else { Seconds(rng.below(6) - 1) }
   :request_all(Id(rng.below(6)), list, wait)
+}
+
+// Picks a lock that is held, if there is one, since most others would just be refused.
+fn random_hand_over(edit rng: random.Rng, locks: LockTable) -> Step {
+  var steps = List<Step>()
+  receiver = Id(rng.below(6))
+  for giver in 0..6 {
+    for place, path in paths {
+      if locks.held(giver, path) is not none {
+        steps.push(:hand_over(Id(giver), receiver, Place(place)))
+      }
+    }
+  }
+
+  rng.choice(steps) else :advance
 }
 
 fn random_step(edit rng: random.Rng) -> Step {
@@ -176,4 +195,24 @@ test "long histories that mix lists with single requests agree with the model" {
   for _ in 0..5000 {
     world.take_step(if rng.below(3) == 0 { random_list(edit rng) } else { random_step(edit rng) })
   }
+}
+
+test "long histories with hand-overs agree with the model" {
+  set_time_limit(120s)
+  var world = new_world(), rng = random.new(each(1, 2, 3, 4)), answers = List<Answer>()
+  for _ in 0..5000 {
+    match rng.below(6) {
+      0 | 1 => {
+        // Any other call would time out the overdue before a hand-over could meet them.
+        world.take_step(:move_clock(Seconds(rng.below(3))))
+        answers.push(world.take_step(random_hand_over(edit rng, world.locks)))
+      }
+      2 => world.take_step(random_list(edit rng))
+      else => world.take_step(random_step(edit rng))
+    }
+  }
+
+  // Each run has to reach the rare answers too.
+  expect answers.has(:refused(:would_conflict)) and answers.has(:refused(:would_pass_waiter))
+  expect answers.any(answer => answer is :events([_, ..]))
 }

@@ -50,9 +50,7 @@ pub fn Model.request(
   now: MonotonicTime,
   timeout: Duration?,
 ) -> List<Event> {
-  at = @position(id)
-  if @transactions[at].wants is not none { fail Refusal.already_waiting }
-  if @transactions[at].is_wounded { fail Refusal.wounded }
+  at = @position_of_running(id)
   var events = @expire(now)
   wanted = without_repeats(list)
   if not wanted.any(lock => @is_blocked(at, lock)) {
@@ -87,6 +85,30 @@ pub fn Model.release(edit self, id: Int, path: [Text], now: MonotonicTime) -> Li
   if @held(id, path) is none { fail Refusal.not_held }
   @transactions[at].locks.retain(lock => lock.path != path)
   @advance(now)
+}
+
+// Makes the whole call on a copy, and keeps that unless it has broken a rule.
+pub fn Model.hand_over(
+  edit self,
+  giver: Int,
+  receiver: Int,
+  path: [Text],
+  now: MonotonicTime,
+) -> List<Event> {
+  from = @position_of_running(giver)
+  lock = Lock { path, access: @held(giver, path) else fail Refusal.not_held }
+  to = @position_of_running(receiver)
+  var after = copy self
+  after.transactions[from].locks.retain(held => held.path != path)
+  after.transactions[to].locks.push_unique(lock)
+  events = after.advance(now)
+  if from != to and clashes(after.transactions[from].locks, lock) { fail Refusal.would_conflict }
+  if after.transactions[..to].any(older => older.wants is some(wanted) and clashes(wanted, lock)) {
+    fail Refusal.would_pass_waiter
+  }
+
+  @transactions = after.transactions
+  events
 }
 
 pub fn Model.restart(edit self, id: Int, now: MonotonicTime) -> List<Event> {
@@ -150,6 +172,13 @@ pub fn Model.in_the_way(self, id: Int) -> List<Blocked> {
 
 fn Model.position(self, id: Int) -> Int {
   @transactions.find_where(each => each.id == id) else fail Refusal.unknown_transaction
+}
+
+fn Model.position_of_running(self, id: Int) -> Int {
+  at = @position(id)
+  if @transactions[at].wants is not none { fail Refusal.already_waiting }
+  if @transactions[at].is_wounded { fail Refusal.wounded }
+  at
 }
 
 fn Model.is_blocked(self, at: Int, lock: Lock) -> Bool { not @blockers(at, lock).is_empty() }
