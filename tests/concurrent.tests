@@ -11,22 +11,27 @@ shared port Bank = Ledger {
   request,
   take_answer,
   advance,
+  hand_over,
   restart,
   finish,
   finished,
   timeouts,
   has_lists,
+  has_helpers,
+  hand_overs,
   balance,
   set_balance,
 }
 
 type Ledger {
   locks: LockTable = LockTable(),
-  timeout: Duration? = none,  // Each first try has this one.
-  mixes_lists: Bool = false,  // The transfers with odd ids then ask for both accounts at once.
+  timeout: Duration? = none,   // Each first try has this one.
+  mixes_lists: Bool = false,   // The transfers with odd ids then ask for both accounts at once.
+  uses_helpers: Bool = false,  // Each transfer then hands its locks to a helper, halfway through.
   unanswered: Set<Id> = Set(),
   answers: Map<Id, Event> = Map(),
   timeout_count: Int = 0,
+  hand_over_count: Int = 0,
   finished_count: Int = 0,
   balances: List<Int> = [100, 100, 100],
 }
@@ -71,6 +76,19 @@ fn Ledger.advance(edit self, now: MonotonicTime) {
   if @locks.next_deadline() is some(due) and due <= now { @deliver(@locks.advance(now)) }
 }
 
+// If it's refused, the giver still has the lock, and that guards the account just as well.
+fn Ledger.hand_over(edit self, giver: Id, receiver: Id, account: Int, now: MonotonicTime) {
+  resource: List<Text> = ["accounts", "{account}"]
+  events = @locks.hand_over(giver, receiver, resource, now) catch why {
+    expect why is :wounded | :would_pass_waiter and @locks.held(giver, resource) == :exclusive
+    return
+  }
+
+  expect @locks.held(receiver, resource) == :exclusive and @locks.held(giver, resource) is none
+  @hand_over_count += 1
+  @deliver(events)
+}
+
 fn Ledger.take_answer(edit self, id: Id) -> Event? { @answers.swap_remove(id) }
 
 fn Ledger.restart(edit self, id: Id, now: MonotonicTime) {
@@ -79,7 +97,7 @@ fn Ledger.restart(edit self, id: Id, now: MonotonicTime) {
 
 fn Ledger.finish(edit self, id: Id, now: MonotonicTime) {
   @deliver(@locks.finish(id, now) catch why { panic("{why}") })
-  @finished_count += 1
+  if 1 <= id <= 9 { @finished_count += 1 }  // Helpers don't count.
 }
 
 fn Ledger.finished(self) -> Int { @finished_count }
@@ -87,6 +105,10 @@ fn Ledger.finished(self) -> Int { @finished_count }
 fn Ledger.timeouts(self) -> Int { @timeout_count }
 
 fn Ledger.has_lists(self) -> Bool { @mixes_lists }
+
+fn Ledger.has_helpers(self) -> Bool { @uses_helpers }
+
+fn Ledger.hand_overs(self) -> Int { @hand_over_count }
 
 fn Ledger.balance(self, account: Int) -> Int { @balances[account] }
 
@@ -116,13 +138,29 @@ fn try_transfer(id: Id, from: Int, to: Int) -> Bool {
     }
   }
 
-  for (account, change) in [(from, -id), (to, id)] {
-    balance = Bank.balance(account)
+  pay(from, -id)
+  if Bank.has_helpers() { pay_by_helper(id, from, to) } else { pay(to, id) }
+  true
+}
+
+fn pay(account: Int, change: Int) {
+  balance = Bank.balance(account)
+  _ = Timer.sleep(1ms)
+  Bank.set_balance(account, balance + change)
+}
+
+// The money is in neither account while the locks move. A helper is older than all of the
+// transfers, or younger than all of them.
+fn pay_by_helper(id: Id, from: Int, to: Int) {
+  helper = if id % 2 == 0 { -id } else { 100 + id }
+  Bank.begin(helper)
+  for account in [from, to] {
+    Bank.hand_over(id, helper, account, Clock.monotonic())
     _ = Timer.sleep(1ms)
-    Bank.set_balance(account, balance + change)
   }
 
-  true
+  pay(to, id)
+  Bank.finish(helper, Clock.monotonic())
 }
 
 fn try_audit(id: Id) -> Bool {
@@ -191,5 +229,15 @@ test "they do so if some of them ask by lists" with Bank = Ledger { mixes_lists:
 }
 
 test "they do so if lists time out" with Bank = Ledger { mixes_lists: true, timeout: 2ms } {
+  simulate(() => run_with_timer())
+}
+
+test "they do so if they hand their locks to helpers" with Bank = Ledger { uses_helpers: true } {
+  simulate(() => { _ = run_all() })
+  expect Bank.hand_overs() > 0
+}
+
+test "they do so with helpers, lists and timeouts"
+    with Bank = Ledger { uses_helpers: true, mixes_lists: true, timeout: 2ms } {
   simulate(() => run_with_timer())
 }
