@@ -183,4 +183,34 @@ fn run_loads(size: Int) {
     for n in 1..=size { granted += grants(locks.release(0, row(n), start)) }
     granted
   })
+
+  time("a holder hands over its rows one by one, with a waiter on each", size + 1, (edit locks) => {
+    for id in [-1, 0] { locks.begin(id, age: id) }
+    var granted = grants(locks.request_all(-1, read_rows(size), start))
+    for n in 0..size { granted += arrive(edit locks, n + 1, row(n), :exclusive) }
+    for n in 0..size { granted += grants(locks.hand_over(-1, 0, row(n), start)) }
+    granted + finish_all(edit locks, 1)
+  })
+
+  time("readers of a table outwait a row that is handed on and on", size + 1, (edit locks) => {
+    var granted = arrive(edit locks, 0, row(0), :exclusive)
+    for id in size..2 * size { granted += arrive(edit locks, id, ["db", "table"], :shared) }
+    for id in 1..size {
+      locks.begin(id, age: id)
+      granted += grants(locks.hand_over(id - 1, id, row(0), start))
+    }
+
+    granted + finish_all(edit locks, size)
+  })
+
+  time("a row is refused again and again to one behind its waiters", size + 1, (edit locks) => {
+    var granted = arrive(edit locks, 0, row(0), :exclusive)
+    for id in 1..=size { granted += arrive(edit locks, id, row(0), :shared, 1h) }
+    locks.begin(size + 1, age: size + 1)
+    for _ in 0..size {
+      _ = locks.hand_over(0, size + 1, row(0), start) catch :would_pass_waiter { [] }
+    }
+
+    granted + finish_all(edit locks, 1)
+  })
 }
