@@ -98,7 +98,7 @@ pub proof fn a_timeout_changes_no_lock(
 }
 
 // Nobody is left with a part of what it waited for: a call gives it every lock, or changes none.
-// Each call claims what this requires, of all but the transaction that the call names.
+// Each call claims what this requires, of all but the transactions that the call names.
 pub proof fn a_request_is_granted_whole(
   before: LockTable,
   after: LockTable,
@@ -160,6 +160,64 @@ proof fn rivals_hold_conflicts(locks: LockTable, request: Request) {
         and locks.ages.get(who) == other.owner {
       request.get(wanted.resource) == wanted.access
         and locks.held(who, other.resource) == other.access
+    }
+  }
+}
+
+// These two do the same for the reasons to refuse a hand-over.
+proof fn a_kept_conflict_is_entangled(locks: LockTable, giver: Id, lock: Lock) {
+  require locks.ages.get(giver) == lock.owner and locks.arbiter.held.has(lock)
+  claim locks.would_keep_a_conflict(giver, lock.resource)
+    == any other: Lock { locks.arbiter.held.has(other) and entangle(lock, other) }
+
+  prove every kept: Resource {
+    if locks.held(giver, kept) is some(access) {
+      locks.arbiter.held.has(Lock { owner: lock.owner, resource: kept, access })
+    }
+  }
+
+  prove every other: Lock {
+    if locks.arbiter.held.has(other) and entangle(lock, other) {
+      excludes(locks.held(giver, other.resource), lock.access)
+    }
+  }
+}
+
+proof fn an_older_waiter_is_a_live_rival(locks: LockTable, id: Id, lock: Lock, now: MonotonicTime) {
+  require locks.ages.get(id) == lock.owner
+  claim locks.has_older_waiter(id, lock.resource, lock.access, now) == any other: Lock {
+    locks.arbiter.queue.is_live(other, now) and other.owner < lock.owner and conflict(lock, other)
+  }
+
+  prove every waiter: Id, theirs: Resource {
+    if locks.wanted(waiter, theirs) is some(access) and not is_due(locks.deadline(waiter), now) {
+      locks.arbiter.queue.is_live(Lock { owner: locks.ages[waiter], resource: theirs, access }, now)
+    }
+  }
+
+  prove every other: Lock {
+    if locks.arbiter.queue.is_live(other, now) {
+      locks.ids.get(other.owner) is some(waiter)
+        and locks.ages[waiter] == other.owner
+        and locks.wanted(waiter, other.resource) == other.access
+        and not is_due(locks.deadline(waiter), now)
+    }
+  }
+}
+
+proof fn a_held_lock_keeps_waiters_out(before: LockTable, after: LockTable, lock: Lock) {
+  require after.arbiter.held.has(lock) and before.arbiter.queue.get(lock.owner) is none
+  require identical(before.ages, after.ages)
+  claim every who: Id, node: Resource {
+    if excludes(before.wanted(who, node), lock.access)
+        and (node.is_prefix_of(lock.resource) or lock.resource.is_prefix_of(node)) {
+      not after.has_what_it_wanted(before, who)
+    }
+  }
+
+  prove every who: Id, node: Resource {
+    if after.held(who, node) is some(access) {
+      after.arbiter.held.has(Lock { owner: after.ages[who], resource: node, access })
     }
   }
 }
@@ -307,6 +365,31 @@ pub spec fn LockTable.passed_nobody(self, events: [Event], id: Id) -> Bool {
 // Whether a request would conflict with a lock that another holds, or that an older one waits for.
 pub spec fn LockTable.is_blocked(self, id: Id, resource: Resource, access: Access) -> Bool {
   @ages.get(id) is some(owner) and @arbiter.is_blocked(Lock { owner, resource, access })
+}
+
+// Whether a giver has another lock, above or below, that would conflict with the one that it gives.
+pub spec fn LockTable.would_keep_a_conflict(self, giver: Id, resource: [Text]) -> Bool {
+  @held(giver, resource) is some(access) and any kept: Resource {
+    kept != resource
+      and (kept.is_prefix_of(resource) or resource.is_prefix_of(kept))
+      and excludes(@held(giver, kept), access)
+  }
+}
+
+// Whether someone older than a transaction waits for a conflicting lock, and isn't overdue.
+pub spec fn LockTable.has_older_waiter(
+  self,
+  id: Id,
+  resource: [Text],
+  access: Access,
+  now: MonotonicTime,
+) -> Bool {
+  @ages.get(id) is some(age) and any waiter: Id, theirs: Resource {
+    (theirs.is_prefix_of(resource) or resource.is_prefix_of(theirs))
+      and excludes(@wanted(waiter, theirs), access)
+      and @ages[waiter] < age
+      and not is_due(@deadline(waiter), now)
+  }
 }
 
 pub spec fn excludes(lock: Access?, access: Access) -> Bool {

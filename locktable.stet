@@ -13,7 +13,7 @@ must terminate
 part laws
 
 import ./core/arbiter { Arbiter, Notice, blocks, covers, holds_up_an_older, is_due }
-import ./core/lock_tree { Lock, mode_on }
+import ./core/lock_tree { Lock, conflict, entangle, mode_on }
 import ./core/marks
 import ./core/modes
 import ./core/requests { Request, asked }
@@ -489,13 +489,100 @@ pub fn LockTable.hand_over(
   resource: [Text],
   now: MonotonicTime,
 ) -> List<Event> fails Refusal {
+  spec had = (old self).held(giver, resource)
+  spec can_give = (old self).status(giver) == :running and had is not none
+  spec are_ready = can_give and (old self).status(receiver) == :running
+  spec would_conflict = giver != receiver and (old self).would_keep_a_conflict(giver, resource)
+  spec would_pass =
+    had is some(access) and (old self).has_older_waiter(receiver, resource, access, now)
+
+  claim fails == (not are_ready or would_conflict or would_pass)
+  claim if (old self).status(giver) is none { fails :unknown_transaction }
+  claim if (old self).status(giver) == :waiting { fails :already_waiting }
+  claim if (old self).status(giver) == :wounded { fails :wounded }
+  claim if (old self).status(giver) == :running and had is none { fails :not_held }
+  claim if can_give and (old self).status(receiver) is none { fails :unknown_transaction }
+  claim if can_give and (old self).status(receiver) == :waiting { fails :already_waiting }
+  claim if can_give and (old self).status(receiver) == :wounded { fails :wounded }
+  claim if are_ready and would_conflict { fails :would_conflict }
+  claim if are_ready and not would_conflict and would_pass { fails :would_pass_waiter }
+
+  // The lock is never free: the receiver has it, or nothing has changed.
+  claim if fails { identical(self, old self) }
+  claim if succeeds {
+    @held(receiver, resource) == had and (giver == receiver or @held(giver, resource) is none)
+  }
+
+  // Nobody who was waiting for it gets in.
+  claim if succeeds {
+    every who: Id, node: Resource {
+      if had is some(access)
+          and excludes((old self).wanted(who, node), access)
+          and (node.is_prefix_of(resource) or resource.is_prefix_of(node)) {
+        not result.has(:granted(who))
+      }
+    }
+  }
+
+  // The two are told nothing and keep running, and the receiver has passed nobody.
+  claim if succeeds {
+    @status(giver) == :running
+      and @status(receiver) == :running
+      and not mentions(result, giver)
+      and not mentions(result, receiver)
+  }
+
+  claim if succeeds {
+    every waiter: Id {
+      if @waits_for(waiter, receiver) { @ages[receiver] < @ages[waiter] }
+    }
+  }
+
+  claim if succeeds {
+    every who: Id {
+      if result.has(:granted(who)) { @has_what_it_wanted(old self, who) }
+    }
+  }
+
+  claim every who: Id, node: Resource {
+    (who == giver and node == resource) or @still_holds(old self, who, node)
+  }
+
+  claim every who: Id {
+    if @status(who) == :wounded { (old self).status(who) == :wounded }
+  }
+
+  claim if succeeds {
+    every who: Id { @answers(old self, result, who, now) }
+  }
+
+  claim if succeeds {
+    every who: Id, node: Resource {
+      ((who == giver or who == receiver) and node == resource)
+        or @holds_as_told(old self, result, who, node)
+    }
+  }
+
+  claim if succeeds {
+    every who: Id { @passed_nobody(result, who) }
+  }
+
   owner = @age_of_running(giver)
   access = @held(giver, resource) else fail :not_held
   lock = Lock { owner, resource, access }
   moved = Lock { ..lock, owner: @age_of_running(receiver) }
+  proof a_kept_conflict_is_entangled(self, giver, lock)
+  proof an_older_waiter_is_a_live_rival(self, receiver, moved, now)
   if giver != receiver and @arbiter.held.is_entangled(lock) { fail :would_conflict }
   if @arbiter.queue.has_live_rival_ahead(moved, now) { fail :would_pass_waiter }
+
+  // The move can't weaken a lock that the receiver has.
+  prove if giver != receiver { @held(receiver, resource) != :exclusive } by {
+    holders_never_conflict(self, giver, resource, receiver, resource)
+  }
+
   notices = @arbiter.hand_over(lock, moved.owner, now)
+  proof a_held_lock_keeps_waiters_out(old self, self, moved)
   @to_events(notices)
 }
 

@@ -4,7 +4,7 @@
 // one that waits holds nothing new, and there is nothing to undo if it's given up.
 
 import ./checklists { Checklists }
-import ./lock_tree { Lock, LockTree, conflict, mode_at, mode_on, rules_out }
+import ./lock_tree { Lock, LockTree, conflict, entangle, mode_at, mode_on, rules_out }
 import ./marks { Age, is_within }
 import ./queue { Queue }
 import ./requests { Request, held_after }
@@ -256,12 +256,84 @@ pub fn Arbiter.release(edit self, owner: Age, resource: [Text]) {
 }
 
 // Makes a whole call of a hand-over. The timeouts come first, so that the receiver isn't in the way
-// of an overdue request. Whoever waited for the lock still does, so the move wakes nobody.
+// of an overdue request.
 pub fn Arbiter.hand_over(edit self, lock: Lock, receiver: Age, now: MonotonicTime) -> List<Notice> {
-  notices = @settle(now)
+  proved require @can_move(lock, receiver)
+  proved require every wanted: Lock {
+    if @queue.is_live(wanted, now) and conflict(Lock { ..lock, owner: receiver }, wanted) {
+      receiver < wanted.owner
+    }
+  }
+
+  claim @is_settled() and identical(@wounded, old @wounded)
+  claim every who: Age, node: Resource {
+    @held.get(who, node)
+      == if who == receiver and node == lock.resource {
+        some(lock.access)
+      } else if who == lock.owner and node == lock.resource {
+        none
+      } else {
+        held_after(
+          old @held,
+          who,
+          node,
+          if result.count_of(:granted(who)) == 0 { none } else { (old @queue).get(who) },
+        )
+      }
+  }
+
+  claim every who: Age { @answers(old self, result, who, now) }
+  claim every who: Age {
+    if result.count_of(:granted(who)) > 0 {
+      (old @queue).get(who) is some(request) and covers(@held, request)
+    }
+  }
+
+  var notices = List<Notice>()
+  @expire(now, edit notices)
+  @move(lock, receiver)
+  @grant_ready(edit notices)
+  notices
+}
+
+// Whoever waited for the lock still does, and is younger than the receiver. So this wakes nobody
+// and wounds nobody.
+fn Arbiter.move(edit self, lock: Lock, receiver: Age) {
+  proved require @can_move(lock, receiver)
+  proved require every wanted: Lock {
+    if @queue.has(wanted) and conflict(Lock { ..lock, owner: receiver }, wanted) {
+      receiver < wanted.owner
+    }
+  }
+
+  claim every who: Age, node: Resource {
+    @held.get(who, node)
+      == if who == receiver and node == lock.resource {
+        some(lock.access)
+      } else if who == lock.owner and node == lock.resource {
+        none
+      } else {
+        (old @held).get(who, node)
+      }
+  }
+
+  claim identical(@wounded, old @wounded) and identical(@queue, old @queue)
+  claim identical(@wakeups, old @wakeups)
+
   @held.remove(lock.owner, lock.resource)
   @held.put(Lock { ..lock, owner: receiver })
-  notices
+
+  // Whatever was in a waiter's way still is, though it may have a new owner.
+  prove @held.has(Lock { ..lock, owner: receiver })
+  prove every other: Lock {
+    if (old @held).has(other) { @held.has(other) or other == lock }
+  }
+
+  prove every who: Age, node: Resource, mode: Mode {
+    if who != receiver and is_blocked_at(old @held, @queue, who, node, mode) {
+      is_blocked_at(@held, @queue, who, node, mode)
+    }
+  }
 }
 
 // Drops a transaction's request and all of its locks, which heals any wound.
@@ -913,6 +985,15 @@ spec fn woke_only_the_cleared(
         and before.obstacle_of(who) is some(obstacle)
         and not is_blocked_at(held, queue, who, obstacle.resource, obstacle.mode))
   }
+}
+
+// Whether a lock is held, neither side is waiting, and the giver would keep none that conflicts.
+pub spec fn Arbiter.can_move(self, lock: Lock, receiver: Age) -> Bool {
+  @held.has(lock)
+    and @queue.get(lock.owner) is none
+    and @queue.get(receiver) is none
+    and (receiver == lock.owner
+      or every other: Lock { not (@held.has(other) and entangle(lock, other)) })
 }
 
 pub spec fn Arbiter.is_blocked(self, wanted: Lock) -> Bool {

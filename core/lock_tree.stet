@@ -62,6 +62,7 @@ pub fn LockTree.is_entangled(self, lock: Lock) -> Bool {
 
   for depth in 0..lock.resource.size {
     above = @get(lock.owner, lock.resource[..depth]) else continue
+    prove @has(Lock { owner: lock.owner, resource: lock.resource[..depth], access: above })
     if above == :exclusive or lock.access == :exclusive { return true }
   }
 
