@@ -44,6 +44,7 @@ tests/concurrent.tests shows tasks that share a table and sleep until they're an
 | `request_all(id, needs, now, timeout)` | Asks for a list of locks in one request, and gets all of them or none. |
 | `cancel(id, now)` | Withdraws a waiting request. |
 | `release(id, resource, now)` | Releases one lock early. |
+| `hand_over(giver, receiver, resource, now)` | Moves one lock to another transaction, without freeing it in between. |
 | `restart(id, now)` | Releases everything for a retry, which keeps its age. |
 | `finish(id, now)` | Releases everything and forgets the transaction, after a commit or an abort. |
 | `advance(now)` | Times out what is due. Call it when `next_deadline()` comes. |
@@ -119,19 +120,36 @@ nobody holds `bin/app` while job 2 waits, and yet a younger job that asks for it
 named. With each come the ids of those that hold a conflicting lock, wounded or not, and of the
 older ones waiting for one, oldest first. It's empty if the transaction is unknown or isn't waiting.
 
+## Handing a lock over
+`hand_over` lets a lock follow the work. A helper can pass a half-made file to the job that will
+finish it, or a job can give a folder to its helper, and no waiting reader gets in between.
+
+Both have to be running, and the receiver may be older or younger. The move has no event, so tell
+the receiver yourself. Besides the refusals of a request and of a release, it has two of its own,
+after which the giver still has the lock:
+
+| Refusal | Why | What to do |
+|-|-|-|
+| `:would_conflict` | The giver has another lock above or below this one, and one of the two is exclusive. | Release the other first. |
+| `:would_pass_waiter` | Someone older than the receiver is waiting for a conflicting lock, and isn't overdue. | Have the giver do the work, or pick a receiver that is older than the waiter. |
+
 ## What's proved
-These hold for any transactions, paths, times and order of calls, with any mix of lists and single
-requests. See laws.stet, and the claims in locktable.stet.
+These hold for any transactions, paths, times and order of calls, with any mix of lists, single
+requests and hand-overs. See laws.stet, and the claims in locktable.stet.
 
 Locks
 - Two transactions never hold conflicting locks, even when one holds an ancestor of the other's
   resource.
-- A lock is only gained or upgraded by its owner's request, in the call that reports it as granted,
-  and it's a lock that was asked for.
+- Unless it's handed over, a lock is only gained or upgraded by its owner's request, in the call
+  that reports it as granted, and it's a lock that was asked for.
 - That call gives every lock of the request, and until then it has gained none. A resource that is
   named twice is asked for as exclusive if either says so.
-- A lock is only lost by its owner's `release`, `restart` or `finish`, and those do let go. A wound
-  or a timeout changes none, so an upgrade that times out leaves just the original lock.
+- A lock is only lost by its owner's `release`, `restart`, `finish` or `hand_over` to another, and
+  those do let go. A wound or a timeout changes none, so an upgrade that times out leaves just the
+  original lock.
+- A `hand_over` that isn't refused leaves the receiver with that lock, shared or exclusive as it
+  was, and changes no other lock of either. It grants no request that conflicts with the lock,
+  wounds nobody, and has no event for the giver or the receiver.
 - `modes` gives the modes of just the locks that are held, with their intention locks.
 
 Answers
@@ -147,7 +165,8 @@ Waits and wounds
 - Nobody waits unless a held lock or an older request conflicts with theirs.
 - No chain of waits forms a cycle. Each wait is for an older transaction, or for a wounded one,
   which waits for nothing.
-- No lock is granted while an older transaction is left waiting for one that conflicts with it.
+- No lock is granted or handed to a transaction while an older one is left waiting for a lock that
+  conflicts with it.
 - A transaction is only wounded by an older one's request that has to wait, for a lock that it holds
   in that request's way, and that call reports it once. It stays wounded until its own `restart` or
   `finish`.
@@ -156,8 +175,8 @@ Waits and wounds
 - A transaction has the age that `begin` was given, until its `finish`.
 
 Calls
-- A call is refused only for a transaction or a lock that isn't in the right state for it. Its
-  `Refusal` says which, and it changes nothing.
+- A call is refused only for a transaction or a lock that isn't in the right state for it, or for
+  one of `hand_over`'s two reasons above. Its `Refusal` says which, and it changes nothing.
 - `parse_path` gives just the names between the slashes, without the empty ones and `.`, and refuses
   just the paths that have `..` as a name.
 - Every call ends, and no index, sum or assumption in the package's own code can fail. That it has
@@ -167,7 +186,7 @@ Calls
 - The library `sorted` panics if one map reaches 2^48 entries, and memory can run out long before.
   The package's proofs rely on that library's claims, and don't cover its panics.
 - `stet add` still counts one call of `panic`, though none is written in this package. It also
-  counts seven loops that may not terminate, but each is proved to end by the claims
+  counts eight loops that may not terminate, but each is proved to end by the claims
   (`must terminate`).
 - Nothing makes a caller do its part. A wait only ends if the others release their locks, or if
   `advance` is called when `next_deadline` comes, and if the events are passed on.
@@ -177,7 +196,7 @@ Calls
 - Random histories are compared, call by call, with a plain model that has no intention locks or
   indexes. That checks the order of a call's events and of `modes`, and that `in_the_way` gives each
   lock once, in the order first named.
-- Tasks that share a table are simulated, with timeouts and lists, and without.
+- Tasks that share a table are simulated, with timeouts, lists and hand-overs, and without.
 - Nothing is left in the indexes once the locks have gone.
 - The costs below are measured, and not proved.
 
@@ -192,9 +211,13 @@ whatever order their holders leave, and if older requests keep taking the ones t
 writers and a list that outwaits them took 0.6 s in all, and a million took 13 s and 2 GB.
 `in_the_way` takes a step for each lock of the request and each id in its answer.
 
-Three things cost more:
+A hand-over looks along one path and wakes nobody, however many are waiting for the lock.
+
+Four things cost more:
 - A request that has to wait takes a step for each holder that it wounds. One that is already
   wounded is met just once more at each resource, however many requests come before it aborts.
+- A hand-over takes a step for each overdue waiter that it would pass. If it's refused, they aren't
+  timed out, so call `advance` before you try again.
 - A lock's time and memory grow with the square of its path's depth, and there is no limit. One lock
   takes about 20 MB at 1,000 names, and 2 GB at 10,000. Limit the depth of paths that you don't
   trust.
