@@ -140,13 +140,12 @@ requests and hand-overs. See laws.stet, and the claims in locktable.stet.
 Locks
 - Two transactions never hold conflicting locks, even when one holds an ancestor of the other's
   resource.
-- Unless it's handed over, a lock is only gained or upgraded by its owner's request, in the call
-  that reports it as granted, and it's a lock that was asked for.
-- That call gives every lock of the request, and until then it has gained none. A resource that is
-  named twice is asked for as exclusive if either says so.
-- A lock is only lost by its owner's `release`, `restart`, `finish` or `hand_over` to another, and
-  those do let go. A wound or a timeout changes none, so an upgrade that times out leaves just the
-  original lock.
+- Apart from hand-overs, a transaction only gains or upgrades the locks that it asked for.
+- It gets all of a request's locks in the call that reports the grant, and none before. A resource
+  that is named twice is asked for as exclusive if either says so.
+- A transaction loses a lock just when it gives it up, by `release`, `restart`, `finish` or a
+  `hand_over` to another. A wound or a timeout changes no lock, so an upgrade that times out leaves
+  the original one.
 - A `hand_over` that isn't refused leaves the receiver with that lock, shared or exclusive as it
   was, and changes no other lock of either. It grants no request that conflicts with the lock,
   wounds nobody, and has no event for the giver or the receiver.
@@ -157,9 +156,9 @@ Answers
   granted, timed out or must abort. Only its owner's `cancel`, `restart` or `finish` ends a wait
   with no event, and no grant or timeout is reported without a request.
 - A waiting request times out in the first call whose `now` has reached its deadline, and never
-  sooner. That leaves out a call that is refused, or that withdraws it. `next_deadline` gives the
-  earliest deadline.
-- A request that won't wait is only turned down if something is in its way.
+  sooner. A call that is refused, or that withdraws the request, doesn't count. `next_deadline`
+  gives the earliest deadline.
+- A request with a timeout of `0s` only times out if something is in its way.
 
 Waits and wounds
 - Nobody waits unless a held lock or an older request conflicts with theirs.
@@ -167,9 +166,8 @@ Waits and wounds
   which waits for nothing.
 - No lock is granted or handed to a transaction while an older one is left waiting for a lock that
   conflicts with it.
-- A transaction is only wounded by an older one's request that has to wait, for a lock that it holds
-  in that request's way, and that call reports it once. It stays wounded until its own `restart` or
-  `finish`.
+- A transaction is only wounded when an older one has to wait for a lock that it holds. It's told
+  once, in that call, and stays wounded until its own `restart` or `finish`.
 - `in_the_way` is empty just when a transaction isn't waiting. Otherwise it gives just the locks of
   its request that are blocked, each with just the transactions in its way, once each, oldest first.
 - A transaction has the age that `begin` was given, until its `finish`.
@@ -190,6 +188,8 @@ Calls
   (`must terminate`).
 - Nothing makes a caller do its part. A wait only ends if the others release their locks, or if
   `advance` is called when `next_deadline` comes, and if the events are passed on.
+- No deadlock doesn't mean that everyone gets a turn. A request that keeps timing out, or that older
+  ones keep going ahead of, may never be granted.
 - No rule depends on a check at run time.
 
 ## What's only tested
@@ -221,9 +221,11 @@ Four things cost more:
 - A lock's time and memory grow with the square of its path's depth, and there is no limit. One lock
   takes about 20 MB at 1,000 names, and 2 GB at 10,000. Limit the depth of paths that you don't
   trust.
-- A waiter sleeps until it can have one mode on one resource of its paths, and it's proved that no
-  release or withdrawn request wakes it while anyone is in the way of that. So it's woken at most
-  once for each of those, unless older requests keep coming that block it by turns, at different
-  levels or at different locks of its list. Then each turn wakes it: 4,000 readers of a table,
-  behind 4,000 writers of a row and of the whole database by turns, took about 10 s. So did 4,000
-  lists of the same two files, behind 4,000 writers of one and the other by turns.
+- Older requests that keep coming can wake the same waiters again and again, at a step for each
+  waiter each time. It's proved that a release or a withdrawn request only wakes those whose way it
+  has cleared at one resource, but not how often that happens. Each of these took 8 to 10 s with
+  4,000 waiters and 4,000 requests, and the time grows with the two multiplied:
+  - Readers of a table, behind writers of a row and of the whole database by turns.
+  - Lists of the same two files, behind writers of one and the other by turns.
+  - Readers of one resource, behind writers whose requests each wound the writer before, or time it
+    out (see REVIEWS.md).
