@@ -166,7 +166,7 @@ Waits and wounds
   which waits for nothing.
 - No lock is granted or handed to a transaction while an older one is left waiting for a lock that
   conflicts with it.
-- A transaction is only wounded when an older one has to wait for a lock that it holds. It's told
+- A transaction is only wounded if it holds a lock that makes an older one's request wait. It's told
   once, in that call, and stays wounded until its own `restart` or `finish`.
 - `in_the_way` is empty just when a transaction isn't waiting. Otherwise it gives just the locks of
   its request that are blocked, each with just the transactions in its way, once each, oldest first.
