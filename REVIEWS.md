@@ -1,5 +1,62 @@
 # Reviews
 
+## 2027-01-06, second review, at 0557ea3
+One bug: a program that adds the package and asks for a lock can't be released. No wrong answer,
+lost lock, panic or new slow load was found.
+
+### What was tried
+All of it went through separate programs that add the package with `stet add`.
+- Shipping such a program with `stet release`, which found the bug.
+- A million random calls on two tables that should answer alike. The second had its ids reversed,
+  its ages spread out, its paths deeper, its clock shifted, its lists shuffled and padded with
+  repeats, and `request` for a list of one. 13,674 were hand-overs that moved a lock. None differed.
+- The least and greatest timeouts, at both ends of the clock.
+- 17 more loads, at 10,000 and 40,000, each under a second. They included releases, hand-overs and
+  polling while a long list waits, readers that all hand one lock to one receiver, holders wounded
+  at several levels, a chain of build jobs, and ids and paths chosen to hash alike.
+- A million transactions through tables that keep 7 to 65,536 at a time: at most 2.5 s and 53 MB.
+
+### Bug: a program that asks for a lock can't be released
+Seen with stet 20270105-b000e3838, with an empty STET_CACHE too.
+1. Run `stet new app tool`, and in it `stet add PATH/TO/THIS/FOLDER local/locktable`.
+2. Delete the starter's src/rules.stet, src/main.tests and test/.
+3. Make README.md's first example the whole of src/main.stet, and run `stet check --fix`.
+4. Run `stet release`.
+
+It should write out/main. SPEC.md asks for "a package that other programs import", these are
+README.md's own steps, and `stet build` isn't for shipping. Instead it builds nothing, and after
+about 100 s it says:
+```text
+release: FAILED: the claim at deps/local.locktable/core/lock_tree.stet:385 isn't proved.
+```
+The program has no claim or `must` line of its own. `stet prove --thorough` fails there in the same
+way, so its author's gate would be red too.
+
+| Tried | Result |
+|-|-|
+| Releasing README.md's second example, the demo as a separate program, or just one `request` | The same failure |
+| Releasing a program that also calls `hand_over` | That, and core/arbiter.stet:261 isn't proved either |
+| `--no-tests`, or `stet prove deps` first, which proves all 349 claims | The same failure |
+| Releasing a program that only calls `parse_path`, or `begin` and `status` | Passes |
+| `stet run` or `stet build` of the first example | Prints what README.md shows |
+| `stet release` of the package itself, or of demo/main.stet inside it | Passes, so this project's own checks don't show the bug |
+
+Whether the fault is the package's or the toolchain's wasn't looked into.
+
+### For the owner to decide
+These follow from the rules in README.md and NOTES.md, and come on top of the six below. Each was
+tried, and could hurt a user. An id is an age, S is shared and X is exclusive.
+1. **A job that waits for its helper can hang for good.** Job 1 holds S `lib`, and 2 waits for X
+   `lib`. 1 starts helper 3, which asks for S `lib` and waits behind 2. Nobody is wounded, since the
+   table can't see that 1 is waiting for 3. Handing `lib` to a new helper is refused with
+   `:would_pass_waiter`. It takes a timeout, or a helper that is older than 2.
+2. **A lock that is lent to a helper loses the job's age.** 1 hands X `out` to 3. 2 asks for S `out`,
+   which wounds 3, though it would have waited for 1. 3 can't hand `out` back (`:wounded`), and when
+   it finishes, 2 is granted the folder that 1 still has to complete. No event tells 1.
+3. **A request that is past its deadline still counts as waiting.** 2 waits with a timeout of 5 s.
+   At 60 s, with no call in between, its next request and a hand-over to it are both refused with
+   `:already_waiting`. A caller that keeps its own timer has to call `advance` or `cancel` first.
+
 ## 2027-01-06, at c52c25e
 One bug, of speed. No wrong answer, lost lock or panic was found.
 
