@@ -578,7 +578,8 @@ pub fn LockTable.hand_over(
 
   // The move can't weaken a lock that the receiver has.
   prove if giver != receiver { @held(receiver, resource) != :exclusive } by {
-    holders_never_conflict(self, giver, resource, receiver, resource)
+    prove @arbiter.held.has(lock)
+    prove not @arbiter.held.has(Lock { ..moved, access: :exclusive })
   }
 
   notices = @arbiter.hand_over(lock, moved.owner, now)

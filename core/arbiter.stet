@@ -784,9 +784,19 @@ fn Arbiter.wound_younger_rivals(edit self, lock: Lock, edit victims: List<Age>) 
     decreases if limit is some(age) { age - lock.owner } else { 1 << 64 }
     invariant every who: Age, node: Resource { @held.get(who, node) == (old @held).get(who, node) }
     invariant every who: Age {
-      @wounded.has(who)
-        == ((old @wounded).has(who)
-          or (is_younger_rival(old @held, who, lock) and not is_within(who, limit)))
+      if (old @wounded).has(who) { @wounded.has(who) }
+    }
+
+    invariant every who: Age {
+      if @wounded.has(who) {
+        (old @wounded).has(who) or is_younger_rival(old @held, who, lock)
+      }
+    }
+
+    invariant every other: Lock {
+      if (old @held).has(other) and conflict(lock, other) and not is_within(other.owner, limit) {
+        @wounded.has(other.owner)
+      }
     }
 
     limit = rival.owner
@@ -796,11 +806,22 @@ fn Arbiter.wound_younger_rivals(edit self, lock: Lock, edit victims: List<Age>) 
       continue
     }
 
-    // It keeps its locks, but stops waiting, so that no cycle of waits can pass through it.
-    @withdraw(rival.owner)
-    @wounded.add(rival.owner)
+    @wound(rival.owner)
     victims.push(rival.owner)
   }
+}
+
+// A victim keeps its locks, but stops waiting, so that no cycle of waits can pass through it.
+fn Arbiter.wound(edit self, victim: Age) {
+  claim identical(@held, old @held)
+  claim every who: Age {
+    @wounded.has(who) == (who == victim or (old @wounded).has(who))
+  }
+
+  claim every who: Age { who == victim or @queue.treats_alike(old @queue, who) }
+
+  @withdraw(victim)
+  @wounded.add(victim)
 }
 
 // Whoever a request kept asleep is just as blocked by its locks, so this wakes nobody.

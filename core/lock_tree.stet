@@ -39,7 +39,7 @@ pub fn LockTree.modes(self, owner: Age, resource: [Text]) -> List<Mode> {
       }
     }
   } by {
-    mark_has_lock(self, owner, resource, mode)
+    marks_have_locks(self)
   }
 
   claim every lock: Lock {
@@ -257,7 +257,7 @@ pub fn LockTree.youngest_rival_at(
 
     if are_compatible(wanted, mode) { continue }
     owner = @marks.youngest(node, mode, asker, older_than, skips_aside) else continue
-    proof mark_has_lock(self, owner, node, mode)
+    proof marks_have_locks(self)
     youngest = max(owner, youngest else owner)
   }
 
@@ -381,17 +381,21 @@ pub spec fn LockTree.obstructs(self, owner: Age, lock: Lock, node: [Text]) -> Bo
   }
 }
 
-proof fn mark_has_lock(tree: LockTree, owner: Age, node: Resource, mode: Mode) {
-  claim if tree.marks.count(node, mode, owner) > 0 {
-    any lock: Lock {
-      tree.has(lock) and lock.owner == owner and mode_on(lock.resource, lock.access, node) == mode
+// The mark is named by `every`, which only covers values that code can hold. A lemma's parameters
+// have no such limit, and an importer's proof can't pass those to `count`.
+proof fn marks_have_locks(tree: LockTree) {
+  claim every owner: Age, node: Resource, mode: Mode {
+    if tree.marks.count(node, mode, owner) > 0 {
+      any lock: Lock {
+        tree.has(lock) and lock.owner == owner and mode_on(lock.resource, lock.access, node) == mode
+      }
     }
-  }
-
-  if tree.locks.get(owner) is some(owned) {
-    if owned.entry_list().first_where(entry => mode_on(entry.key, entry.value, node) == mode)
-        is some(entry) {
-      prove tree.has(Lock { owner, resource: entry.key, access: entry.value })
+  } by {
+    if tree.locks.get(owner) is some(owned) {
+      if owned.entry_list().first_where(entry => mode_on(entry.key, entry.value, node) == mode)
+          is some(entry) {
+        prove tree.has(Lock { owner, resource: entry.key, access: entry.value })
+      }
     }
   }
 }
