@@ -1,0 +1,64 @@
+// Writers that replace each other in line, ahead of readers that never stop being blocked. If each
+// writer woke the readers, these loads would be quadratic, and they'd run out of time.
+
+import locktable { Event, Id, LockTable }
+import ./shorthand { need, start }
+
+const size = 20_000
+
+// Transactions 0 to `last` have begun, and an id is an age.
+fn table_up_to(last: Id) -> LockTable {
+  var locks = LockTable()
+  for id in 0..=last { locks.begin(id, age: id) }
+  locks
+}
+
+// Asks for locks such as "S t/#, S v", where "#" stands for the transaction's own row.
+fn LockTable.ask(
+  edit self,
+  id: Id,
+  list: Str,
+  at: Duration = 0s,
+  timeout: Duration? = none,
+) -> List<Event> {
+  needs = list.replace("#", "{id}").split(',').map(lock => need(lock.trim()))
+  if needs is [only] {
+    return @request(id, only.resource, only.access, start + at, timeout)
+  }
+
+  @request_all(id, needs, start + at, timeout)
+}
+
+fn every_reader_granted() -> List<Event> {
+  List.filled_by(size, at => Event.granted(size + 1 + at))
+}
+
+test "upgrades that each wound the one before aren't slowed by the readers behind them" {
+  set_time_limit(30s)
+  var locks = table_up_to(2 * size)
+  for id in 0..=size { expect locks.ask(id, "S t") == [:granted(id)] }
+  expect locks.ask(size, "X t").is_empty()
+  for reader in size + 1..=2 * size { expect locks.ask(reader, "S t").is_empty() }
+  for id in reverse 1..size { expect locks.ask(id, "X t") == [:must_abort(id + 1)] }
+
+  expect locks.finish(0, start).is_empty()
+  for id in 2..size { expect locks.finish(id, start).is_empty() }
+  expect locks.finish(size, start) == [:granted(1)]
+  expect locks.finish(1, start) == every_reader_granted()
+}
+
+test "writers that time each other out aren't slowed by the readers behind them" {
+  set_time_limit(30s)
+  (writes, reads) =
+    each(("X t", "S t"), ("X t/1", "S t"), ("X t", "S t/1"), ("X t, X u", "S t/#, S v"))
+
+  var locks = table_up_to(2 * size)
+  expect locks.ask(0, "S t") == [:granted(0)]
+  expect locks.ask(1, writes, timeout: 1ms).is_empty()
+  for reader in size + 1..=2 * size { expect locks.ask(reader, reads).is_empty() }
+  for turn in 1..size {
+    expect locks.ask(1 + turn % 2, writes, turn * 1ms, 1ms) == [:timed_out(2 - turn % 2)]
+  }
+
+  expect locks.advance(start + size * 1ms) == [Event.timed_out(2)] + every_reader_granted()
+}
