@@ -2,6 +2,7 @@
 // writer woke the readers, these loads would be quadratic, and they'd run out of time.
 
 import locktable { Event, Id, LockTable }
+import random
 import ./shorthand { need, start }
 
 const size = 20_000
@@ -61,4 +62,52 @@ test "writers that time each other out aren't slowed by the readers behind them"
   }
 
   expect locks.advance(start + size * 1ms) == [Event.timed_out(2)] + every_reader_granted()
+}
+
+const paths: List<Text> = ["/", "a", "b", "c", "d", "a/x", "a/y", "a/x/1", "b/x"]
+
+fn random_path(edit rng: random.Rng) -> Text { paths[rng.below(paths.size)] }
+
+// Returns a list of the given lock and up to three others like it, in any order.
+fn random_list(edit rng: random.Rng, access: Str, path: Str) -> Text {
+  var named = List.filled_by(rng.below(4), _ => random_path(edit rng))
+  named.insert(rng.below(named.size + 1), path)
+  named.map(each => "{access} {each}").join(", ")
+}
+
+type Replacement = by_timeout | by_wound
+
+// Every writer blocks the readers at one resource, and some block them at others too.
+test "waiters that stay blocked at one resource slow nobody, whatever else is asked for" {
+  set_time_limit(30s)
+  var rng = random.new(each(0..60))
+  count = 6_000
+  replacement = Replacement.all[rng.below(2)]
+  meeting = random_path(edit rng)
+  (read, written) = match rng.below(3) {
+    0 => (meeting, meeting)
+    1 => ("{meeting}/#", meeting)
+    else => (meeting, "{meeting}/#")
+  }
+
+  reads = random_list(edit rng, "S", read)
+  writes = List.filled_by(3, _ => random_list(edit rng, "X", written))
+  upgrade = if replacement == :by_wound { ", X w" } else { "" }
+
+  var locks = table_up_to(2 * count)
+  for id in 0..=count {
+    _ = locks.ask(id, if id == 0 { "S /" } else { "S w" })
+  }
+
+  expect locks.ask(count, writes[2] + upgrade, timeout: 1ms).is_empty()
+  for reader in count + 1..=2 * count { expect locks.ask(reader, reads).is_empty() }
+  for turn in 1..count {
+    writer = count - turn
+    (at, event) = match replacement {
+      :by_timeout => (turn * 1ms, Event.timed_out(writer + 1))
+      :by_wound => (0s, Event.must_abort(writer + 1))
+    }
+
+    expect locks.ask(writer, writes[turn % 2] + upgrade, at, 1ms) == [event]
+  }
 }
