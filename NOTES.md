@@ -25,6 +25,9 @@ These hold for single requests, for lists of locks, for hand-overs, and for any 
    nobody else.
 10. A lock that I hand over is never free in between. Either the receiver has it when the call
     returns, or the call is refused and nothing has changed.
+11. I can release a program that uses any of the package's calls.
+12. When my request replaces another in line, the waiters that stay blocked at the same resource
+    don't slow it down.
 
 ## Other rules
 - Queues go by age. An older request goes ahead of a younger one that is only queued, and doesn't

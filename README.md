@@ -211,6 +211,11 @@ whatever order their holders leave, and if older requests keep taking the ones t
 writers and a list that outwaits them took 0.6 s in all, and a million took 13 s and 2 GB.
 `in_the_way` takes a step for each lock of the request and each id in its answer.
 
+A request that replaces another in line, by a wound or a timeout, isn't slowed by the waiters that
+stay blocked at the same resource. 20,000 such writers ahead of 20,000 readers took 0.05 to 0.2 s,
+and a million of each took 4 to 10 s. A waiter that is blocked elsewhere too may first be woken once
+for each resource and mode that it needs.
+
 A hand-over looks along one path and wakes nobody, however many are waiting for the lock.
 
 Four things cost more:
@@ -222,10 +227,9 @@ Four things cost more:
   takes about 20 MB at 1,000 names, and 2 GB at 10,000. Limit the depth of paths that you don't
   trust.
 - Older requests that keep coming can wake the same waiters again and again, at a step for each
-  waiter each time. It's proved that a release or a withdrawn request only wakes those whose way it
-  has cleared at one resource, but not how often that happens. Each of these took 8 to 10 s with
-  4,000 waiters and 4,000 requests, and the time grows with the two multiplied:
+  waiter each time, if there is no one resource where those stay blocked. It's proved that a call
+  only wakes those whose way it has cleared at one resource, but not how often that happens. Each of
+  these took 5 to 10 s with 4,000 waiters and 4,000 requests, and the time grows with the two
+  multiplied:
   - Readers of a table, behind writers of a row and of the whole database by turns.
   - Lists of the same two files, behind writers of one and the other by turns.
-  - Readers of one resource, behind writers whose requests each wound the writer before, or time it
-    out (see REVIEWS.md).

@@ -20,6 +20,9 @@ pub type Arbiter {
   pub readonly wounded: Set<Age>,
   wakeups: Wakeups,
   checklists: Checklists,
+  // The locks, held or wanted, that this call has dropped. Their waiters are only woken at its end,
+  // since a new request may take their place before then.
+  dropped: List<Lock>,
 }
   // Conflicting holders never coexist.
   claim every a: Lock, b: Lock {
@@ -42,10 +45,13 @@ pub type Arbiter {
     if @held.has_set_aside(who) { @wounded.has(who) }
   }
 
-  // No wakeup is lost: a waiter only sleeps on something that is still in its way.
+  // No wakeup is lost: a waiter only sleeps on something that is in its way, or was just dropped.
   claim every who: Age {
     if @queue.get(who) is some(request) and not @wakeups.is_awake(who) {
-      @wakeups.obstacle_of(who) is some(obstacle) and stands(@held, @queue, obstacle, request)
+      @wakeups.obstacle_of(who) is some(obstacle)
+        and needs(request, obstacle)
+        and (is_blocked_at(@held, @queue, who, obstacle.resource, obstacle.mode)
+          or any_rules_out(@dropped, obstacle.resource, obstacle.mode))
     }
   }
 
@@ -56,12 +62,11 @@ pub type Arbiter {
     }
   }
 
-  // Nor is a wakeup wasted: a waiter sleeps on while anyone is in its way at that resource.
-  claim every pub method {
+  // Nor is a wakeup wasted: only `wake_cleared` leaves anyone newly awake, and it lets a waiter
+  // sleep on while anyone is in its way at that resource.
+  claim every method except [wake_cleared] {
     every who: Age {
-      if @wakeups.is_awake(who) and (old @wakeups).obstacle_of(who) is some(obstacle) {
-        not is_blocked_at(@held, @queue, who, obstacle.resource, obstacle.mode)
-      }
+      if @wakeups.is_awake(who) { (old @wakeups).is_awake(who) }
     }
   }
 
@@ -77,6 +82,7 @@ pub fn Arbiter.new() -> Arbiter {
     wounded: Set(),
     wakeups: Wakeups(),
     checklists: Checklists(),
+    dropped: [],
   }
 }
 
@@ -136,6 +142,7 @@ pub fn Arbiter.request(
     if @wounded.has(who) and not (old @wounded).has(who) { @must_wait(request) }
   }
 
+  @wake_cleared()
   @grant_ready(edit notices)
   notices
 }
@@ -252,7 +259,7 @@ pub fn Arbiter.release(edit self, owner: Age, resource: [Text]) {
 
   access = @held.get(owner, resource) else return
   @held.remove(owner, resource)
-  wake_along(edit @wakeups, @held, @queue, Lock { owner, resource, access })
+  @dropped.push(Lock { owner, resource, access })
 }
 
 // Makes a whole call of a hand-over. The timeouts come first, so that the receiver isn't in the way
@@ -292,6 +299,7 @@ pub fn Arbiter.hand_over(edit self, lock: Lock, receiver: Age, now: MonotonicTim
   var notices = List<Notice>()
   @expire(now, edit notices)
   @move(lock, receiver)
+  @wake_cleared()
   @grant_ready(edit notices)
   notices
 }
@@ -355,38 +363,19 @@ pub fn Arbiter.release_all(edit self, owner: Age) {
   @withdraw(owner)
   @wounded.swap_remove(owner)
   spec was_held = @held
+  spec was_dropped = @dropped
   owned = @held.remove_all(owner)
+  if not @wakeups.has_sleepers() { return }
+  @dropped.append(owned.map((resource, access) => Lock { owner, resource, access }))
 
   // Whatever was in someone's way still is, unless it was one of these locks.
+  prove every other: Lock {
+    if was_held.has(other) { @held.has(other) or @dropped.has(other) }
+  }
+
   prove every who: Age, node: Resource, mode: Mode {
-    if is_blocked_at(was_held, @queue, who, node, mode) {
-      is_blocked_at(@held, @queue, who, node, mode) or any gone: Lock {
-        owned.get(gone.resource) == gone.access and rules_out(gone, node, mode)
-      }
-    }
-  }
-
-  spec before = @wakeups
-  for resource, access in owned {
-    invariant woke_only_the_cleared(before, @wakeups, @held, @queue)
-    invariant every who: Age, gone: Lock {
-      if @wakeups.obstacle_of(who) is some(obstacle)
-          and owned.get(gone.resource) == gone.access
-          and not _rest.has(gone.resource)
-          and rules_out(gone, obstacle.resource, obstacle.mode) {
-        is_blocked_at(@held, @queue, who, obstacle.resource, obstacle.mode)
-      }
-    }
-
-    wake_along(edit @wakeups, @held, @queue, Lock { owner, resource, access })
-  }
-
-  // So whoever is still asleep is still blocked there.
-  prove every who: Age {
-    if @wakeups.obstacle_of(who) is some(obstacle) {
-      before.obstacle_of(who) == obstacle
-        and is_blocked_at(was_held, @queue, who, obstacle.resource, obstacle.mode)
-        and is_blocked_at(@held, @queue, who, obstacle.resource, obstacle.mode)
+    if is_blocked_at(was_held, @queue, who, node, mode) or any_rules_out(was_dropped, node, mode) {
+      is_blocked_at(@held, @queue, who, node, mode) or any_rules_out(@dropped, node, mode)
     }
   }
 }
@@ -402,34 +391,24 @@ pub fn Arbiter.withdraw(edit self, owner: Age) {
     who == owner or @queue.deadline(who) == (old @queue).deadline(who)
   }
 
-  claim every who: Age {
-    @wakeups.obstacle_of(who) is none or @wakeups.treats_alike(old @wakeups, who)
-  }
-
+  claim every who: Age { who == owner or @wakeups.treats_alike(old @wakeups, who) }
   claim @queue.size() == (old @queue).size() - Int((old @queue).get(owner) is not none)
 
   request = @queue.remove(owner) else return
   @wakeups.forget(owner)
   @checklists.forget(request)
-  prove every who: Age, node: Resource, mode: Mode {
-    if is_blocked_at(old @held, old @queue, who, node, mode) {
-      is_blocked_at(@held, @queue, who, node, mode)
-        or any gone in request.locks { rules_out(gone, node, mode) }
-    }
+  @dropped.extend(request.locks)
+
+  // Whatever was in someone's way still is, unless it was one of these locks.
+  prove every other: Lock {
+    if (old @queue).has(other) { @queue.has(other) or @dropped.has(other) }
   }
 
-  spec before = @wakeups
-  for at, lock in request.locks {
-    invariant woke_only_the_cleared(before, @wakeups, @held, @queue)
-    invariant every who: Age, i: Int {
-      if 0 <= i < at
-          and @wakeups.obstacle_of(who) is some(obstacle)
-          and rules_out(request.locks[i], obstacle.resource, obstacle.mode) {
-        is_blocked_at(@held, @queue, who, obstacle.resource, obstacle.mode)
-      }
+  prove every who: Age, node: Resource, mode: Mode {
+    if is_blocked_at(@held, old @queue, who, node, mode)
+        or any_rules_out(old @dropped, node, mode) {
+      is_blocked_at(@held, @queue, who, node, mode) or any_rules_out(@dropped, node, mode)
     }
-
-    wake_along(edit @wakeups, @held, @queue, lock)
   }
 }
 
@@ -454,6 +433,7 @@ pub fn Arbiter.settle(edit self, now: MonotonicTime) -> List<Notice> {
 
   var notices = List<Notice>()
   @expire(now, edit notices)
+  @wake_cleared()
   @grant_ready(edit notices)
   notices
 }
@@ -508,8 +488,31 @@ fn Arbiter.expire(edit self, now: MonotonicTime, edit notices: List<Notice>) {
   }
 }
 
+// Wakes those whose obstacle this call has cleared, once any new request has taken its place.
+fn Arbiter.wake_cleared(edit self) {
+  claim identical(@held, old @held) and identical(@queue, old @queue)
+  claim identical(@wounded, old @wounded) and @dropped.is_empty()
+  claim woke_only_the_cleared(old @wakeups, @wakeups, @held, @queue)
+
+  for at, lock in @dropped {
+    invariant woke_only_the_cleared(old @wakeups, @wakeups, @held, @queue)
+    invariant every who: Age, i: Int {
+      if 0 <= i < at
+          and @wakeups.obstacle_of(who) is some(obstacle)
+          and rules_out(@dropped[i], obstacle.resource, obstacle.mode) {
+        is_blocked_at(@held, @queue, who, obstacle.resource, obstacle.mode)
+      }
+    }
+
+    wake_along(edit @wakeups, @held, @queue, lock)
+  }
+
+  @dropped = []
+}
+
 // Grants each waiting request that has nothing in its way any more, oldest first.
 fn Arbiter.grant_ready(edit self, edit notices: List<Notice>) {
+  proved require @dropped.is_empty()
   claim identical(@wounded, old @wounded)
   claim @is_settled()
   claim every who: Age { not @wakeups.is_awake(who) }
@@ -570,6 +573,7 @@ fn Arbiter.grant_ready(edit self, edit notices: List<Notice>) {
 
     request = @queue.get(waiter) else never
     if next_obstacle(edit @checklists, @held, @queue, request) is some(obstacle) {
+      @checklists.note_obstacle(request, obstacle)
       @wakeups.sleep(waiter, obstacle)
     } else {
       @checklists.forget(request)
@@ -637,6 +641,12 @@ fn next_obstacle(
   claim if result is some(obstacle) { stands(held, queue, obstacle, request) }
 
   waiter = request.owner
+  if checklists.last_depth(waiter) is some(depth)
+      and request.locks is [lock]
+      and obstacle_after(held, queue, lock, depth) is some(obstacle) {
+    return obstacle
+  }
+
   while checklists.next(waiter) is some(place) {
     decreases checklists.unchecked_count(waiter)
 
@@ -649,6 +659,25 @@ fn next_obstacle(
   }
 
   find_obstacle(held, queue, request)
+}
+
+// Returns the next place where a lock is blocked, going down its path and then on from the root.
+fn obstacle_after(held: LockTree, queue: Queue, lock: Lock, last_depth: Size) -> Obstacle? {
+  claim if result is some(obstacle) {
+    mode_on(lock.resource, lock.access, obstacle.resource) == obstacle.mode
+      and is_blocked_at(held, queue, lock.owner, obstacle.resource, obstacle.mode)
+  }
+
+  places = lock.resource.size + 1
+  for step in 1..=places {
+    depth = (last_depth + step) % places
+    mode = mode_at(depth, lock.resource, lock.access)
+    if has_blocker_at(held, queue, lock.owner, lock.resource[..depth], mode) {
+      return Obstacle { resource: lock.resource[..depth], mode }
+    }
+  }
+
+  none
 }
 
 // Wakes those whose obstacle has cleared, now that a lock or a request has gone.
@@ -886,6 +915,10 @@ spec fn is_blocked_at(held: LockTree, queue: Queue, who: Age, node: [Text], mode
   any other: Lock {
     is_ahead_of(held, queue, other, who) and rules_out(other, node, mode)
   }
+}
+
+spec fn any_rules_out(locks: [Lock], node: [Text], mode: Mode) -> Bool {
+  any lock: Lock { locks.has(lock) and rules_out(lock, node, mode) }
 }
 
 pub spec fn is_younger_rival(held: LockTree, who: Age, lock: Lock) -> Bool {

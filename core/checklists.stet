@@ -2,7 +2,10 @@
 // its locks whenever it's woken. A place that was found clear stays so until an older request
 // comes.
 //
-// This only saves work, and no rule relies on it: a list is looked at in full before it's granted.
+// A waiter tries its places by turns, even with a single lock. So if it stays blocked at one of
+// them, it comes to sleep there within a round, whatever comes and goes at the others.
+//
+// This only saves work, and no rule relies on it: a request is checked in full before it's granted.
 
 import ./lock_tree { mode_at }
 import ./marks { Age, Marks }
@@ -10,33 +13,46 @@ import ./modes { Mode, are_compatible }
 import ./requests { Request }
 import ./wakeups { Obstacle }
 
-// Each mode that a list needs on a resource is either unchecked or clear.
-pub type Checklists { unchecked: Map<Age, Set<Obstacle>>, clear: Marks }
+pub type Checklists {
+  // Each mode that a list needs on a resource is either unchecked or clear.
+  unchecked: Map<Age, Deque<Obstacle>>,
+  clear: Marks,
+  // How far down its path a single lock went back to sleep, if it has had to.
+  depths: Map<Age, Size>,
+}
 
-pub fn Checklists.new() -> Checklists { Checklists { unchecked: Map(), clear: Marks() } }
+pub fn Checklists.new() -> Checklists {
+  Checklists { unchecked: Map(), clear: Marks(), depths: Map() }
+}
 
 // Starts the checklist of a request that has to wait. A single lock doesn't need one.
 pub fn Checklists.add(edit self, request: Request) {
   if request.locks.size < 2 { return }
   var places = Set<Obstacle>()
   each_place(request, (resource, mode) => { places.put(Obstacle { resource, mode }) })
-  @unchecked[request.owner] = places
+  @unchecked[request.owner] = Deque.of(places.keys())
 }
+
+// Notes where a waiter that was woken goes back to sleep. A list's checklist already says so.
+pub fn Checklists.note_obstacle(edit self, request: Request, obstacle: Obstacle) {
+  if request.locks.size == 1 { @depths[request.owner] = obstacle.resource.size }
+}
+
+pub fn Checklists.last_depth(self, waiter: Age) -> Size? { @depths.get(waiter) }
 
 // Returns a place that a waiter still has to check.
 pub fn Checklists.next(self, waiter: Age) -> Obstacle? {
   claim (result is none) == (@unchecked_count(waiter) == 0)
 
-  places = try @unchecked.get(waiter)
-  if places.is_empty() { none } else { places.key_at(places.size - 1) }
+  (try @unchecked.get(waiter)).last()
 }
 
 // Notes that the place which `next` gave is clear.
 pub fn Checklists.check_off(edit self, waiter: Age) {
   claim @unchecked_count(waiter) == max((old self).unchecked_count(waiter) - 1, 0)
 
-  place = @next(waiter) else return
-  @unchecked[waiter].swap_remove(place)
+  edit places = @unchecked.get(waiter) else return
+  place = places.pop_back() else return
   if @clear.count(place.resource, place.mode, waiter) == 0 {
     @clear.add(place.resource, place.mode, waiter)
   }
@@ -54,6 +70,7 @@ pub fn Checklists.reopen_behind(edit self, request: Request) {
 
 // Forgets a request that has stopped waiting.
 pub fn Checklists.forget(edit self, request: Request) {
+  @depths.swap_remove(request.owner)
   if @unchecked.swap_remove(request.owner) is none { return }
   each_place(request, (resource, mode) => {
     if @clear.count(resource, mode, request.owner) > 0 {
@@ -69,7 +86,7 @@ fn Checklists.reopen(edit self, resource: [Text], mode: Mode, newcomer: Age) {
 
     limit = waiter
     @clear.remove(resource, mode, waiter)
-    @unchecked.get_or_insert(waiter, Set()).put(Obstacle { resource, mode })
+    @unchecked.get_or_insert(waiter, Deque()).push_front(Obstacle { resource, mode })
   }
 }
 

@@ -30,6 +30,14 @@ test "a place that was clear is only checked again after an older request that c
   expect checklists.check_all(5) == [Obstacle { resource: ["b"], mode: :shared }]
 }
 
+test "a place that has to be checked again takes its turn after the others" {
+  var checklists = Checklists()
+  checklists.add(list_of(5, ["a", "b", "c"], :shared))
+  checklists.check_off(5)
+  checklists.reopen_behind(list_of(4, ["c"], :exclusive))
+  expect checklists.check_all(5).map(place => place.resource.join("/")) == ["b", "a", "", "c"]
+}
+
 test "nothing is kept of a list that was forgotten halfway" {
   var checklists = Checklists()
   list = list_of(5, ["a", "b", "c"], :shared)

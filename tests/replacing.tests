@@ -95,8 +95,9 @@ test "waiters that stay blocked at one resource slow nobody, whatever else is as
   upgrade = if replacement == :by_wound { ", X w" } else { "" }
 
   var locks = table_up_to(2 * count)
-  for id in 0..=count {
-    _ = locks.ask(id, if id == 0 { "S /" } else { "S w" })
+  expect locks.ask(0, "S /") == [:granted(0)]
+  if replacement == :by_wound {
+    for id in 1..=count { expect locks.ask(id, "S w") == [:granted(id)] }
   }
 
   expect locks.ask(count, writes[2] + upgrade, timeout: 1ms).is_empty()
@@ -109,5 +110,25 @@ test "waiters that stay blocked at one resource slow nobody, whatever else is as
     }
 
     expect locks.ask(writer, writes[turn % 2] + upgrade, at, 1ms) == [event]
+  }
+}
+
+// The readers are blocked at one resource throughout, and at others by each writer in turn.
+test "waiters that stay blocked at one resource don't follow the writers between two others" {
+  set_time_limit(30s)
+  (held, reads, writes) = each(
+    ("X t", "S a, S t, S b, S c", ["X a, X z", "X b, X z", "X c, X z"]),
+    ("X db", "S db/t", ["X db/t", "X db/t/1", "X /"]),
+    ("X db", "S db/t/1", ["X db/t", "X db/t/1", "X db/t"]),
+    ("X db/t", "S db/t", ["X db", "X /", "X db"]),
+  )
+
+  var locks = table_up_to(2 * size)
+  expect locks.ask(0, "{held}, X z") == [:granted(0)]
+  expect locks.ask(1, writes[0], timeout: 1ms).is_empty()
+  for reader in size + 1..=2 * size { expect locks.ask(reader, reads).is_empty() }
+  for turn in 1..size {
+    writer = 1 + turn % 2
+    expect locks.ask(writer, writes[writer], turn * 1ms, 1ms) == [:timed_out(3 - writer)]
   }
 }
