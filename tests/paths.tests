@@ -1,0 +1,19 @@
+// Turning text that can't be trusted into a resource.
+
+import locktable { parse_path }
+import ./shorthand { new_table, start }
+
+test "a path can have 256 names, not counting the empty ones and dots" {
+  expect parse_path(each("a/", "./a//").repeat(256)) == List.filled(256, Text("a"))
+}
+
+test "a path with more names is refused" {
+  expect parse_path("a/".repeat(each(257, 10_000))) fails _
+}
+
+test "a resource that is built as a list can be deeper" {
+  var locks = new_table()
+  resource = List.filled(300, Text("a"))
+  expect locks.request(1, resource, :exclusive, start) == [:granted(1)]
+  expect locks.held(1, resource) == :exclusive
+}
