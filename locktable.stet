@@ -93,11 +93,13 @@ pub type LockTable { ages: Map<Id, Age>, ids: Map<Age, Id>, arbiter: Arbiter }
 // Turns a path such as "src/lib/" into a resource. It drops empty names and ".", and refuses "..".
 pub fn parse_path(path: Str) -> Resource fails ClimbingPath {
   spec parts = path.bytes.parts('/')
+  spec names = parts.filter(part => part != "" and part != ".")
 
-  claim fails == parts.has("..")
-  claim if succeeds {
-    result.map(name => name.bytes) == parts.filter(part => part != "" and part != ".")
-  }
+  claim fails == (parts.has("..") or names.size > 256)
+  claim if succeeds { result.map(name => name.bytes) == names }
+
+  // No text gives a resource that is costly to lock.
+  claim if succeeds { result.size <= 256 }
 
   resources.parse_path(path)
 }
