@@ -28,13 +28,14 @@ These hold for single requests, for lists of locks, for hand-overs, and for any 
 11. I can release a program that uses any of the package's calls.
 12. When my request replaces another in line, the waiters that stay blocked at the same resource
     don't slow it down.
+13. A path is refused just when it has ".." as a name, or has more than 256 names. Any other gives
+    its names, without the empty ones and ".".
 
 ## Other rules
 - Queues go by age. An older request goes ahead of a younger one that is only queued, and doesn't
   wound it.
 - A request with a timeout of zero or less wounds nobody.
 - A timeout runs even while only the wounded are in the way.
-- A path's depth has no limit, and nor has a list's length.
 - A list is one request, with the refusals and the events of a single one. Its order changes no
   event, its own locks never block each other, and an empty one is granted at once.
 - A resource that a list names twice is asked for once, as exclusive if either says so.

@@ -52,9 +52,16 @@ tests/concurrent.tests shows tasks that share a table and sleep until they're an
 | `in_the_way(id)` | Returns each blocked lock of a waiting request, with the transactions in its way. |
 
 A resource is a list of names, compared byte for byte, and `[]` is the root. For folders,
-`locktable.parse_path("./src/lib/")` gives `["src", "lib"]`. It refuses `..`, and doesn't follow
-links or fold case. It ignores a leading slash, and `""` is the root, so spell all paths from the
-same folder: a lock on `src` doesn't keep anyone out of `/project/src`.
+`locktable.parse_path("./src/lib/")` gives `["src", "lib"]`. It doesn't follow links or fold case.
+It ignores a leading slash, and `""` is the root, so spell all paths from the same folder: a lock on
+`src` doesn't keep anyone out of `/project/src`.
+
+| It fails with | For a path that |
+|-|-|
+| `ClimbingPath` | Has `..` as a name, however deep it is. |
+| `TooDeepPath` | Has more than 256 names, once the empty ones and `.` are dropped. |
+
+A resource that you build as a list has no limit on its depth.
 
 Each call that takes `now` returns a list of events, which may be about any transaction, so pass
 them all on, in order. A call that's refused fails with a `Refusal`, and changes nothing.
@@ -175,8 +182,8 @@ Waits and wounds
 Calls
 - A call is refused only for a transaction or a lock that isn't in the right state for it, or for
   one of `hand_over`'s two reasons above. Its `Refusal` says which, and it changes nothing.
-- `parse_path` gives just the names between the slashes, without the empty ones and `.`, and refuses
-  just the paths that have `..` as a name.
+- `parse_path` gives just the names between the slashes, without the empty ones and `.`. It refuses
+  just the paths that have `..` as a name or more than 256 names, and its failure says which.
 - Every call ends, and no index, sum or assumption in the package's own code can fail. That it has
   no call of `panic` either is checked by test/no_panic.sh.
 
@@ -223,9 +230,9 @@ Four things cost more:
   wounded is met just once more at each resource, however many requests come before it aborts.
 - A hand-over takes a step for each overdue waiter that it would pass. If it's refused, they aren't
   timed out, so call `advance` before you try again.
-- A lock's time and memory grow with the square of its path's depth, and there is no limit. One lock
-  takes about 20 MB at 1,000 names, and 2 GB at 10,000. Limit the depth of paths that you don't
-  trust.
+- A lock's time and memory grow with the square of its path's depth. One lock takes about 1.5 MB at
+  the 256 names that `parse_path` allows, 20 MB at 1,000, and 2 GB at 10,000. If you build a
+  resource as a list from input that you don't trust, limit its depth yourself.
 - Older requests that keep coming can wake the same waiters again and again, at a step for each
   waiter each time, if there is no one resource where those stay blocked. It's proved that a call
   only wakes those whose way it has cleared at one resource, but not how often that happens. Each of

@@ -24,6 +24,7 @@ pub type Mode = modes.Mode
 pub type Resource = resources.Resource
 pub type Need = requests.Need
 pub type ClimbingPath = resources.ClimbingPath
+pub type TooDeepPath = resources.TooDeepPath
 
 // The caller's own number for a transaction.
 pub type Id = Int
@@ -90,12 +91,15 @@ pub type LockTable { ages: Map<Id, Age>, ids: Map<Age, Id>, arbiter: Arbiter }
     every who: Id { @stays_wounded(old self, who) }
   }
 
-// Turns a path such as "src/lib/" into a resource. It drops empty names and ".", and refuses "..".
-pub fn parse_path(path: Str) -> Resource fails ClimbingPath {
+// Turns a path such as "src/lib/" into a resource. It drops empty names and ".". It refuses a path
+// that has "..", or else more than 256 names.
+pub fn parse_path(path: Str) -> Resource fails ClimbingPath | TooDeepPath {
   spec parts = path.bytes.parts('/')
   spec names = parts.filter(part => part != "" and part != ".")
 
   claim fails == (parts.has("..") or names.size > 256)
+  claim if parts.has("..") { fails ClimbingPath { .. } }
+  claim if not parts.has("..") and names.size > 256 { fails TooDeepPath {} }
   claim if succeeds { result.map(name => name.bytes) == names }
 
   // No text gives a resource that is costly to lock.

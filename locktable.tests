@@ -314,10 +314,11 @@ test "a wounded transaction can release a lock at a time, and stays wounded" {
   expect locks.release(2, ["a"], start) == [:granted(1)] and locks.status(2) == :wounded
 }
 
-test "a path can be a thousand names deep" {
+test "a resource can be a thousand names deep" {
   var locks = new_table()
-  _ = locks.own(2, "d/".repeat(1000))
-  expect locks.share(1, "d/".repeat(500)) == [:must_abort(2)]
+  resource = List.filled(1000, Text("d"))
+  _ = locks.request(2, resource, :exclusive, start)
+  expect locks.request(1, resource[..500], :shared, start) == [:must_abort(2)]
   expect locks.finish(2, start) == [:granted(1)]
 }
 

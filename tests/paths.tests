@@ -1,14 +1,16 @@
 // Turning text that can't be trusted into a resource.
 
-import locktable { parse_path }
+import locktable { ClimbingPath, TooDeepPath, parse_path }
 import ./shorthand { new_table, start }
 
 test "a path can have 256 names, not counting the empty ones and dots" {
   expect parse_path(each("a/", "./a//").repeat(256)) == List.filled(256, Text("a"))
 }
 
-test "a path with more names is refused" {
-  expect parse_path("a/".repeat(each(257, 10_000))) fails _
+test "a path with more names is refused as too deep, unless it also climbs" {
+  path = "a/".repeat(each(257, 10_000))
+  expect parse_path(path) fails TooDeepPath {}
+  expect parse_path(path + "..") fails ClimbingPath { .. }
 }
 
 test "a resource that is built as a list can be deeper" {
