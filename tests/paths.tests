@@ -3,6 +3,14 @@
 import locktable { ClimbingPath, TooDeepPath, parse_path }
 import ./shorthand { new_table, start }
 
+test "the empty text is refused" { expect parse_path("") fails _ }
+
+test "every other path with no names is the root" {
+  expect parse_path(each("/", ".", "//", "./")).is_empty()
+}
+
+test "a space is a name" { expect parse_path(" ") == [" "] }
+
 test "a path can have 256 names, not counting the empty ones and dots" {
   expect parse_path(each("a/", "./a//").repeat(256)) == List.filled(256, Text("a"))
 }
