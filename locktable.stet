@@ -97,13 +97,16 @@ pub fn parse_path(path: Str) -> Resource fails ClimbingPath | TooDeepPath {
   spec parts = path.bytes.parts('/')
   spec names = parts.filter(part => part != "" and part != ".")
 
-  claim fails == (parts.has("..") or names.size > 256)
+  claim fails == (path.is_empty() or parts.has("..") or names.size > 256)
   claim if parts.has("..") { fails ClimbingPath { .. } }
   claim if not parts.has("..") and names.size > 256 { fails TooDeepPath {} }
   claim if succeeds { result.map(name => name.bytes) == names }
 
   // No text gives a resource that is costly to lock.
   claim if succeeds { result.size <= 256 }
+
+  // Nobody gets the root, which locks everything, without spelling it.
+  claim if succeeds and result.is_empty() { path.has('/') or path.has('.') }
 
   resources.parse_path(path)
 }
