@@ -28,8 +28,8 @@ These hold for single requests, for lists of locks, for hand-overs, and for any 
 11. I can release a program that uses any of the package's calls.
 12. When my request replaces another in line, the waiters that stay blocked at the same resource
     don't slow it down.
-13. A path is refused just when it has ".." as a name, or has more than 256 names. Any other gives
-    its names, without the empty ones and ".".
+13. A path is refused just when it's empty, has ".." as a name, or has more than 256 names. Any
+    other gives its names, without the empty ones and ".".
 
 ## Other rules
 - Queues go by age. An older request goes ahead of a younger one that is only queued, and doesn't

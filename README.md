@@ -53,11 +53,12 @@ tests/concurrent.tests shows tasks that share a table and sleep until they're an
 
 A resource is a list of names, compared byte for byte, and `[]` is the root. For folders,
 `locktable.parse_path("./src/lib/")` gives `["src", "lib"]`. It doesn't follow links or fold case.
-It ignores a leading slash, and `""` is the root, so spell all paths from the same folder: a lock on
-`src` doesn't keep anyone out of `/project/src`.
+`"/"` and `"."` are the root. It ignores a leading slash, so spell all paths from the same folder: a
+lock on `src` doesn't keep anyone out of `/project/src`.
 
 | It fails with | For a path that |
 |-|-|
+| `EmptyPath` | Is `""`, as from an unset variable. |
 | `ClimbingPath` | Has `..` as a name, however deep it is. |
 | `TooDeepPath` | Has more than 256 names, once the empty ones and `.` are dropped. |
 
@@ -183,7 +184,8 @@ Calls
 - A call is refused only for a transaction or a lock that isn't in the right state for it, or for
   one of `hand_over`'s two reasons above. Its `Refusal` says which, and it changes nothing.
 - `parse_path` gives just the names between the slashes, without the empty ones and `.`. It refuses
-  just the paths that have `..` as a name or more than 256 names, and its failure says which.
+  just the paths that are empty, have `..` as a name or have more than 256 names, and its failure
+  says which.
 - Every call ends, and no index, sum or assumption in the package's own code can fail. That it has
   no call of `panic` either is checked by test/no_panic.sh.
 
@@ -230,7 +232,7 @@ Four things cost more:
   wounded is met just once more at each resource, however many requests come before it aborts.
 - A hand-over takes a step for each overdue waiter that it would pass. If it's refused, they aren't
   timed out, so call `advance` before you try again.
-- A lock's time and memory grow with the square of its path's depth. One lock takes about 1.5 MB at
+- A lock's time and memory grow with the square of its path's depth. One lock takes about 1 MB at
   the 256 names that `parse_path` allows, 20 MB at 1,000, and 2 GB at 10,000. If you build a
   resource as a list from input that you don't trust, limit its depth yourself.
 - Older requests that keep coming can wake the same waiters again and again, at a step for each

@@ -23,6 +23,7 @@ pub type Access = modes.Access
 pub type Mode = modes.Mode
 pub type Resource = resources.Resource
 pub type Need = requests.Need
+pub type EmptyPath = resources.EmptyPath
 pub type ClimbingPath = resources.ClimbingPath
 pub type TooDeepPath = resources.TooDeepPath
 
@@ -92,12 +93,13 @@ pub type LockTable { ages: Map<Id, Age>, ids: Map<Age, Id>, arbiter: Arbiter }
   }
 
 // Turns a path such as "src/lib/" into a resource. It drops empty names and ".". It refuses a path
-// that has "..", or else more than 256 names.
-pub fn parse_path(path: Str) -> Resource fails ClimbingPath | TooDeepPath {
+// that is empty, has "..", or else has more than 256 names.
+pub fn parse_path(path: Str) -> Resource fails EmptyPath | ClimbingPath | TooDeepPath {
   spec parts = path.bytes.parts('/')
   spec names = parts.filter(part => part != "" and part != ".")
 
   claim fails == (path.is_empty() or parts.has("..") or names.size > 256)
+  claim if path.is_empty() { fails EmptyPath {} }
   claim if parts.has("..") { fails ClimbingPath { .. } }
   claim if not parts.has("..") and names.size > 256 { fails TooDeepPath {} }
   claim if succeeds { result.map(name => name.bytes) == names }

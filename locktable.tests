@@ -112,7 +112,7 @@ test "an older transaction wounds a younger holder, which keeps its lock until i
 
 test "only the younger holders that are in the way are wounded, and each just once" {
   var locks = new_table()
-  for (id, path) in [(1, "t/1"), (4, "t/2"), (4, "t/3"), (5, ""), (6, "u")] {
+  for (id, path) in [(1, "t/1"), (4, "t/2"), (4, "t/3"), (5, "/"), (6, "u")] {
     _ = locks.share(id, path)
   }
 
@@ -191,10 +191,10 @@ test "ages can be any numbers" {
   var locks = LockTable()
   locks.begin(1, age: Int.max_value())
   locks.begin(2, age: Int.min_value())
-  _ = locks.own(1, "")
-  expect locks.own(2, "") == [:must_abort(1)]
+  _ = locks.own(1, "/")
+  expect locks.own(2, "/") == [:must_abort(1)]
   expect locks.restart(1, start) == [:granted(2)]
-  expect locks.own(1, "").is_empty()
+  expect locks.own(1, "/").is_empty()
 }
 
 test "a request times out at its deadline, and those behind it go on" {

@@ -26,14 +26,14 @@ test "a lock replaces its owner's earlier one" {
 }
 
 test "two locks conflict if one is at or above the other, and either is exclusive" {
-  a = each("", "a", "a/x", "a/x/1", "a/y", "ab")
-  b = each("", "a", "a/x", "a/x/1", "a/y", "ab")
+  a = each("/", "a", "a/x", "a/x/1", "a/y", "ab")
+  b = each("/", "a", "a/x", "a/x/1", "a/y", "ab")
   held = each(Access.all)
   wanted = each(Access.all)
   var tree = LockTree()
   tree.put(lock(1, a, held))
 
-  overlap = a == "" or b == "" or "{a}/".starts_with("{b}/") or "{b}/".starts_with("{a}/")
+  overlap = a == "/" or b == "/" or "{a}/".starts_with("{b}/") or "{b}/".starts_with("{a}/")
   conflict = overlap and (held == :exclusive or wanted == :exclusive)
   expect (tree.youngest_rival(lock(2, b, wanted))?.owner == 1) == conflict
   expect tree.youngest_rival(lock(1, b, wanted)) is none
@@ -42,7 +42,7 @@ test "two locks conflict if one is at or above the other, and either is exclusiv
 test "rivals are found youngest first, wherever they are on the path" {
   var tree = LockTree()
   tree.put(lock(3, "a/x/1", :exclusive))
-  tree.put(lock(7, "", :shared))
+  tree.put(lock(7, "/", :shared))
   tree.put(lock(5, "a/x", :shared))
   wanted = lock(4, "a/x", :exclusive)
   expect tree.youngest_rival(wanted) == Rival { owner: 7, depth: 0 }
@@ -52,8 +52,8 @@ test "rivals are found youngest first, wherever they are on the path" {
 }
 
 test "a lock is entangled with another of its owner's just if two owners couldn't hold them" {
-  a = each("", "a", "a/x", "a/x/1", "a/y", "ab")
-  b = each("", "a", "a/x", "a/x/1", "a/y", "ab")
+  a = each("/", "a", "a/x", "a/x/1", "a/y", "ab")
+  b = each("/", "a", "a/x", "a/x/1", "a/y", "ab")
   first = each(Access.all)
   second = each(Access.all)
   var tree = LockTree()

@@ -7,6 +7,12 @@ pub type Resource = List<Text>
 // A lock's memory grows with the square of its depth, so a short text could use it all up.
 const max_path_names = 256
 
+pub data EmptyPath {}
+
+pub EmptyPath is Shown {
+  fn text(self) -> Text { "the path is empty" }
+}
+
 pub data ClimbingPath { path: Text }
 
 pub ClimbingPath is Shown {
@@ -21,8 +27,10 @@ pub TooDeepPath is Shown {
 }
 
 // Splits a path at its slashes. It drops empty names and ".", so that "src/", "./src" and "/src"
-// are one resource. It refuses "..", since a link could make that mean any folder.
-pub fn parse_path(path: Str) -> Resource fails ClimbingPath | TooDeepPath {
+// are one resource. It refuses "..", since a link could make that mean any folder, and the empty
+// text, since an unset variable would otherwise lock the root.
+pub fn parse_path(path: Str) -> Resource fails EmptyPath | ClimbingPath | TooDeepPath {
+  if path.is_empty() { fail EmptyPath {} }
   if path.split('/').has("..") { fail ClimbingPath { path } }
 
   // The names are counted first, so that a huge path is refused before any of it is copied.

@@ -15,7 +15,7 @@ fn LockTable.ask_all(edit self, id: Id, list: [Str], timeout: Duration? = none) 
 test "a waiting list takes nothing, and keeps its place for a lock that is free" {
   var locks = holding([(1, "X a")])
   expect locks.ask_all(2, ["S a", "X b"]).is_empty()
-  expect locks.modes(2, parse_path(each("a", "b", ""))).is_empty()
+  expect locks.modes(2, parse_path(each("a", "b", "/"))).is_empty()
   expect locks.ask(3, "S b/x").is_empty()
   expect locks.in_the_way(2) == [blocked("S a", [1])]
   expect locks.in_the_way(3) == [blocked("S b/x", [2])]

@@ -1,9 +1,9 @@
 // Turning text that can't be trusted into a resource.
 
-import locktable { ClimbingPath, TooDeepPath, parse_path }
+import locktable { ClimbingPath, EmptyPath, TooDeepPath, parse_path }
 import ./shorthand { new_table, start }
 
-test "the empty text is refused" { expect parse_path("") fails _ }
+test "the empty text is refused" { expect parse_path("") fails EmptyPath {} }
 
 test "every other path with no names is the root" {
   expect parse_path(each("/", ".", "//", "./")).is_empty()

@@ -27,7 +27,7 @@ test "no request pays again for the wounded, wherever they are and however it en
     ("t", Access.shared, "t/#", Access.exclusive),
     ("t", Access.shared, "t", Access.exclusive),
     ("t/#", Access.shared, "t", Access.exclusive),
-    ("t/#", Access.exclusive, "", Access.shared),
+    ("t/#", Access.exclusive, "/", Access.shared),
   )
 
   ending = each(Ending.all)
