@@ -121,3 +121,44 @@ test "a waiter counts until its deadline, and a refusal times nobody out" {
   expect locks.status(3) == :waiting
   expect locks.hand(1, "a", 4, at: 5s) == [:timed_out(3), :timed_out(2)]
 }
+
+// Jobs 1, 2 and 4 are spaced apart, and 1 holds S lib and X out. Its helper is 3.
+fn job_with_helper(helper_age: Int) -> LockTable {
+  var locks = LockTable()
+  for (id, age) in [(1, 10), (2, 20), (4, 30), (3, helper_age)] { locks.begin(id, age) }
+  expect locks.request_all(1, [need("S lib"), need("X out")], start) == [:granted(1)]
+  locks
+}
+
+test "a helper whose age is just after its job's goes ahead of the younger jobs" {
+  var locks = job_with_helper(helper_age: 11)
+  expect locks.request_all(2, [need("X lib"), need("S out")], start).is_empty()
+  expect locks.ask(3, "S lib") == [:granted(3)]
+  expect locks.hand(1, "out", 3).is_empty()
+  expect locks.ask(4, "S out").is_empty()
+  expect locks.hand(3, "out", 1).is_empty()
+  expect locks.finish(3, start).is_empty()
+  expect locks.finish(1, start) == [:granted(2), :granted(4)]
+}
+
+test "a helper that is the youngest waits behind a job that is waiting for its own" {
+  var locks = job_with_helper(helper_age: 40)
+  expect locks.ask(2, "X lib").is_empty() and locks.ask(3, "S lib").is_empty()
+  expect locks.in_the_way(3) == [blocked("S lib", [2])]
+  expect locks.in_the_way(2) == [blocked("X lib", [1])]
+}
+
+test "a helper waits for its own job's lock, whatever its age" {
+  var locks = job_with_helper(helper_age: each(11, 40))
+  expect locks.ask(3, "S out").is_empty() and locks.in_the_way(3) == [blocked("S out", [1])]
+}
+
+test "any job that is older than a helper can wound it, and its own job isn't told" {
+  (helper_age, rival_age) = each((40, 25), (11, 5))
+  var locks = job_with_helper(helper_age)
+  locks.begin(5, age: rival_age)
+  expect locks.hand(1, "out", 3).is_empty()
+  expect locks.ask(5, "S out") == [:must_abort(3)] and locks.status(1) == :running
+  expect locks.hand(3, "out", 1) fails :wounded
+  expect locks.finish(3, start) == [:granted(5)]
+}
