@@ -1,13 +1,7 @@
 # Notes
 
 ## Open questions
-The ticket for handing a lock over clashes with the rules below in two cases that it doesn't
-mention. The rules are kept, and the call is refused. Is that what's wanted?
-- The giver has another lock, above or below, that would conflict with the receiver's (rule 1). The
-  other way out is to move that lock too, but the ticket says that the giver's other locks stay.
-- Someone older than the receiver is waiting for a conflicting lock (rules 2 and 4). The other way
-  out is to move the lock and wound the receiver, but that still passes the waiter, and the ticket
-  says that the move has no event.
+None.
 
 ## What must always hold
 These hold for single requests, for lists of locks, for hand-overs, and for any mix of them.

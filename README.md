@@ -17,8 +17,8 @@ import local/locktable { LockTable }
 fn main() {
   now = Clock.monotonic()
   var locks = LockTable()
-  locks.begin(1, age: 100)  // A lower age is older, like a start time.
-  locks.begin(2, age: 101)
+  locks.begin(1, age: 100)  // A lower age is older. Leave gaps, for each job's helpers.
+  locks.begin(2, age: 200)
 
   // 2 writes a row. Then 1 wants to read the whole table, so 2 has to give way.
   Console.print("{locks.request(2, ["shop", "orders", "17"], :exclusive, now)}")
@@ -39,7 +39,7 @@ tests/concurrent.tests shows tasks that share a table and sleep until they're an
 
 | Call | What it does |
 |-|-|
-| `begin(id, age)` | Adds a transaction. No other unfinished one may have that id or that age. |
+| `begin(id, age)` | Adds a transaction. No other unfinished one may have that id or that age. If it's working for another, see "A job and its helper" for its age. |
 | `request(id, resource, access, now, timeout)` | Asks for a `:shared` or `:exclusive` lock on a resource and all below it. To upgrade, ask again for `:exclusive`. With no timeout it waits as long as it takes, and with `0s` it doesn't wait. |
 | `request_all(id, needs, now, timeout)` | Asks for a list of locks in one request, and gets all of them or none. |
 | `cancel(id, now)` | Withdraws a waiting request. |
@@ -92,7 +92,7 @@ fn main() {
   now = Clock.monotonic()
   var locks = LockTable()
   locks.begin(1, age: 100)
-  locks.begin(2, age: 101)
+  locks.begin(2, age: 200)
 
   // Job 1 is still writing an object file when job 2 wants to link it.
   _ = locks.request(1, ["obj", "main.o"], :exclusive, now)
@@ -140,6 +140,68 @@ after which the giver still has the lock:
 |-|-|-|
 | `:would_conflict` | The giver has another lock above or below this one, and one of the two is exclusive. | Release the other first. |
 | `:would_pass_waiter` | Someone older than the receiver is waiting for a conflicting lock, and isn't overdue. | Have the giver do the work, or pick a receiver that is older than the waiter. |
+
+## A job and its helper
+**Space your jobs' ages apart, and give a helper an age just after its job's.** With jobs at 10, 20
+and 30, the first one's helpers get 11, 12 and so on, however late they start. Leave room for as
+many as a job can have at once.
+
+```stet
+import local/locktable { LockTable, Need }
+
+fn main() {
+  now = Clock.monotonic()
+  var locks = LockTable()
+  locks.begin(1, age: 10)
+  locks.begin(2, age: 20)
+  locks.begin(4, age: 30)
+
+  // Job 1 builds out from lib. Job 2 wants to change lib and read out, so it waits.
+  build = [
+    Need { resource: ["lib"], access: :shared },
+    Need { resource: ["out"], access: :exclusive },
+  ]
+  update = [
+    Need { resource: ["lib"], access: :exclusive },
+    Need { resource: ["out"], access: :shared },
+  ]
+
+  Console.print("1 asks: {locks.request_all(1, build, now)}")
+  Console.print("2 asks: {locks.request_all(2, update, now)}")
+
+  // 1's helper starts last, but its age puts it ahead of 2 and 4.
+  locks.begin(3, age: 11)
+  Console.print("3 asks: {locks.request(3, ["lib"], :shared, now)}")
+  Console.print("1 lends out: {locks.hand_over(1, 3, ["out"], now)}")
+  Console.print("4 asks: {locks.request(4, ["out"], :shared, now)}")
+  Console.print("3 hands it back: {locks.hand_over(3, 1, ["out"], now)}")
+  Console.print("3 finishes: {locks.finish(3, now)}")
+  Console.print("1 finishes: {locks.finish(1, now)}")
+}
+```
+```text
+1 asks: [granted(1)]
+2 asks: []
+3 asks: [granted(3)]
+1 lends out: []
+4 asks: []
+3 hands it back: []
+3 finishes: []
+1 finishes: [granted(2), granted(4)]
+```
+
+Don't use a helper's own start time, which makes it the youngest. Above, 3 would wait behind 2,
+which waits for 1, which is waiting for 3, and all three would hang for good. And a younger job that
+asked for a lock that 3 had been lent could wound it.
+
+The table doesn't know whose helper a transaction is, so two limits remain:
+- **It can't see that a job waits for its helper,** and won't break a hang that runs through that
+  wait. A helper that asks for something that conflicts with its job's own lock waits for that job,
+  whatever its age. So hand it the lock, or give its request a timeout. A job that is told to abort
+  has to stop waiting for its helper.
+- **An older job can still wound the helper, and the job that lent it the lock gets no event.** A
+  wounded helper can't hand the lock back, and once it restarts or finishes, the older job gets the
+  resource as it was left. So undo any unfinished work there first, and tell the job yourself.
 
 ## What's proved
 These hold for any transactions, paths, times and order of calls, with any mix of lists, single
@@ -197,6 +259,7 @@ Calls
   (`must terminate`).
 - Nothing makes a caller do its part. A wait only ends if the others release their locks, or if
   `advance` is called when `next_deadline` comes, and if the events are passed on.
+- The proofs only cover waits for locks, and not a job's wait for its helper.
 - No deadlock doesn't mean that everyone gets a turn. A request that keeps timing out, or that older
   ones keep going ahead of, may never be granted.
 - No rule depends on a check at run time.
@@ -207,6 +270,8 @@ Calls
   lock once, in the order first named.
 - Tasks that share a table are simulated, with timeouts, lists and hand-overs, and without.
 - Nothing is left in the indexes once the locks have gone.
+- A new tool that adds the package can be released, with every call in it. slow/release.sh checks
+  that, and takes minutes, so the gate doesn't run it. test/readme.sh runs the examples above.
 - The costs below are measured, and not proved.
 
 ## Speed

@@ -30,7 +30,8 @@ pub type TooDeepPath = resources.TooDeepPath
 // The caller's own number for a transaction.
 pub type Id = Int
 
-// When a transaction first started, by any counter or clock, so a lower number is older.
+// A transaction's rank, where a lower number is older. Give jobs theirs in the order that they
+// first start, with gaps between, and give a helper one just after its job's.
 pub type Age = marks.Age
 
 // A transaction has one request at a time, so its id says which request an event is about.

@@ -5,8 +5,8 @@ import sorted { SortedMap }
 import ./modes { Mode }
 import ./resources { Resource }
 
-// When a transaction first started, so a lower number is older. No two transactions have the same
-// age, which is why everything in this folder can name a transaction by it.
+// A transaction's rank, where a lower number is older. No two transactions have the same age, which
+// is why everything in this folder can name a transaction by it.
 pub type Age = Int
 
 // How many marks each transaction has. One with none is left out.
