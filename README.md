@@ -77,6 +77,10 @@ A transaction has one request at a time. The request is granted once no other tr
 conflicting lock and no older one is waiting for one. Until then it takes nothing, not even
 intention locks.
 
+An overdue request still counts as waiting until a call times it out. Until then, asking again is
+refused with `:already_waiting`, and so is a hand-over to or from its owner. So if you keep your own
+timer, call `advance` or `cancel` before you ask again.
+
 If you ask again after a timeout, wait longer each time. A request that has timed out keeps no place
 in line, so with a timeout that is shorter than an abort takes, even the oldest transaction can
 wound the same others over and over, and never get its lock.
