@@ -358,6 +358,13 @@ pub fn LockTable.request_all(
   request = Request(@age_of_running(id), needs)
   proof rivals_hold_conflicts(self, request)
   notices = @arbiter.request(request, timeout.map(wait => now + wait), now)
+
+  // Just the newly wounded are told to abort.
+  prove every age: Age {
+    notices.count_of(:must_abort(age))
+      == Int(@arbiter.wounded.has(age) and not (old @arbiter).wounded.has(age))
+  }
+
   @to_events(notices)
 }
 
