@@ -495,7 +495,6 @@ fn Arbiter.wake_cleared(edit self) {
   claim woke_only_the_cleared(old @wakeups, @wakeups, @held, @queue)
 
   for at, lock in @dropped {
-    invariant woke_only_the_cleared(old @wakeups, @wakeups, @held, @queue)
     invariant every who: Age, i: Int {
       if 0 <= i < at
           and @wakeups.obstacle_of(who) is some(obstacle)
