@@ -305,9 +305,9 @@ Four things cost more:
   the 256 names that `parse_path` allows, 20 MB at 1,000, and 2 GB at 10,000. If you build a
   resource as a list from input that you don't trust, limit its depth yourself.
 - Older requests that keep coming can wake the same waiters again and again, at a step for each
-  waiter each time, if there is no one resource where those stay blocked. It's proved that a call
-  only wakes those whose way it has cleared at one resource, but not how often that happens. Each of
-  these took 5 to 10 s with 4,000 waiters and 4,000 requests, and the time grows with the two
-  multiplied:
+  waiter each time, if there is no one resource where those stay blocked. The step that wakes them
+  is proved to pick only those whose way is clear at one resource, but how often that happens is
+  only tested. Each of these took 5 to 10 s with 4,000 waiters and 4,000 requests, and the time
+  grows with the two multiplied:
   - Readers of a table, behind writers of a row and of the whole database by turns.
   - Lists of the same two files, behind writers of one and the other by turns.
