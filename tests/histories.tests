@@ -4,6 +4,7 @@
 import locktable { Access, Event, LockTable, Need, Refusal }
 import random
 import ./model { Lock, Model, clash }
+import ./shorthand { start }
 
 const paths: List<List<Text>> = [
   [],
@@ -34,11 +35,7 @@ type Step =
 
 type Answer = events(List<Event>) | refused(Refusal)
 
-type World {
-  locks: LockTable = LockTable(),
-  model: Model = Model {},
-  now: MonotonicTime = MonotonicTime.distant_past() + 24h,
-}
+type World { locks: LockTable = LockTable(), model: Model = Model {}, now: MonotonicTime = start }
 
 // The ages are in a different order from the ids.
 fn new_world() -> World {

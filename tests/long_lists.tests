@@ -1,10 +1,10 @@
 // A list of 50,000 files. If it looked at all of them whenever something in its way had gone, these
 // loads would be quadratic, and they'd run out of time.
 
-import locktable { Access, Blocked, Event, Id, LockTable, Need }
+import locktable { Access, Blocked, Event, Id, Need }
 import random
+import ./shorthand { new_table, start }
 
-const start = MonotonicTime.distant_past()
 const size = 50_000
 const job = size + 1
 
@@ -21,13 +21,6 @@ fn in_order(order: Order) -> List<Id> {
   ids
 }
 
-// Transactions 0 to `job` have begun, and an id is an age.
-fn new_table() -> LockTable {
-  var locks = LockTable()
-  for id in 0..=job { locks.begin(id, age: id) }
-  locks
-}
-
 fn file(n: Int) -> List<Text> { ["t", "{n}"] }
 
 fn every_file(access: Access) -> List<Need> {
@@ -36,7 +29,7 @@ fn every_file(access: Access) -> List<Need> {
 
 test "a list outwaits its holders, in whatever order they leave" {
   set_time_limit(60s)
-  var locks = new_table()
+  var locks = new_table(job)
   for id in 1..=size { _ = locks.request(id, file(id), :exclusive, start) }
   expect locks.request_all(job, every_file(:shared), start).is_empty()
   for at, id in in_order(each(Order.all)) {
@@ -48,7 +41,7 @@ test "a list outwaits its holders, in whatever order they leave" {
 test "a list outwaits a relay of older writers, which take the files that it had found free" {
   set_time_limit(60s)
   ids = in_order(each(Order.all))
-  var locks = new_table()
+  var locks = new_table(job)
   _ = locks.request(ids[0], file(ids[0]), :exclusive, start)
   expect locks.request_all(job, every_file(:shared), start).is_empty()
   for at in 1..size {
@@ -62,7 +55,7 @@ test "a list outwaits a relay of older writers, which take the files that it had
 test "a list outwaits a relay of older requests that are only queued" {
   set_time_limit(60s)
   ids = in_order(:shuffled)
-  var locks = new_table()
+  var locks = new_table(job)
   _ = locks.request(0, ["t"], :shared, start)
   _ = locks.request(ids[0], file(ids[0]), :exclusive, start)
   expect locks.request_all(job, every_file(:shared), start).is_empty()
@@ -76,7 +69,7 @@ test "a list outwaits a relay of older requests that are only queued" {
 
 test "a list wounds many readers, though each is in the way of all of its locks" {
   set_time_limit(60s)
-  var locks = new_table()
+  var locks = new_table(job)
   for id in 1..=size { _ = locks.request(id, ["t"], :shared, start) }
   wounds = in_order(:youngest_first).map(id => Event.must_abort(id))
   expect locks.request_all(0, every_file(:exclusive), start) == wounds
@@ -85,7 +78,7 @@ test "a list wounds many readers, though each is in the way of all of its locks"
 
 test "the table names the holder of each of a list's files, and every holder in one lock's way" {
   set_time_limit(60s)
-  var locks = new_table()
+  var locks = new_table(job)
   for id in 1..=size { _ = locks.request(id, file(id), :exclusive, start) }
   _ = locks.request_all(job, every_file(:shared), start)
   ids = in_order(:oldest_first)

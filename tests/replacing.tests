@@ -1,34 +1,11 @@
 // Writers that replace each other in line, ahead of readers that never stop being blocked. If each
 // writer woke the readers, these loads would be quadratic, and they'd run out of time.
 
-import locktable { Event, Id, LockTable }
+import locktable { Event }
 import random
-import ./shorthand { need, start }
+import ./shorthand { ask, new_table, start }
 
 const size = 20_000
-
-// Transactions 0 to `last` have begun, and an id is an age.
-fn table_up_to(last: Id) -> LockTable {
-  var locks = LockTable()
-  for id in 0..=last { locks.begin(id, age: id) }
-  locks
-}
-
-// Asks for locks such as "S t/#, S v", where "#" stands for the transaction's own row.
-fn LockTable.ask(
-  edit self,
-  id: Id,
-  list: Str,
-  at: Duration = 0s,
-  timeout: Duration? = none,
-) -> List<Event> {
-  needs = list.replace("#", "{id}").split(',').map(lock => need(lock.trim()))
-  if needs is [only] {
-    return @request(id, only.resource, only.access, start + at, timeout)
-  }
-
-  @request_all(id, needs, start + at, timeout)
-}
 
 fn every_reader_granted() -> List<Event> {
   List.filled_by(size, at => Event.granted(size + 1 + at))
@@ -36,11 +13,11 @@ fn every_reader_granted() -> List<Event> {
 
 test "upgrades that each wound the one before aren't slowed by the readers behind them" {
   set_time_limit(30s)
-  var locks = table_up_to(2 * size)
-  for id in 0..=size { expect locks.ask(id, "S t") == [:granted(id)] }
-  expect locks.ask(size, "X t").is_empty()
-  for reader in size + 1..=2 * size { expect locks.ask(reader, "S t").is_empty() }
-  for id in reverse 1..size { expect locks.ask(id, "X t") == [:must_abort(id + 1)] }
+  var locks = new_table(2 * size)
+  for id in 0..=size { expect ask(edit locks, id, "S t") == [:granted(id)] }
+  expect ask(edit locks, size, "X t").is_empty()
+  for reader in size + 1..=2 * size { expect ask(edit locks, reader, "S t").is_empty() }
+  for id in reverse 1..size { expect ask(edit locks, id, "X t") == [:must_abort(id + 1)] }
 
   expect locks.finish(0, start).is_empty()
   for id in 2..size { expect locks.finish(id, start).is_empty() }
@@ -53,12 +30,12 @@ test "writers that time each other out aren't slowed by the readers behind them"
   (writes, reads) =
     each(("X t", "S t"), ("X t/1", "S t"), ("X t", "S t/1"), ("X t, X u", "S t/#, S v"))
 
-  var locks = table_up_to(2 * size)
-  expect locks.ask(0, "S t") == [:granted(0)]
-  expect locks.ask(1, writes, timeout: 1ms).is_empty()
-  for reader in size + 1..=2 * size { expect locks.ask(reader, reads).is_empty() }
+  var locks = new_table(2 * size)
+  expect ask(edit locks, 0, "S t") == [:granted(0)]
+  expect ask(edit locks, 1, writes, timeout: 1ms).is_empty()
+  for reader in size + 1..=2 * size { expect ask(edit locks, reader, reads).is_empty() }
   for turn in 1..size {
-    expect locks.ask(1 + turn % 2, writes, turn * 1ms, 1ms) == [:timed_out(2 - turn % 2)]
+    expect ask(edit locks, 1 + turn % 2, writes, 1ms, at: turn * 1ms) == [:timed_out(2 - turn % 2)]
   }
 
   expect locks.advance(start + size * 1ms) == [Event.timed_out(2)] + every_reader_granted()
@@ -94,14 +71,14 @@ test "waiters that stay blocked at one resource slow nobody, whatever else is as
   writes = List.filled_by(3, _ => random_list(edit rng, "X", written))
   upgrade = if replacement == :by_wound { ", X w" } else { "" }
 
-  var locks = table_up_to(2 * count)
-  expect locks.ask(0, "S /") == [:granted(0)]
+  var locks = new_table(2 * count)
+  expect ask(edit locks, 0, "S /") == [:granted(0)]
   if replacement == :by_wound {
-    for id in 1..=count { expect locks.ask(id, "S w") == [:granted(id)] }
+    for id in 1..=count { expect ask(edit locks, id, "S w") == [:granted(id)] }
   }
 
-  expect locks.ask(count, writes[2] + upgrade, timeout: 1ms).is_empty()
-  for reader in count + 1..=2 * count { expect locks.ask(reader, reads).is_empty() }
+  expect ask(edit locks, count, writes[2] + upgrade, timeout: 1ms).is_empty()
+  for reader in count + 1..=2 * count { expect ask(edit locks, reader, reads).is_empty() }
   for turn in 1..count {
     writer = count - turn
     (at, event) = match replacement {
@@ -109,7 +86,7 @@ test "waiters that stay blocked at one resource slow nobody, whatever else is as
       :by_wound => (0s, Event.must_abort(writer + 1))
     }
 
-    expect locks.ask(writer, writes[turn % 2] + upgrade, at, 1ms) == [event]
+    expect ask(edit locks, writer, writes[turn % 2] + upgrade, 1ms, at) == [event]
   }
 }
 
@@ -123,12 +100,12 @@ test "waiters that stay blocked at one resource don't follow the writers between
     ("X db/t", "S db/t", ["X db", "X /", "X db"]),
   )
 
-  var locks = table_up_to(2 * size)
-  expect locks.ask(0, "{held}, X z") == [:granted(0)]
-  expect locks.ask(1, writes[0], timeout: 1ms).is_empty()
-  for reader in size + 1..=2 * size { expect locks.ask(reader, reads).is_empty() }
+  var locks = new_table(2 * size)
+  expect ask(edit locks, 0, "{held}, X z") == [:granted(0)]
+  expect ask(edit locks, 1, writes[0], timeout: 1ms).is_empty()
+  for reader in size + 1..=2 * size { expect ask(edit locks, reader, reads).is_empty() }
   for turn in 1..size {
     writer = 1 + turn % 2
-    expect locks.ask(writer, writes[writer], turn * 1ms, 1ms) == [:timed_out(3 - writer)]
+    expect ask(edit locks, writer, writes[writer], 1ms, at: turn * 1ms) == [:timed_out(3 - writer)]
   }
 }

@@ -1,20 +1,14 @@
 // The wounded keep their locks until they have undone their work, which may take long. A request
 // that looked at each of them again would make these loads quadratic, and they'd run out of time.
 
-import locktable { Access, LockTable, parse_path }
-
-const start = MonotonicTime.distant_past()
+import ./shorthand { ask, new_table, start }
 
 test "many writers of rows find the same wounded readers of their table" {
   set_time_limit(30s)
   size = 30_000
-  var locks = LockTable(), wounds = 0
-  for id in 0..2 * size { locks.begin(id, age: id) }
-  for id in size..2 * size { _ = locks.request(id, ["t"], :shared, start) }
-  for id in 0..size {
-    wounds += locks.request(id, ["t", "{id}"], :exclusive, start).size
-  }
-
+  var locks = new_table(2 * size), wounds = 0
+  for id in size..2 * size { _ = ask(edit locks, id, "S t") }
+  for id in 0..size { wounds += ask(edit locks, id, "X t/#").size }
   expect wounds == size
 }
 
@@ -23,20 +17,13 @@ type Ending = stays | cancels | times_out | restarts
 // The wounded are above the requests, beside them or below them, and may share a lock or not.
 test "no request pays again for the wounded, wherever they are and however it ends" {
   set_time_limit(30s)
-  (theirs, held, ours, wanted) = each(
-    ("t", Access.shared, "t/#", Access.exclusive),
-    ("t", Access.shared, "t", Access.exclusive),
-    ("t/#", Access.shared, "t", Access.exclusive),
-    ("t/#", Access.exclusive, "/", Access.shared),
-  )
-
+  (held, wanted) = each(("S t", "X t/#"), ("S t", "X t"), ("S t/#", "X t"), ("X t/#", "S /"))
   ending = each(Ending.all)
   size = 15_000
-  var locks = LockTable(), wounds = 0
-  for id in 0..2 * size { locks.begin(id, age: id) }
-  for id in size..2 * size { _ = locks.request(id, path_for(theirs, id), held, start) }
+  var locks = new_table(2 * size), wounds = 0
+  for id in size..2 * size { _ = ask(edit locks, id, held) }
   for id in 0..size {
-    wounds += locks.request(id, path_for(ours, id), wanted, start, timeout: 1s).size
+    wounds += ask(edit locks, id, wanted, timeout: 1s).size
     _ = match ending {
       :stays => []
       :cancels => locks.cancel(id, start)
@@ -47,6 +34,3 @@ test "no request pays again for the wounded, wherever they are and however it en
 
   expect wounds == size
 }
-
-// A "#" in the pattern stands for the transaction's own row.
-fn path_for(pattern: Str, id: Int) -> List<Text> { parse_path(pattern.replace("#", "{id}")) }
