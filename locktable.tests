@@ -1,25 +1,10 @@
-const start = MonotonicTime.distant_past() + 24h
-
-// Transactions 1 to 9 have begun, and 1 is the oldest.
-fn new_table() -> LockTable {
-  var locks = LockTable()
-  for id in 1..=9 { locks.begin(id, age: id * 10) }
-  locks
-}
-
-fn LockTable.share(edit self, id: Id, path: Str, timeout: Duration? = none) -> List<Event> {
-  @request(id, parse_path(path), :shared, start, timeout)
-}
-
-fn LockTable.own(edit self, id: Id, path: Str, timeout: Duration? = none) -> List<Event> {
-  @request(id, parse_path(path), :exclusive, start, timeout)
-}
+import ./tests/shorthand { ask, new_table, start, table_with_ages }
 
 test "readers share a resource, and a writer waits for the last of them" {
   var locks = new_table()
-  expect locks.share(1, "a") == [:granted(1)]
-  expect locks.share(2, "a") == [:granted(2)]
-  expect locks.own(3, "a").is_empty() and locks.status(3) == :waiting
+  expect ask(edit locks, 1, "S a") == [:granted(1)]
+  expect ask(edit locks, 2, "S a") == [:granted(2)]
+  expect ask(edit locks, 3, "X a").is_empty() and locks.status(3) == :waiting
   expect locks.finish(2, start).is_empty()
   expect locks.finish(1, start) == [:granted(3)]
   expect locks.held(3, ["a"]) == :exclusive and locks.status(3) == :running
@@ -27,10 +12,10 @@ test "readers share a resource, and a writer waits for the last of them" {
 
 test "writers of different rows hold off a reader of their table" {
   var locks = new_table()
-  expect locks.own(1, "db/t/1") == [:granted(1)]
-  expect locks.own(2, "db/t/2") == [:granted(2)]
+  expect ask(edit locks, 1, "X db/t/1") == [:granted(1)]
+  expect ask(edit locks, 2, "X db/t/2") == [:granted(2)]
   expect locks.modes(1, ["db", "t"]) == [:intention_exclusive]
-  expect locks.share(3, "db/t").is_empty() and locks.modes(3, ["db"]).is_empty()
+  expect ask(edit locks, 3, "S db/t").is_empty() and locks.modes(3, ["db"]).is_empty()
   expect locks.finish(1, start).is_empty()
   expect locks.finish(2, start) == [:granted(3)]
   expect locks.modes(3, ["db"]) == [:intention_shared]
@@ -38,45 +23,45 @@ test "writers of different rows hold off a reader of their table" {
 
 test "a reader of a table can write a row, while others read the other rows" {
   var locks = new_table()
-  _ = locks.share(1, "t")
-  expect locks.own(1, "t/1") == [:granted(1)]
+  _ = ask(edit locks, 1, "S t")
+  expect ask(edit locks, 1, "X t/1") == [:granted(1)]
   expect locks.modes(1, ["t"]) == [:intention_exclusive, :shared]
-  expect locks.share(2, "t/2") == [:granted(2)]
-  expect locks.share(3, "t/1").is_empty() and locks.share(4, "t").is_empty()
-  expect locks.own(5, "t/3").is_empty()
+  expect ask(edit locks, 2, "S t/2") == [:granted(2)]
+  expect ask(edit locks, 3, "S t/1").is_empty() and ask(edit locks, 4, "S t").is_empty()
+  expect ask(edit locks, 5, "X t/3").is_empty()
 }
 
 test "a younger reader can't pass a waiting writer, unless they don't conflict" {
   var locks = new_table()
-  _ = locks.share(1, "t/1")
-  _ = locks.own(2, "t")
-  expect locks.share(3, "t/1").is_empty() and locks.share(4, "t/2").is_empty()
-  expect locks.share(5, "u") == [:granted(5)]
+  _ = ask(edit locks, 1, "S t/1")
+  _ = ask(edit locks, 2, "X t")
+  expect ask(edit locks, 3, "S t/1").is_empty() and ask(edit locks, 4, "S t/2").is_empty()
+  expect ask(edit locks, 5, "S u") == [:granted(5)]
   expect locks.finish(2, start) == [:granted(3), :granted(4)]
 }
 
 test "waiters are served oldest first, in whatever order they came" {
   var locks = new_table()
-  for id in [1, 4, 2, 3] { _ = locks.own(id, "a") }
+  for id in [1, 4, 2, 3] { _ = ask(edit locks, id, "X a") }
   for id in 1..=3 { expect locks.finish(id, start) == [:granted(id + 1)] }
 }
 
 test "an upgrade waits for the other readers, and keeps its shared lock meanwhile" {
   var locks = new_table()
-  for id in [1, 2] { _ = locks.share(id, "a") }
-  expect locks.own(2, "a").is_empty() and locks.held(2, ["a"]) == :shared
+  for id in [1, 2] { _ = ask(edit locks, id, "S a") }
+  expect ask(edit locks, 2, "X a").is_empty() and locks.held(2, ["a"]) == :shared
   expect locks.finish(1, start) == [:granted(2)] and locks.held(2, ["a"]) == :exclusive
 }
 
 test "asking for less than one holds is granted, and weakens nothing" {
   var locks = new_table()
-  for id in [1, 2] { _ = locks.own(id, "a") }
-  expect locks.share(1, "a") == [:granted(1)] and locks.held(1, ["a"]) == :exclusive
+  for id in [1, 2] { _ = ask(edit locks, id, "X a") }
+  expect ask(edit locks, 1, "S a") == [:granted(1)] and locks.held(1, ["a"]) == :exclusive
 }
 
 test "a name with a slash in it is one name" {
   var locks = new_table()
-  _ = locks.own(1, "a")
+  _ = ask(edit locks, 1, "X a")
   expect locks.request(2, ["a/b"], :exclusive, start) == [:granted(2)]
 }
 
@@ -87,121 +72,121 @@ test "ids and ages are distinct among the transactions that haven't finished" {
   _ = locks.finish(1, start)
   expect locks.status(1) is none
   expect locks.finish(1, start) fails :unknown_transaction
-  expect locks.own(1, "a") fails :unknown_transaction
+  expect ask(edit locks, 1, "X a") fails :unknown_transaction
   locks.begin(50, age: 10)
   locks.begin(1, age: 5)
 }
 
 test "a transaction waits for one lock at a time" {
   var locks = new_table()
-  for id in [1, 2] { _ = locks.own(id, "a") }
-  expect locks.share(2, "b") fails :already_waiting
+  for id in [1, 2] { _ = ask(edit locks, id, "X a") }
+  expect ask(edit locks, 2, "S b") fails :already_waiting
   expect locks.finish(1, start) == [:granted(2)]
 }
 
 test "an older transaction wounds a younger holder, which keeps its lock until it restarts" {
   var locks = new_table()
-  _ = locks.own(2, "a")
-  expect locks.share(1, "a") == [:must_abort(2)]
+  _ = ask(edit locks, 2, "X a")
+  expect ask(edit locks, 1, "S a") == [:must_abort(2)]
   expect locks.status(2) == :wounded and locks.held(2, ["a"]) == :exclusive
   expect locks.status(1) == :waiting
-  expect locks.share(2, "b") fails :wounded
+  expect ask(edit locks, 2, "S b") fails :wounded
   expect locks.restart(2, start) == [:granted(1)]
-  expect locks.share(2, "b") == [:granted(2)]
+  expect ask(edit locks, 2, "S b") == [:granted(2)]
 }
 
 test "only the younger holders that are in the way are wounded, and each just once" {
   var locks = new_table()
   for (id, path) in [(1, "t/1"), (4, "t/2"), (4, "t/3"), (5, "/"), (6, "u")] {
-    _ = locks.share(id, path)
+    _ = ask(edit locks, id, "S {path}")
   }
 
-  expect locks.own(3, "t") == [:must_abort(5), :must_abort(4)]
-  expect locks.own(2, "t").is_empty()
+  expect ask(edit locks, 3, "X t") == [:must_abort(5), :must_abort(4)]
+  expect ask(edit locks, 2, "X t").is_empty()
   expect locks.status(1) == :running and locks.status(6) == :running
 }
 
 test "a wounded holder blocks each request that finds it, and can be wounded again in its retry" {
   var locks = new_table()
-  _ = locks.share(9, "t")
-  expect locks.own(1, "t/1") == [:must_abort(9)]
-  expect locks.own(2, "t/2").is_empty() and locks.own(3, "t/3").is_empty()
+  _ = ask(edit locks, 9, "S t")
+  expect ask(edit locks, 1, "X t/1") == [:must_abort(9)]
+  expect ask(edit locks, 2, "X t/2").is_empty() and ask(edit locks, 3, "X t/3").is_empty()
   expect locks.restart(9, start) == [:granted(1), :granted(2), :granted(3)]
   for id in 1..=3 { _ = locks.finish(id, start) }
-  expect locks.share(9, "t") == [:granted(9)]
-  expect locks.own(4, "t/4") == [:must_abort(9)]
+  expect ask(edit locks, 9, "S t") == [:granted(9)]
+  expect ask(edit locks, 4, "X t/4") == [:must_abort(9)]
 }
 
 test "locks that are taken in opposite orders don't deadlock" {
   var locks = new_table()
-  _ = locks.own(1, "a")
-  _ = locks.own(2, "b")
-  expect locks.own(2, "a").is_empty()
-  expect locks.own(1, "b") == [:must_abort(2)]
+  _ = ask(edit locks, 1, "X a")
+  _ = ask(edit locks, 2, "X b")
+  expect ask(edit locks, 2, "X a").is_empty()
+  expect ask(edit locks, 1, "X b") == [:must_abort(2)]
   expect locks.finish(2, start) == [:granted(1)]
 }
 
 test "two readers that both upgrade don't deadlock" {
   var locks = new_table()
-  for id in [1, 2] { _ = locks.share(id, "a") }
-  expect locks.own(2, "a").is_empty()
-  expect locks.own(1, "a") == [:must_abort(2)]
+  for id in [1, 2] { _ = ask(edit locks, id, "S a") }
+  expect ask(edit locks, 2, "X a").is_empty()
+  expect ask(edit locks, 1, "X a") == [:must_abort(2)]
   expect locks.held(2, ["a"]) == :shared
   expect locks.restart(2, start) == [:granted(1)]
 }
 
 test "a cycle through a queued request is broken too" {
   var locks = new_table()
-  _ = locks.share(1, "a")
-  _ = locks.own(3, "b")
-  _ = locks.own(2, "a")
-  expect locks.share(3, "a").is_empty()  // It's only behind the request of 2, which waits for 1.
-  expect locks.own(1, "b") == [:must_abort(3)]
+  _ = ask(edit locks, 1, "S a")
+  _ = ask(edit locks, 3, "X b")
+  _ = ask(edit locks, 2, "X a")
+
+  // It's only behind the request of 2, which waits for 1.
+  expect ask(edit locks, 3, "S a").is_empty()
+  expect ask(edit locks, 1, "X b") == [:must_abort(3)]
   expect locks.finish(3, start) == [:granted(1)]
 }
 
 test "an older request passes a younger one that is only queued" {
   var locks = new_table()
-  _ = locks.share(1, "a")
-  _ = locks.own(3, "a")
-  expect locks.share(2, "a") == [:granted(2)] and locks.status(3) == :waiting
+  _ = ask(edit locks, 1, "S a")
+  _ = ask(edit locks, 3, "X a")
+  expect ask(edit locks, 2, "S a") == [:granted(2)] and locks.status(3) == :waiting
 }
 
 test "a wounded transaction's request is dropped, and those behind it go on" {
   var locks = new_table()
-  _ = locks.share(2, "a")
-  _ = locks.own(3, "b")
-  _ = locks.own(3, "a")
-  _ = locks.share(4, "a")
-  expect locks.own(1, "b") == [:must_abort(3), :granted(4)]
+  _ = ask(edit locks, 2, "S a")
+  _ = ask(edit locks, 3, "X b")
+  _ = ask(edit locks, 3, "X a")
+  _ = ask(edit locks, 4, "S a")
+  expect ask(edit locks, 1, "X b") == [:must_abort(3), :granted(4)]
   expect locks.finish(2, start).is_empty() and locks.finish(4, start).is_empty()
 }
 
 test "a retry keeps its age, so it wins against those that began since" {
   var locks = new_table()
-  _ = locks.own(2, "a")
-  _ = locks.own(1, "a")
+  _ = ask(edit locks, 2, "X a")
+  _ = ask(edit locks, 1, "X a")
   _ = locks.restart(2, start)
-  locks.begin(0, age: 100)
-  _ = locks.own(0, "b")
-  expect locks.own(2, "b") == [:must_abort(0)]
+  locks.begin(10, age: 100)
+  _ = ask(edit locks, 10, "X b")
+  expect ask(edit locks, 2, "X b") == [:must_abort(10)]
 }
 
 test "ages can be any numbers" {
-  var locks = LockTable()
-  locks.begin(1, age: Int.max_value())
-  locks.begin(2, age: Int.min_value())
-  _ = locks.own(1, "/")
-  expect locks.own(2, "/") == [:must_abort(1)]
+  var locks = table_with_ages([(1, Int.max_value()), (2, Int.min_value())])
+  _ = ask(edit locks, 1, "X /")
+  expect ask(edit locks, 2, "X /") == [:must_abort(1)]
   expect locks.restart(1, start) == [:granted(2)]
-  expect locks.own(1, "/").is_empty()
+  expect ask(edit locks, 1, "X /").is_empty()
 }
 
 test "a request times out at its deadline, and those behind it go on" {
   var locks = new_table()
-  _ = locks.share(1, "t/1")
-  _ = locks.own(2, "t", 5s)
-  _ = locks.share(3, "t/2", 9s)
+  _ = ask(edit locks, 1, "S t/1")
+  _ = ask(edit locks, 2, "X t", 5s)
+  _ = ask(edit locks, 3, "S t/2", 9s)
   expect locks.next_deadline() == start + 5s
   expect locks.advance(start + 5s - 1us).is_empty()
   expect locks.advance(start + 5s) == [:timed_out(2), :granted(3)]
@@ -211,41 +196,41 @@ test "a request times out at its deadline, and those behind it go on" {
 
 test "an upgrade that times out leaves the original lock held" {
   var locks = new_table()
-  for id in [1, 2] { _ = locks.share(id, "t/1") }
-  _ = locks.own(2, "t/1", 1s)
+  for id in [1, 2] { _ = ask(edit locks, id, "S t/1") }
+  _ = ask(edit locks, 2, "X t/1", 1s)
   expect locks.advance(start + 1s) == [:timed_out(2)]
   expect locks.held(2, ["t", "1"]) == :shared and locks.modes(2, ["t"]) == [:intention_shared]
   _ = locks.finish(1, start + 1s)
-  expect locks.own(3, "t").is_empty()
+  expect ask(edit locks, 3, "X t").is_empty()
 }
 
 test "nothing is granted after its deadline, even if nobody called advance" {
   var locks = new_table()
-  _ = locks.own(1, "a")
-  _ = locks.own(2, "a", 2s)
-  _ = locks.own(3, "a", 1s)
-  _ = locks.own(4, "a")
+  _ = ask(edit locks, 1, "X a")
+  _ = ask(edit locks, 2, "X a", 2s)
+  _ = ask(edit locks, 3, "X a", 1s)
+  _ = ask(edit locks, 4, "X a")
   expect locks.finish(1, start + 2s) == [:timed_out(3), :timed_out(2), :granted(4)]
 }
 
 test "a request that is overdue holds up no new one" {
   var locks = new_table()
-  _ = locks.share(1, "a")
-  _ = locks.own(2, "a", 1s)
+  _ = ask(edit locks, 1, "S a")
+  _ = ask(edit locks, 2, "X a", 1s)
   expect locks.request(3, ["a"], :shared, start + 1s, timeout: 0s) == [:timed_out(2), :granted(3)]
 }
 
 test "a request that won't wait is answered at once, and wounds nobody" {
   timeout = each(0s, -1s)
   var locks = new_table()
-  expect locks.own(2, "a", timeout) == [:granted(2)]
-  expect locks.own(1, "a", timeout) == [:timed_out(1)] and locks.status(2) == :running
+  expect ask(edit locks, 2, "X a", timeout) == [:granted(2)]
+  expect ask(edit locks, 1, "X a", timeout) == [:timed_out(1)] and locks.status(2) == :running
 }
 
 test "a wound outlasts the request that gave it" {
   var locks = new_table()
-  _ = locks.own(2, "a")
-  _ = locks.own(1, "a", 1s)
+  _ = ask(edit locks, 2, "X a")
+  _ = ask(edit locks, 1, "X a", 1s)
   expect locks.advance(start + 1s) == [:timed_out(1)] and locks.status(2) == :wounded
 }
 
@@ -265,26 +250,26 @@ test "a request keeps no place once it has timed out, so its timeout has to outl
 
 test "a clock that steps back, or a huge timeout, times nothing out early" {
   var locks = new_table()
-  _ = locks.own(1, "a")
-  _ = locks.own(2, "a", Duration.from_ms(Int.max_value()))
-  _ = locks.own(3, "a", 1s)
+  _ = ask(edit locks, 1, "X a")
+  _ = ask(edit locks, 2, "X a", Duration.from_ms(Int.max_value()))
+  _ = ask(edit locks, 3, "X a", 1s)
   expect locks.advance(start - 1h).is_empty()
   expect locks.advance(start + 24h * 365_000) == [:timed_out(3)]
 }
 
 test "a refused call loses no events" {
   var locks = new_table()
-  _ = locks.own(1, "a")
-  _ = locks.own(2, "a", 1s)
+  _ = ask(edit locks, 1, "X a")
+  _ = ask(edit locks, 2, "X a", 1s)
   expect locks.request(2, ["b"], :shared, start + 5s) fails :already_waiting
   expect locks.advance(start + 5s) == [:timed_out(2)]
 }
 
 test "a canceled request gets no answer, and those behind it go on" {
   var locks = new_table()
-  _ = locks.share(1, "a")
-  _ = locks.own(2, "a", 1s)
-  _ = locks.share(3, "a")
+  _ = ask(edit locks, 1, "S a")
+  _ = ask(edit locks, 2, "X a", 1s)
+  _ = ask(edit locks, 3, "S a")
   expect locks.cancel(2, start + 5s) == [:granted(3)]
   expect locks.cancel(2, start) fails :not_waiting
   expect locks.cancel(3, start) fails :not_waiting
@@ -292,9 +277,9 @@ test "a canceled request gets no answer, and those behind it go on" {
 
 test "releasing a table keeps the row that was asked for below it" {
   var locks = new_table()
-  for path in ["t", "t/1"] { _ = locks.own(1, path) }
-  _ = locks.share(2, "t/1")
-  _ = locks.share(3, "t/2")
+  for path in ["t", "t/1"] { _ = ask(edit locks, 1, "X {path}") }
+  _ = ask(edit locks, 2, "S t/1")
+  _ = ask(edit locks, 3, "S t/2")
   expect locks.release(1, ["t"], start) == [:granted(3)]
   expect locks.release(1, ["t", "1"], start) == [:granted(2)]
   expect locks.modes(1, []).is_empty()
@@ -302,15 +287,15 @@ test "releasing a table keeps the row that was asked for below it" {
 
 test "an intention lock can't be released by itself" {
   var locks = new_table()
-  _ = locks.own(1, "t/1")
+  _ = ask(edit locks, 1, "X t/1")
   expect locks.release(1, ["t"], start) fails :not_held
   expect locks.release(2, ["t", "1"], start) fails :not_held
 }
 
 test "a wounded transaction can release a lock at a time, and stays wounded" {
   var locks = new_table()
-  _ = locks.own(2, "a")
-  _ = locks.own(1, "a")
+  _ = ask(edit locks, 2, "X a")
+  _ = ask(edit locks, 1, "X a")
   expect locks.release(2, ["a"], start) == [:granted(1)] and locks.status(2) == :wounded
 }
 
@@ -324,16 +309,16 @@ test "a resource can be a thousand names deep" {
 
 test "a request that is overdue times out before its transaction is wounded" {
   var locks = new_table()
-  _ = locks.own(2, "a")
-  _ = locks.own(3, "b")
-  _ = locks.own(3, "a", 1s)
+  _ = ask(edit locks, 2, "X a")
+  _ = ask(edit locks, 3, "X b")
+  _ = ask(edit locks, 3, "X a", 1s)
   expect locks.request(1, ["b"], :shared, start + 1s) == [:timed_out(3), :must_abort(3)]
 }
 
 test "an upgrade goes on waiting when its shared lock is released" {
   var locks = new_table()
-  for id in [1, 2] { _ = locks.share(id, "a") }
-  _ = locks.own(2, "a")
+  for id in [1, 2] { _ = ask(edit locks, id, "S a") }
+  _ = ask(edit locks, 2, "X a")
   expect locks.release(2, ["a"], start).is_empty()
   expect locks.status(2) == :waiting and locks.held(2, ["a"]) is none
   expect locks.finish(1, start) == [:granted(2)] and locks.held(2, ["a"]) == :exclusive
@@ -343,7 +328,7 @@ test "a request is answered once at either end of the clock" {
   now = each(MonotonicTime.distant_past(), MonotonicTime.distant_future())
   timeout = Duration.from_ms(each(Int.min_value(), 0, 1, Int.max_value()))
   var locks = new_table()
-  _ = locks.own(1, "a")
+  _ = ask(edit locks, 1, "X a")
   var events = locks.request(2, ["a"], :shared, now, timeout)
   if locks.next_deadline() is some(due) { events.append(locks.advance(due)) }
   expect events == [:timed_out(2)] and locks.status(2) == :running
