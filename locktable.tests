@@ -77,7 +77,7 @@ test "ids and ages are distinct among the transactions that haven't finished" {
   locks.begin(1, age: 5)
 }
 
-test "a transaction waits for one lock at a time" {
+test "a transaction has one request at a time" {
   var locks = new_table()
   for id in [1, 2] { _ = ask(edit locks, id, "X a") }
   expect ask(edit locks, 2, "S b") fails :already_waiting

@@ -200,7 +200,7 @@ test "transfers and audits that collide all commit, and lose no money" with Bank
   expect run_all() > 0
 }
 
-test "they do so in whatever order their tasks run" with Bank = Ledger {} {
+test "transfers commit and lose no money in whatever order their tasks run" with Bank = Ledger {} {
   simulate(() => { _ = run_all() })
 }
 
@@ -215,29 +215,34 @@ fn run_with_timer() {
   })
 }
 
-test "they do so if their requests keep timing out" with Bank = Ledger { timeout: 2ms } {
+test "transfers commit and lose no money if their requests keep timing out"
+    with Bank = Ledger { timeout: 2ms } {
   run_with_timer()
   expect Bank.timeouts() > 0
 }
 
-test "they do so with timeouts, in whatever order they run" with Bank = Ledger { timeout: 2ms } {
+test "transfers commit and lose no money with timeouts, in whatever order they run"
+    with Bank = Ledger { timeout: 2ms } {
   simulate(() => run_with_timer())
 }
 
-test "they do so if some of them ask by lists" with Bank = Ledger { mixes_lists: true } {
+test "transfers commit and lose no money if some of them ask by lists"
+    with Bank = Ledger { mixes_lists: true } {
   simulate(() => { _ = run_all() })
 }
 
-test "they do so if lists time out" with Bank = Ledger { mixes_lists: true, timeout: 2ms } {
+test "transfers commit and lose no money if their lists time out"
+    with Bank = Ledger { mixes_lists: true, timeout: 2ms } {
   simulate(() => run_with_timer())
 }
 
-test "they do so if they hand their locks to helpers" with Bank = Ledger { uses_helpers: true } {
+test "transfers commit and lose no money if they hand their locks to helpers"
+    with Bank = Ledger { uses_helpers: true } {
   simulate(() => { _ = run_all() })
   expect Bank.hand_overs() > 0
 }
 
-test "they do so with helpers, lists and timeouts"
+test "transfers commit and lose no money with helpers, lists and timeouts"
     with Bank = Ledger { uses_helpers: true, mixes_lists: true, timeout: 2ms } {
   simulate(() => run_with_timer())
 }
