@@ -1,4 +1,4 @@
-import ./tests/shorthand { ask, new_table, start, table_with_ages }
+import ./tests/shorthand { ask, blocked, holding, new_table, start, table_with_ages }
 
 test "readers share a resource, and a writer waits for the last of them" {
   var locks = new_table()
@@ -332,4 +332,55 @@ test "a request is answered once at either end of the clock" {
   var events = locks.request(2, ["a"], :shared, now, timeout)
   if locks.next_deadline() is some(due) { events.append(locks.advance(due)) }
   expect events == [:timed_out(2)] and locks.status(2) == :running
+}
+
+test "a call reports its timeouts, then its wounds, and then its grants" {
+  var locks = holding([(1, "S a"), (3, "X b")])
+  expect ask(edit locks, 3, "X a").is_empty() and ask(edit locks, 4, "S a").is_empty()
+  expect ask(edit locks, 5, "S b", 1s).is_empty()
+  expect ask(edit locks, 2, "S b", at: 1s) == [:timed_out(5), :must_abort(3), :granted(4)]
+  expect locks.restart(3, start + 1s) == [:granted(2)]
+}
+
+test "an overdue request gets no answer if its transaction restarts or finishes" {
+  var locks = holding([(1, "X a")])
+  for id in 2..=4 { expect ask(edit locks, id, "S a", 1s).is_empty() }
+  restarts = each(true, false)
+  events = if restarts { locks.restart(2, start + 5s) } else { locks.finish(2, start + 5s) }
+  expect events == [:timed_out(3), :timed_out(4)] and locks.next_deadline() is none
+}
+
+test "requests with the same deadline time out oldest first" {
+  var locks = table_with_ages([(1, 10), (2, 40), (3, 20), (4, 30)])
+  expect ask(edit locks, 1, "X a") == [:granted(1)]
+  expect ask(edit locks, 4, "S a", 2s).is_empty()
+  for id in [2, 3] { expect ask(edit locks, id, "S a", 1s, at: 1s).is_empty() }
+  expect locks.advance(start + 2s) == [:timed_out(3), :timed_out(4), :timed_out(2)]
+}
+
+test "a wound outlasts a canceled request, but not its own transaction" {
+  var locks = holding([(2, "X a")])
+  expect ask(edit locks, 1, "S a") == [:must_abort(2)]
+  expect locks.cancel(1, start).is_empty()
+  expect locks.status(2) == :wounded and locks.held(2, ["a"]) == :exclusive
+  expect ask(edit locks, 1, "S a").is_empty()
+  expect locks.finish(2, start) == [:granted(1)]
+  locks.begin(2, age: 20)
+  expect locks.status(2) == :running and ask(edit locks, 2, "S a") == [:granted(2)]
+}
+
+test "a waiter stays behind older writers at each level of its path in turn" {
+  var locks = holding([(1, "X d/t/1")])
+  expect ask(edit locks, 4, "S d/t").is_empty() and ask(edit locks, 2, "X /").is_empty()
+  expect locks.finish(1, start) == [:granted(2)]
+  expect locks.in_the_way(4) == [blocked("S d/t", [2])]
+  expect ask(edit locks, 3, "X d").is_empty()
+  expect locks.finish(2, start) == [:granted(3)]
+  expect locks.in_the_way(4) == [blocked("S d/t", [3])]
+  expect locks.finish(3, start) == [:granted(4)]
+}
+
+test "a refusal is shown as its reason" {
+  expect "{Refusal.age_in_use}" == "another transaction has that age"
+  expect "{Refusal.unknown_transaction}" == "that transaction hasn't begun, or has finished"
 }

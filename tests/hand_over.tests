@@ -118,6 +118,26 @@ test "a waiter counts until its deadline, and a refusal times nobody out" {
   expect locks.hand(1, "a", 4, at: 5s) == [:timed_out(3), :timed_out(2)]
 }
 
+test "an overdue waiter can't give or receive a lock until a call has timed it out" {
+  var locks = holding([(1, "X a"), (2, "X b")])
+  expect ask(edit locks, 2, "S a", 1s).is_empty()
+  expect locks.hand(1, "a", 2, at: 5s) fails :already_waiting
+  expect locks.hand(2, "b", 1, at: 5s) fails :already_waiting
+  expect locks.advance(start + 5s) == [:timed_out(2)]
+  expect locks.hand(1, "a", 2, at: 5s).is_empty()
+  expect locks.held(2, ["a"]) == :exclusive and locks.held(2, ["b"]) == :exclusive
+}
+
+test "a conflict is reported before a waiter that would be passed" {
+  var locks = holding([(1, "X a, X a/x")])
+  expect ask(edit locks, 2, "S a/x").is_empty()
+  expect locks.hand(1, "a/x", 3) fails :would_conflict
+  expect locks.release(1, ["a"], start).is_empty()
+  expect locks.hand(1, "a/x", 3) fails :would_pass_waiter
+  expect locks.hand(1, "a/x", 1).is_empty()
+  expect locks.finish(1, start) == [:granted(2)]
+}
+
 // Jobs 1, 2 and 4 are spaced apart, and 1 holds S lib and X out. Its helper is 3.
 fn job_with_helper(helper_age: Int) -> LockTable {
   var locks = table_with_ages([(1, 10), (2, 20), (4, 30), (3, helper_age)])

@@ -30,6 +30,17 @@ test "a path with more names is refused as too deep, unless it also climbs" {
   expect parse_path(path + "..") fails ClimbingPath { .. }
 }
 
+fn failure_of(path: Str) -> Text? {
+  _ = parse_path(path) catch why { return "{why}" }
+  none
+}
+
+test "a path's failure is shown as its reason" {
+  expect failure_of("") == "the path is empty"
+  expect failure_of("src/../lib") == `the path src/../lib has a ".." in it`
+  expect failure_of("a/".repeat(257)) == "the path has more than 256 names"
+}
+
 test "a resource that is built as a list can be deeper" {
   var locks = new_table()
   resource = List.filled(300, Text("a"))
