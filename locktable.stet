@@ -12,10 +12,11 @@ must terminate
 
 part laws
 
-import ./core/arbiter { Arbiter, Notice, blocks, covers, holds_up_an_older, is_due }
+import ./core/arbiter { Arbiter, Notice, covers, holds_up_an_older, is_due }
 import ./core/lock_tree { Lock, conflict, entangle, mode_on }
 import ./core/marks
 import ./core/modes
+import ./core/obstacles { blocks }
 import ./core/requests { Request, asked }
 import ./core/resources
 

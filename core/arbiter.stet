@@ -6,10 +6,13 @@
 import ./checklists { Checklists }
 import ./lock_tree { Lock, LockTree, conflict, entangle, mode_at, mode_on, rules_out }
 import ./marks { Age, is_within }
+import ./obstacles {
+  Place, blocks, find_obstacle, has_blocker_at, is_ahead_of, is_blocked_at, needs, is_obstacle,
+}
 import ./queue { Queue }
 import ./requests { Request, held_after }
 import ./resources { Resource }
-import ./wakeups { Obstacle, Wakeups }
+import ./wakeups { Wakeups }
 import ./modes { Access, Mode, are_compatible }
 
 pub type Notice = granted(Age) | timed_out(Age) | must_abort(Age)
@@ -546,7 +549,7 @@ fn Arbiter.grant_ready(edit self, edit notices: List<Notice>) {
     if (old @queue).has(wanted) and (old self).is_blocked(wanted) { @queue.has(wanted) }
   }
 
-  while @wakeups.next() is some(waiter) {
+  while @wakeups.pop_awake() is some(waiter) {
     decreases @wakeups.awake_count()
     invariant every who: Age {
       @queue.get(who) is none or @queue.treats_alike(old @queue, who)
@@ -602,34 +605,13 @@ fn Arbiter.grant_ready(edit self, edit notices: List<Notice>) {
   }
 }
 
-// Returns a place on the path of one of a request's locks where someone is in its way.
-fn find_obstacle(held: LockTree, queue: Queue, request: Request) -> Obstacle? {
-  claim if result is none {
-    every wanted: Lock, other: Lock {
-      not (request.has(wanted) and blocks(held, queue, other, wanted))
-    }
-  }
-
-  claim if result is some(obstacle) { stands(held, queue, obstacle, request) }
-
-  for lock in request.locks {
-    rival = (queue.rival_ahead(lock) else held.youngest_rival(lock)) else continue
-    return Obstacle {
-      resource: lock.resource[..rival.depth],
-      mode: mode_at(rival.depth, lock.resource, lock.access),
-    }
-  }
-
-  none
-}
-
 // The same for a waiter that was woken, which first looks where it may still be blocked.
 fn next_obstacle(
   edit checklists: Checklists,
   held: LockTree,
   queue: Queue,
   request: Request,
-) -> Obstacle? {
+) -> Place? {
   proved require queue.get(request.owner) == request
   claim if result is none {
     every wanted: Lock, other: Lock {
@@ -637,7 +619,7 @@ fn next_obstacle(
     }
   }
 
-  claim if result is some(obstacle) { stands(held, queue, obstacle, request) }
+  claim if result is some(obstacle) { is_obstacle(held, queue, obstacle, request) }
 
   waiter = request.owner
   if checklists.last_depth(waiter) is some(depth)
@@ -661,7 +643,7 @@ fn next_obstacle(
 }
 
 // Returns the next place where a lock is blocked, going down its path and then on from the root.
-fn obstacle_after(held: LockTree, queue: Queue, lock: Lock, last_depth: Size) -> Obstacle? {
+fn obstacle_after(held: LockTree, queue: Queue, lock: Lock, last_depth: Size) -> Place? {
   claim if result is some(obstacle) {
     mode_on(lock.resource, lock.access, obstacle.resource) == obstacle.mode
       and is_blocked_at(held, queue, lock.owner, obstacle.resource, obstacle.mode)
@@ -672,7 +654,7 @@ fn obstacle_after(held: LockTree, queue: Queue, lock: Lock, last_depth: Size) ->
     depth = (last_depth + step) % places
     mode = mode_at(depth, lock.resource, lock.access)
     if has_blocker_at(held, queue, lock.owner, lock.resource[..depth], mode) {
-      return Obstacle { resource: lock.resource[..depth], mode }
+      return Place { resource: lock.resource[..depth], mode }
     }
   }
 
@@ -727,13 +709,6 @@ fn wake_at(edit wakeups: Wakeups, held: LockTree, queue: Queue, resource: [Text]
     if has_blocker_at(held, queue, waiter, resource, mode) { return }
     wakeups.wake(waiter)
   }
-}
-
-fn has_blocker_at(held: LockTree, queue: Queue, asker: Age, node: [Text], mode: Mode) -> Bool {
-  claim result == is_blocked_at(held, queue, asker, node, mode)
-
-  queue.has_rival_ahead_at(asker, node, mode)
-    or held.youngest_rival_at(asker, node, mode) is not none
 }
 
 // Wounds the younger holders in the way of any of a request's locks, and tells the youngest first.
@@ -899,23 +874,6 @@ fn grant(edit held: LockTree, request: Request, edit notices: List<Notice>) {
 
 // The claims are written in these terms.
 
-// A request waits for a conflicting lock that is held, or that an older transaction is waiting for.
-pub spec fn blocks(held: LockTree, queue: Queue, other: Lock, wanted: Lock) -> Bool {
-  conflict(wanted, other) and is_ahead_of(held, queue, other, wanted.owner)
-}
-
-// Whether a lock is another transaction's, which holds it, or is older and is waiting for it.
-spec fn is_ahead_of(held: LockTree, queue: Queue, other: Lock, who: Age) -> Bool {
-  other.owner != who and (held.has(other) or (queue.has(other) and other.owner < who))
-}
-
-// Whether a lock that is ahead of a transaction keeps it from having a mode on a node.
-spec fn is_blocked_at(held: LockTree, queue: Queue, who: Age, node: [Text], mode: Mode) -> Bool {
-  any other: Lock {
-    is_ahead_of(held, queue, other, who) and rules_out(other, node, mode)
-  }
-}
-
 spec fn any_rules_out(locks: [Lock], node: [Text], mode: Mode) -> Bool {
   any lock: Lock { locks.has(lock) and rules_out(lock, node, mode) }
 }
@@ -990,19 +948,6 @@ pub spec fn covers(held: LockTree, request: Request) -> Bool {
     if request.get(node) is some(access) {
       held.get(request.owner, node) == access or held.get(request.owner, node) == :exclusive
     }
-  }
-}
-
-// Whether an obstacle is really in a request's way.
-spec fn stands(held: LockTree, queue: Queue, obstacle: Obstacle, request: Request) -> Bool {
-  needs(request, obstacle)
-    and is_blocked_at(held, queue, request.owner, obstacle.resource, obstacle.mode)
-}
-
-// Whether one of a request's locks takes an obstacle's mode on its resource.
-spec fn needs(request: Request, obstacle: Obstacle) -> Bool {
-  any lock: Lock {
-    request.has(lock) and mode_on(lock.resource, lock.access, obstacle.resource) == obstacle.mode
   }
 }
 

@@ -12,7 +12,7 @@ fn Arbiter.leave(edit self, owner: Age) -> Int {
   @release_all(owner)
   @wake_cleared()
   var woken = 0, wakeups = copy @wakeups
-  while wakeups.next() is not none { woken += 1 }
+  while wakeups.pop_awake() is not none { woken += 1 }
   _ = @settle(now)
   woken
 }

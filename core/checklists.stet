@@ -10,12 +10,12 @@
 import ./lock_tree { mode_at }
 import ./marks { Age, Marks }
 import ./modes { Mode, are_compatible }
+import ./obstacles { Place }
 import ./requests { Request }
-import ./wakeups { Obstacle }
 
 pub type Checklists {
   // Each mode that a list needs on a resource is either unchecked or clear.
-  unchecked: Map<Age, Deque<Obstacle>>,
+  unchecked: Map<Age, Deque<Place>>,
   clear: Marks,
   // How far down its path a single lock went back to sleep, if it has had to.
   depths: Map<Age, Size>,
@@ -28,20 +28,20 @@ pub fn Checklists.new() -> Checklists {
 // Starts the checklist of a request that has to wait. A single lock doesn't need one.
 pub fn Checklists.add(edit self, request: Request) {
   if request.locks.size < 2 { return }
-  var places = Set<Obstacle>()
-  each_place(request, (resource, mode) => { places.put(Obstacle { resource, mode }) })
+  var places = Set<Place>()
+  each_place(request, (resource, mode) => { places.put(Place { resource, mode }) })
   @unchecked[request.owner] = Deque.of(places.keys())
 }
 
 // Notes where a waiter that was woken goes back to sleep. A list's checklist already says so.
-pub fn Checklists.note_obstacle(edit self, request: Request, obstacle: Obstacle) {
+pub fn Checklists.note_obstacle(edit self, request: Request, obstacle: Place) {
   if request.locks.size == 1 { @depths[request.owner] = obstacle.resource.size }
 }
 
 pub fn Checklists.last_depth(self, waiter: Age) -> Size? { @depths.get(waiter) }
 
 // Returns a place that a waiter still has to check.
-pub fn Checklists.next(self, waiter: Age) -> Obstacle? {
+pub fn Checklists.next(self, waiter: Age) -> Place? {
   claim (result is none) == (@unchecked_count(waiter) == 0)
 
   (try @unchecked.get(waiter)).last()
@@ -86,7 +86,7 @@ fn Checklists.reopen(edit self, resource: [Text], mode: Mode, newcomer: Age) {
 
     limit = waiter
     @clear.remove(resource, mode, waiter)
-    @unchecked.get_or_insert(waiter, Deque()).push_front(Obstacle { resource, mode })
+    @unchecked.get_or_insert(waiter, Deque()).push_front(Place { resource, mode })
   }
 }
 

@@ -6,8 +6,8 @@ fn list_of(owner: Age, names: [Text], access: Access) -> Request {
 }
 
 // Checks off all that a waiter has to check, and returns those places.
-fn Checklists.check_all(edit self, waiter: Age) -> List<Obstacle> {
-  var places = List<Obstacle>()
+fn Checklists.check_all(edit self, waiter: Age) -> List<Place> {
+  var places = List<Place>()
   while @next(waiter) is some(place) {
     places.push(place)
     @check_off(waiter)
@@ -27,7 +27,7 @@ test "a place that was clear is only checked again after an older request that c
   expect checklists.next(5) is none
 
   checklists.reopen_behind(list_of(4, ["b"], :exclusive))
-  expect checklists.check_all(5) == [Obstacle { resource: ["b"], mode: :shared }]
+  expect checklists.check_all(5) == [Place { resource: ["b"], mode: :shared }]
 }
 
 test "a place that has to be checked again takes its turn after the others" {
@@ -43,7 +43,7 @@ test "nothing is kept of a list that was forgotten halfway" {
   list = list_of(5, ["a", "b", "c"], :shared)
   checklists.add(list)
   for _ in 0..2 { checklists.check_off(5) }
-  expect checklists.next(5) == Obstacle { resource: ["a"], mode: :shared }
+  expect checklists.next(5) == Place { resource: ["a"], mode: :shared }
   checklists.forget(list)
   expect checklists == Checklists()
 }

@@ -5,13 +5,11 @@
 import sorted { SortedMap }
 import ./marks { Age, Marks }
 import ./modes { Mode }
+import ./obstacles { Place }
 import ./resources { Resource }
 
-// A resource on a waiter's path, and the mode that it can't have there yet.
-pub data Obstacle { resource: Resource, mode: Mode }
-
 pub type Wakeups {
-  obstacles: Map<Age, Obstacle>,
+  obstacles: Map<Age, Place>,
   sleepers: Marks,  // The same, by obstacle.
   awake: SortedMap<Age, ()>,
 }
@@ -27,7 +25,7 @@ pub fn Wakeups.new() -> Wakeups {
   Wakeups { obstacles: Map(), sleepers: Marks(), awake: SortedMap.new() }
 }
 
-pub fn Wakeups.sleep(edit self, waiter: Age, take obstacle: Obstacle) {
+pub fn Wakeups.sleep(edit self, waiter: Age, take obstacle: Place) {
   claim @obstacle_of(waiter) == old obstacle and not @is_awake(waiter)
   claim every who: Age { who == waiter or @treats_alike(old self, who) }
   claim @awake_count() <= (old self).awake_count()
@@ -64,7 +62,7 @@ pub fn Wakeups.wake(edit self, waiter: Age) {
 }
 
 // Removes and returns the oldest transaction that is awake.
-pub fn Wakeups.next(edit self) -> Age? {
+pub fn Wakeups.pop_awake(edit self) -> Age? {
   claim if result is some(waiter) { (old self).is_awake(waiter) and not @is_awake(waiter) }
   claim every who: Age {
     if result is none { not @is_awake(who) }
@@ -96,7 +94,7 @@ pub spec fn Wakeups.awake_count(self) -> Int { @awake.size }
 
 pub spec fn Wakeups.asleep_count(self) -> Int { @obstacles.size }
 
-pub spec fn Wakeups.obstacle_of(self, waiter: Age) -> Obstacle? { @obstacles.get(waiter) }
+pub spec fn Wakeups.obstacle_of(self, waiter: Age) -> Place? { @obstacles.get(waiter) }
 
 pub spec fn Wakeups.sleeps_on(self, waiter: Age, node: [Text], mode: Mode) -> Bool {
   @obstacles.get(waiter) is some(obstacle) and obstacle.resource == node and obstacle.mode == mode
