@@ -574,8 +574,7 @@ fn Arbiter.grant_ready(edit self, edit notices: List<Notice>) {
     }
 
     request = @queue.get(waiter) else never
-    if next_obstacle(edit @checklists, @held, @queue, request) is some(obstacle) {
-      @checklists.note_obstacle(request, obstacle)
+    if @checklists.next_obstacle(@held, @queue, request) is some(obstacle) {
       @wakeups.sleep(waiter, obstacle)
     } else {
       @checklists.forget(request)
@@ -603,62 +602,6 @@ fn Arbiter.grant_ready(edit self, edit notices: List<Notice>) {
       }
     }
   }
-}
-
-// The same for a waiter that was woken, which first looks where it may still be blocked.
-fn next_obstacle(
-  edit checklists: Checklists,
-  held: LockTree,
-  queue: Queue,
-  request: Request,
-) -> Place? {
-  proved require queue.get(request.owner) == request
-  claim if result is none {
-    every wanted: Lock, other: Lock {
-      not (request.has(wanted) and blocks(held, queue, other, wanted))
-    }
-  }
-
-  claim if result is some(obstacle) { is_obstacle(held, queue, obstacle, request) }
-
-  waiter = request.owner
-  if checklists.last_depth(waiter) is some(depth)
-      and request.locks is [lock]
-      and obstacle_after(held, queue, lock, depth) is some(obstacle) {
-    return obstacle
-  }
-
-  while checklists.next(waiter) is some(place) {
-    decreases checklists.unchecked_count(waiter)
-
-    if has_blocker_at(held, queue, waiter, place.resource, place.mode)
-        and queue.needs(waiter, place.resource, place.mode) {
-      return place
-    }
-
-    checklists.check_off(waiter)
-  }
-
-  find_obstacle(held, queue, request)
-}
-
-// Returns the next place where a lock is blocked, going down its path and then on from the root.
-fn obstacle_after(held: LockTree, queue: Queue, lock: Lock, last_depth: Size) -> Place? {
-  claim if result is some(obstacle) {
-    mode_on(lock.resource, lock.access, obstacle.resource) == obstacle.mode
-      and is_blocked_at(held, queue, lock.owner, obstacle.resource, obstacle.mode)
-  }
-
-  places = lock.resource.size + 1
-  for step in 1..=places {
-    depth = (last_depth + step) % places
-    mode = mode_at(depth, lock.resource, lock.access)
-    if has_blocker_at(held, queue, lock.owner, lock.resource[..depth], mode) {
-      return Place { resource: lock.resource[..depth], mode }
-    }
-  }
-
-  none
 }
 
 // Wakes those whose obstacle has cleared, now that a lock or a request has gone.

@@ -1,66 +1,75 @@
-// Keeps track of where each waiting list may still be blocked, so that it doesn't look at all of
-// its locks whenever it's woken. A place that was found clear stays so until an older request
-// comes.
-//
-// A waiter tries its places by turns, even with a single lock. So if it stays blocked at one of
-// them, it comes to sleep there within a round, whatever comes and goes at the others.
+// Says where a waiter that was woken looks next. It goes round its places by turns, on from where
+// it last slept, and sleeps again at the first obstacle. So if it stays blocked at one place, it
+// comes to sleep there within a round, whatever comes and goes at the others.
 //
 // This only saves work, and no rule relies on it: a request is checked in full before it's granted.
 
-import ./lock_tree { mode_at }
+import ./lock_tree { Lock, LockTree, mode_at }
 import ./marks { Age, Marks }
 import ./modes { Mode, are_compatible }
-import ./obstacles { Place }
+import ./obstacles { Place, blocks, find_obstacle, has_blocker_at, is_obstacle }
+import ./queue { Queue }
 import ./requests { Request }
 
+// How far round its places a waiter has come. Speed needs both shapes: a list may have a million
+// places, so it can't afford to look at them all in each round, while a single lock has so few that
+// looking again costs less than keeping track of which are clear.
+type Checklist =
+  // A single lock's places are its path, and this is the depth at which it last slept.
+  | path(Size)
+  // A list's places that may be blocked, with the next at the back. Its others are marked as clear.
+  | places(Deque<Place>)
+
 pub type Checklists {
-  // Each mode that a list needs on a resource is either unchecked or clear.
-  unchecked: Map<Age, Deque<Place>>,
+  by_waiter: Map<Age, Checklist>,
+  // The places that a list has found clear. Each stays so until an older request comes.
   clear: Marks,
-  // How far down its path a single lock went back to sleep, if it has had to.
-  depths: Map<Age, Size>,
 }
 
-pub fn Checklists.new() -> Checklists {
-  Checklists { unchecked: Map(), clear: Marks(), depths: Map() }
-}
+pub fn Checklists.new() -> Checklists { Checklists { by_waiter: Map(), clear: Marks() } }
 
-// Starts the checklist of a request that has to wait. A single lock doesn't need one.
+// Starts the checklist of a list that has to wait. Most single locks are granted when they're first
+// woken, so `next_obstacle` starts theirs, for the few that aren't.
 pub fn Checklists.add(edit self, request: Request) {
   if request.locks.size < 2 { return }
   var places = Set<Place>()
   each_place(request, (resource, mode) => { places.put(Place { resource, mode }) })
-  @unchecked[request.owner] = Deque.of(places.keys())
+  @by_waiter[request.owner] = :places(Deque.of(places.keys()))
 }
 
-// Notes where a waiter that was woken goes back to sleep. A list's checklist already says so.
-pub fn Checklists.note_obstacle(edit self, request: Request, obstacle: Place) {
-  if request.locks.size == 1 { @depths[request.owner] = obstacle.resource.size }
-}
-
-pub fn Checklists.last_depth(self, waiter: Age) -> Size? { @depths.get(waiter) }
-
-// Returns a place that a waiter still has to check.
-pub fn Checklists.next(self, waiter: Age) -> Place? {
-  claim (result is none) == (@unchecked_count(waiter) == 0)
-
-  (try @unchecked.get(waiter)).last()
-}
-
-// Notes that the place which `next` gave is clear.
-pub fn Checklists.check_off(edit self, waiter: Age) {
-  claim @unchecked_count(waiter) == max((old self).unchecked_count(waiter) - 1, 0)
-
-  edit places = @unchecked.get(waiter) else return
-  place = places.pop_back() else return
-  if @clear.count(place.resource, place.mode, waiter) == 0 {
-    @clear.add(place.resource, place.mode, waiter)
+// Moves a waiter on to its next obstacle, and returns that. It can be granted if there is none.
+pub fn Checklists.next_obstacle(
+  edit self,
+  held: LockTree,
+  queue: Queue,
+  request: Request,
+) -> Place? {
+  proved require queue.get(request.owner) == request
+  claim if result is none {
+    every wanted: Lock, other: Lock {
+      not (request.has(wanted) and blocks(held, queue, other, wanted))
+    }
   }
+
+  claim if result is some(obstacle) { is_obstacle(held, queue, obstacle, request) }
+
+  edit checklist = @by_waiter.get(request.owner) else {
+    obstacle = try find_obstacle(held, queue, request)
+    @by_waiter[request.owner] = :path(obstacle.resource.size)
+    return obstacle
+  }
+
+  next = match edit checklist {
+    :path(depth) => next_on_path(edit depth, held, queue, request)
+    :places(unchecked) => next_unchecked(edit unchecked, edit @clear, held, queue, request.owner)
+  }
+
+  next else find_obstacle(held, queue, request)
 }
 
 // Has the younger lists check again wherever a new request has gone ahead of them.
 pub fn Checklists.reopen_behind(edit self, request: Request) {
-  if @unchecked.is_empty() { return }
+  if @clear.is_empty() { return }
   each_place(request, (resource, taken) => {
     for mode in Mode.all {
       if not are_compatible(mode, taken) { @reopen(resource, mode, request.owner) }
@@ -70,13 +79,61 @@ pub fn Checklists.reopen_behind(edit self, request: Request) {
 
 // Forgets a request that has stopped waiting.
 pub fn Checklists.forget(edit self, request: Request) {
-  @depths.swap_remove(request.owner)
-  if @unchecked.swap_remove(request.owner) is none { return }
+  if @by_waiter.swap_remove(request.owner) is not some(:places(_)) { return }
   each_place(request, (resource, mode) => {
     if @clear.count(resource, mode, request.owner) > 0 {
       @clear.remove(resource, mode, request.owner)
     }
   })
+}
+
+// Goes down a single lock's path, and then on from the root.
+fn next_on_path(edit last_depth: Size, held: LockTree, queue: Queue, request: Request) -> Place? {
+  claim if result is some(obstacle) { is_obstacle(held, queue, obstacle, request) }
+
+  lock = try request.locks.first()
+  places = lock.resource.size + 1
+  for step in 1..=places {
+    depth = (last_depth + step) % places
+    mode = mode_at(depth, lock.resource, lock.access)
+    if has_blocker_at(held, queue, lock.owner, lock.resource[..depth], mode) {
+      last_depth = depth
+      return Place { resource: lock.resource[..depth], mode }
+    }
+  }
+
+  none
+}
+
+// Goes through a list's unchecked places, and marks those that it passes as clear.
+fn next_unchecked(
+  edit unchecked: Deque<Place>,
+  edit clear: Marks,
+  held: LockTree,
+  queue: Queue,
+  waiter: Age,
+) -> Place? {
+  claim if result is some(obstacle) and queue.get(waiter) is some(request) {
+    is_obstacle(held, queue, obstacle, request)
+  }
+
+  while unchecked.last() is some(place) {
+    decreases unchecked.size
+
+    // Nothing is proved of what a checklist holds, so the queue confirms that it's the waiter's.
+    if has_blocker_at(held, queue, waiter, place.resource, place.mode)
+        and queue.needs(waiter, place.resource, place.mode) {
+      return place
+    }
+
+    if clear.count(place.resource, place.mode, waiter) == 0 {
+      clear.add(place.resource, place.mode, waiter)
+    }
+
+    _ = unchecked.pop_back()
+  }
+
+  none
 }
 
 fn Checklists.reopen(edit self, resource: [Text], mode: Mode, newcomer: Age) {
@@ -86,7 +143,9 @@ fn Checklists.reopen(edit self, resource: [Text], mode: Mode, newcomer: Age) {
 
     limit = waiter
     @clear.remove(resource, mode, waiter)
-    @unchecked.get_or_insert(waiter, Deque()).push_front(Place { resource, mode })
+    if edit @by_waiter.get(waiter) is some(:places(unchecked)) {
+      unchecked.push_front(Place { resource, mode })
+    }
   }
 }
 
@@ -97,8 +156,4 @@ fn each_place(request: Request, visit: fn([Text], Mode)) {
       visit(lock.resource[..depth], mode_at(depth, lock.resource, lock.access))
     }
   }
-}
-
-pub spec fn Checklists.unchecked_count(self, waiter: Age) -> Int {
-  if @unchecked.get(waiter) is some(places) { places.size } else { 0 }
 }

@@ -33,6 +33,8 @@ pub fn Marks.new() -> Marks {
   Marks { by_mode: [Map(), Map(), Map(), Map()] }
 }
 
+pub fn Marks.is_empty(self) -> Bool { @by_mode.all(marked => marked.is_empty()) }
+
 pub fn Marks.count(self, resource: [Text], mode: Mode, owner: Age) -> Int {
   claim result >= 0
   claim if @is_aside(resource, mode, owner) { result > 0 }
