@@ -3,7 +3,6 @@
 // A request is granted whole, with all of its locks and their intention locks, or not at all. So
 // one that waits holds nothing new, and there is nothing to undo if it's given up.
 
-import ./checklists { Checklists }
 import ./lock_tree { Lock, LockTree, conflict, entangle, mode_at, mode_on, rules_out }
 import ./marks { Age, is_within }
 import ./obstacles {
@@ -12,7 +11,7 @@ import ./obstacles {
 import ./queue { Queue }
 import ./requests { Request, held_after }
 import ./resources { Resource }
-import ./wakeups { Wakeups }
+import ./waker { Waker }
 import ./modes { Access, Mode, are_compatible }
 
 pub type Notice = granted(Age) | timed_out(Age) | must_abort(Age)
@@ -21,11 +20,7 @@ pub type Arbiter {
   pub readonly held: LockTree,
   pub readonly queue: Queue,
   pub readonly wounded: Set<Age>,
-  wakeups: Wakeups,
-  checklists: Checklists,
-  // The locks, held or wanted, that this call has dropped. Their waiters are only woken at its end,
-  // since a new request may take their place before then.
-  dropped: List<Lock>,
+  waker: Waker,
 }
   // Conflicting holders never coexist.
   claim every a: Lock, b: Lock {
@@ -48,28 +43,13 @@ pub type Arbiter {
     if @held.has_set_aside(who) { @wounded.has(who) }
   }
 
-  // No wakeup is lost: a waiter only sleeps on something that is in its way, or was just dropped.
-  claim every who: Age {
-    if @queue.get(who) is some(request) and not @wakeups.is_awake(who) {
-      @wakeups.obstacle_of(who) is some(obstacle)
-        and needs(request, obstacle)
-        and (is_blocked_at(@held, @queue, who, obstacle.resource, obstacle.mode)
-          or any_rules_out(@dropped, obstacle.resource, obstacle.mode))
-    }
-  }
+  // No wakeup is lost.
+  claim every who: Age { @waker.keeps_track_of(who, @held, @queue) }
 
-  // Only a waiting transaction sleeps or is woken.
-  claim every who: Age {
-    if @queue.get(who) is none {
-      not @wakeups.is_awake(who) and @wakeups.obstacle_of(who) is none
-    }
-  }
-
-  // Nor is a wakeup wasted: only `wake_cleared` leaves anyone newly awake, and it lets a waiter
-  // sleep on while anyone is in its way at that resource.
-  claim every method except [wake_cleared] {
+  // Nor is one wasted: only `grant_ready` wakes anyone, and it leaves nobody awake.
+  claim every method {
     every who: Age {
-      if @wakeups.is_awake(who) { (old @wakeups).is_awake(who) }
+      if @waker.wakeups.is_awake(who) { (old @waker).wakeups.is_awake(who) }
     }
   }
 
@@ -79,14 +59,7 @@ pub fn Arbiter.new() -> Arbiter {
     result.queue.get(who) is none and not result.wounded.has(who)
   }
 
-  Arbiter {
-    held: LockTree(),
-    queue: Queue(),
-    wounded: Set(),
-    wakeups: Wakeups(),
-    checklists: Checklists(),
-    dropped: [],
-  }
+  Arbiter { held: LockTree(), queue: Queue(), wounded: Set(), waker: Waker() }
 }
 
 // Makes a whole call of a request, with the timeouts before it and the grants after it. Its owner
@@ -145,7 +118,6 @@ pub fn Arbiter.request(
     if @wounded.has(who) and not (old @wounded).has(who) { @must_wait(request) }
   }
 
-  @wake_cleared()
   @grant_ready(edit notices)
   notices
 }
@@ -201,7 +173,7 @@ fn Arbiter.admit(
 
   obstacle = find_obstacle(@held, @queue, request) else {
     grant(edit @held, request, edit notices)
-    @checklists.reopen_behind(request)
+    @waker.note_granted(request)
 
     // The new locks are just the request's, and whatever was in someone's way still is.
     prove every other: Lock {
@@ -247,9 +219,7 @@ fn Arbiter.admit(
     }
   }
 
-  @wakeups.sleep(request.owner, obstacle)
-  @checklists.reopen_behind(request)
-  @checklists.add(request)
+  @waker.note_queued(request, obstacle)
 }
 
 pub fn Arbiter.release(edit self, owner: Age, resource: [Text]) {
@@ -262,7 +232,7 @@ pub fn Arbiter.release(edit self, owner: Age, resource: [Text]) {
 
   access = @held.get(owner, resource) else return
   @held.remove(owner, resource)
-  @dropped.push(Lock { owner, resource, access })
+  @waker.note_released(Lock { owner, resource, access })
 }
 
 // Makes a whole call of a hand-over. The timeouts come first, so that the receiver isn't in the way
@@ -302,7 +272,6 @@ pub fn Arbiter.hand_over(edit self, lock: Lock, receiver: Age, now: MonotonicTim
   var notices = List<Notice>()
   @expire(now, edit notices)
   @move(lock, receiver)
-  @wake_cleared()
   @grant_ready(edit notices)
   notices
 }
@@ -329,7 +298,7 @@ fn Arbiter.move(edit self, lock: Lock, receiver: Age) {
   }
 
   claim identical(@wounded, old @wounded) and identical(@queue, old @queue)
-  claim identical(@wakeups, old @wakeups)
+  claim identical(@waker, old @waker)
 
   @held.remove(lock.owner, lock.resource)
   @held.put(Lock { ..lock, owner: receiver })
@@ -365,22 +334,7 @@ pub fn Arbiter.release_all(edit self, owner: Age) {
 
   @withdraw(owner)
   @wounded.swap_remove(owner)
-  spec was_held = @held
-  spec was_dropped = @dropped
-  owned = @held.remove_all(owner)
-  if not @wakeups.has_sleepers() { return }
-  @dropped.append(owned.map((resource, access) => Lock { owner, resource, access }))
-
-  // Whatever was in someone's way still is, unless it was one of these locks.
-  prove every other: Lock {
-    if was_held.has(other) { @held.has(other) or @dropped.has(other) }
-  }
-
-  prove every who: Age, node: Resource, mode: Mode {
-    if is_blocked_at(was_held, @queue, who, node, mode) or any_rules_out(was_dropped, node, mode) {
-      is_blocked_at(@held, @queue, who, node, mode) or any_rules_out(@dropped, node, mode)
-    }
-  }
+  @waker.note_all_released(owner, @held.remove_all(owner))
 }
 
 // Drops a transaction's request, if it has one.
@@ -394,25 +348,10 @@ pub fn Arbiter.withdraw(edit self, owner: Age) {
     who == owner or @queue.deadline(who) == (old @queue).deadline(who)
   }
 
-  claim every who: Age { who == owner or @wakeups.treats_alike(old @wakeups, who) }
   claim @queue.size() == (old @queue).size() - Int((old @queue).get(owner) is not none)
 
   request = @queue.remove(owner) else return
-  @wakeups.forget(owner)
-  @checklists.forget(request)
-  @dropped.extend(request.locks)
-
-  // Whatever was in someone's way still is, unless it was one of these locks.
-  prove every other: Lock {
-    if (old @queue).has(other) { @queue.has(other) or @dropped.has(other) }
-  }
-
-  prove every who: Age, node: Resource, mode: Mode {
-    if is_blocked_at(@held, old @queue, who, node, mode)
-        or any_rules_out(old @dropped, node, mode) {
-      is_blocked_at(@held, @queue, who, node, mode) or any_rules_out(@dropped, node, mode)
-    }
-  }
+  @waker.note_withdrawn(request)
 }
 
 // Ends a call. Timeouts come first, so that nothing is granted after its deadline.
@@ -436,7 +375,6 @@ pub fn Arbiter.settle(edit self, now: MonotonicTime) -> List<Notice> {
 
   var notices = List<Notice>()
   @expire(now, edit notices)
-  @wake_cleared()
   @grant_ready(edit notices)
   notices
 }
@@ -491,33 +429,11 @@ fn Arbiter.expire(edit self, now: MonotonicTime, edit notices: List<Notice>) {
   }
 }
 
-// Wakes those whose obstacle this call has cleared, once any new request has taken its place.
-fn Arbiter.wake_cleared(edit self) {
-  claim identical(@held, old @held) and identical(@queue, old @queue)
-  claim identical(@wounded, old @wounded) and @dropped.is_empty()
-  claim woke_only_the_cleared(old @wakeups, @wakeups, @held, @queue)
-
-  for at, lock in @dropped {
-    invariant every who: Age, i: Int {
-      if 0 <= i < at
-          and @wakeups.obstacle_of(who) is some(obstacle)
-          and rules_out(@dropped[i], obstacle.resource, obstacle.mode) {
-        is_blocked_at(@held, @queue, who, obstacle.resource, obstacle.mode)
-      }
-    }
-
-    wake_along(edit @wakeups, @held, @queue, lock)
-  }
-
-  @dropped = []
-}
-
 // Grants each waiting request that has nothing in its way any more, oldest first.
 fn Arbiter.grant_ready(edit self, edit notices: List<Notice>) {
-  proved require @dropped.is_empty()
   claim identical(@wounded, old @wounded)
   claim @is_settled()
-  claim every who: Age { not @wakeups.is_awake(who) }
+  claim every who: Age { not @waker.wakeups.is_awake(who) }
   claim every who: Age {
     @queue.get(who) is none or @queue.treats_alike(old @queue, who)
   }
@@ -549,8 +465,9 @@ fn Arbiter.grant_ready(edit self, edit notices: List<Notice>) {
     if (old @queue).has(wanted) and (old self).is_blocked(wanted) { @queue.has(wanted) }
   }
 
-  while @wakeups.pop_awake() is some(waiter) {
-    decreases @wakeups.awake_count()
+  @waker.wake_cleared(@held, @queue)
+  while @waker.pop_ready(@held, @queue) is some(waiter) {
+    decreases @waker.wakeups.awake_count()
     invariant every who: Age {
       @queue.get(who) is none or @queue.treats_alike(old @queue, who)
     }
@@ -573,84 +490,31 @@ fn Arbiter.grant_ready(edit self, edit notices: List<Notice>) {
         == Int(notice is :granted(who) and has_left(old @queue, @queue, who))
     }
 
-    request = @queue.get(waiter) else never
-    if @checklists.next_obstacle(@held, @queue, request) is some(obstacle) {
-      @wakeups.sleep(waiter, obstacle)
-    } else {
-      @checklists.forget(request)
-      spec was_held = @held
-      spec was_queued = @queue
+    spec was_held = @held
+    spec was_queued = @queue
 
-      // Its locks can only be in the way of younger waiters.
-      prove every wanted: Lock, other: Lock {
-        if @queue.has(wanted) and request.has(other) and conflict(wanted, other) {
-          other.owner < wanted.owner
-        }
-      }
-
-      grant_queued(edit @held, edit @queue, waiter, edit notices)
-
-      // Nobody else has gained a lock or a request.
-      prove every other: Lock {
-        if @held.has(other) {
-          was_held.has(other) or (other.owner == waiter and was_queued.has(other))
-        }
-      }
-
-      prove every wanted: Lock {
-        if @queue.has(wanted) { was_queued.has(wanted) }
+    // Its locks can only be in the way of younger waiters.
+    prove every wanted: Lock, other: Lock {
+      if @queue.has(wanted)
+          and @queue.has(other)
+          and other.owner == waiter
+          and conflict(wanted, other) {
+        other.owner < wanted.owner
       }
     }
-  }
-}
 
-// Wakes those whose obstacle has cleared, now that a lock or a request has gone.
-fn wake_along(edit wakeups: Wakeups, held: LockTree, queue: Queue, gone: Lock) {
-  proved require sleepers_are_queued(wakeups, queue) and no_waiter_holds_up_an_older(held, queue)
-  claim woke_only_the_cleared(old wakeups, wakeups, held, queue)
-  claim every who: Age {
-    if wakeups.obstacle_of(who) is some(obstacle)
-        and rules_out(gone, obstacle.resource, obstacle.mode) {
-      is_blocked_at(held, queue, who, obstacle.resource, obstacle.mode)
-    }
-  }
+    grant_queued(edit @held, edit @queue, waiter, edit notices)
 
-  if not wakeups.has_sleepers() { return }
-  for depth in 0..gone.resource.size + 1 {
-    invariant woke_only_the_cleared(old wakeups, wakeups, held, queue)
-
-    freed = mode_at(depth, gone.resource, gone.access)
-    for at, mode in Mode.all {
-      invariant every who: Age {
-        if wakeups.obstacle_of(who) is some(obstacle)
-            and rules_out(gone, obstacle.resource, obstacle.mode)
-            and (obstacle.resource.size < depth
-              or (obstacle.resource.size == depth and Int(obstacle.mode) < at)) {
-          is_blocked_at(held, queue, who, obstacle.resource, obstacle.mode)
-        }
-      }
-
-      if not are_compatible(mode, freed) {
-        wake_at(edit wakeups, held, queue, gone.resource[..depth], mode)
+    // Nobody else has gained a lock or a request.
+    prove every other: Lock {
+      if @held.has(other) {
+        was_held.has(other) or (other.owner == waiter and was_queued.has(other))
       }
     }
-  }
-}
 
-// Wakes those who can now have a mode on a resource, oldest first. It stops at the first who can't,
-// since whoever is in that one's way is in the way of the younger ones too.
-fn wake_at(edit wakeups: Wakeups, held: LockTree, queue: Queue, resource: [Text], mode: Mode) {
-  proved require sleepers_are_queued(wakeups, queue) and no_waiter_holds_up_an_older(held, queue)
-  claim woke_only_the_cleared(old wakeups, wakeups, held, queue)
-  claim every who: Age {
-    if wakeups.sleeps_on(who, resource, mode) { is_blocked_at(held, queue, who, resource, mode) }
-  }
-
-  while wakeups.oldest_sleeper(resource, mode) is some(waiter) {
-    decreases wakeups.asleep_count()
-
-    if has_blocker_at(held, queue, waiter, resource, mode) { return }
-    wakeups.wake(waiter)
+    prove every wanted: Lock {
+      if @queue.has(wanted) { was_queued.has(wanted) }
+    }
   }
 }
 
@@ -817,10 +681,6 @@ fn grant(edit held: LockTree, request: Request, edit notices: List<Notice>) {
 
 // The claims are written in these terms.
 
-spec fn any_rules_out(locks: [Lock], node: [Text], mode: Mode) -> Bool {
-  any lock: Lock { locks.has(lock) and rules_out(lock, node, mode) }
-}
-
 pub spec fn is_younger_rival(held: LockTree, who: Age, lock: Lock) -> Bool {
   who > lock.owner and any other: Lock {
     held.has(other) and other.owner == who and conflict(lock, other)
@@ -891,40 +751,6 @@ pub spec fn covers(held: LockTree, request: Request) -> Bool {
     if request.get(node) is some(access) {
       held.get(request.owner, node) == access or held.get(request.owner, node) == :exclusive
     }
-  }
-}
-
-// Whether each sleeper has a request that needs the mode that it sleeps on.
-spec fn sleepers_are_queued(wakeups: Wakeups, queue: Queue) -> Bool {
-  every who: Age {
-    if wakeups.obstacle_of(who) is some(obstacle) {
-      queue.get(who) is some(request) and needs(request, obstacle)
-    }
-  }
-}
-
-// A younger holder in a waiter's way has been wounded, so it isn't waiting itself.
-spec fn no_waiter_holds_up_an_older(held: LockTree, queue: Queue) -> Bool {
-  every wanted: Lock, other: Lock {
-    if queue.has(wanted) and held.has(other) and conflict(wanted, other) {
-      other.owner < wanted.owner or queue.get(other.owner) is none
-    }
-  }
-}
-
-// Whether the only change is that some were woken, who have nobody in their way where they slept.
-spec fn woke_only_the_cleared(
-  before: Wakeups,
-  after: Wakeups,
-  held: LockTree,
-  queue: Queue,
-) -> Bool {
-  every who: Age {
-    after.treats_alike(before, who)
-      or (after.is_awake(who)
-        and after.obstacle_of(who) is none
-        and before.obstacle_of(who) is some(obstacle)
-        and not is_blocked_at(held, queue, who, obstacle.resource, obstacle.mode))
   }
 }
 

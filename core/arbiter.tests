@@ -10,8 +10,8 @@ fn Arbiter.ask(edit self, owner: Age, resource: [Text], access: Access) {
 // Ends a transaction, and returns how many waiters that woke.
 fn Arbiter.leave(edit self, owner: Age) -> Int {
   @release_all(owner)
-  @wake_cleared()
-  var woken = 0, wakeups = copy @wakeups
+  @waker.wake_cleared(@held, @queue)
+  var woken = 0, wakeups = copy @waker.wakeups
   while wakeups.pop_awake() is not none { woken += 1 }
   _ = @settle(now)
   woken

@@ -2,7 +2,8 @@
 // it last slept, and sleeps again at the first obstacle. So if it stays blocked at one place, it
 // comes to sleep there within a round, whatever comes and goes at the others.
 //
-// This only saves work, and no rule relies on it: a request is checked in full before it's granted.
+// No rule relies on this, since a request is checked in full before it's granted. waker.stet says
+// how it's used.
 
 import ./lock_tree { Lock, LockTree, mode_at }
 import ./marks { Age, Marks }

@@ -1,6 +1,5 @@
-// Says which waiting transactions are worth another look. Each one sleeps on a single obstacle, and
-// can't be granted its lock until that has gone. So a release doesn't have to look at the whole
-// queue.
+// Which waiters are asleep, each on one obstacle, and which are awake. waker.stet says how it's
+// used.
 
 import sorted { SortedMap }
 import ./marks { Age, Marks }
