@@ -389,7 +389,7 @@ pub fn LockTable.advance(edit self, now: MonotonicTime) -> List<Event> {
   claim every who: Id, node: Resource { @holds_as_told(old self, result, who, node) }
   claim every who: Id { @passed_nobody(result, who) }
 
-  notices = @arbiter.settle(now)
+  notices = @arbiter.advance(now)
   @to_events(notices)
 }
 
@@ -441,8 +441,7 @@ pub fn LockTable.cancel(edit self, id: Id, now: MonotonicTime) -> List<Event> fa
 
   owner = @age_of(id)
   if @status(id) != :waiting { fail :not_waiting }
-  @arbiter.withdraw(owner)
-  notices = @arbiter.settle(now)
+  notices = @arbiter.cancel(owner, now)
   @to_events(notices)
 }
 
@@ -492,8 +491,7 @@ pub fn LockTable.release(edit self, id: Id, resource: [Text], now: MonotonicTime
 
   owner = @age_of(id)
   if @held(id, resource) is none { fail :not_held }
-  @arbiter.release(owner, resource)
-  notices = @arbiter.settle(now)
+  notices = @arbiter.release(owner, resource, now)
   @to_events(notices)
 }
 
@@ -643,8 +641,7 @@ pub fn LockTable.restart(edit self, id: Id, now: MonotonicTime) -> List<Event> f
     every who: Id { @passed_nobody(result, who) }
   }
 
-  @arbiter.release_all(@age_of(id))
-  notices = @arbiter.settle(now)
+  notices = @arbiter.release_all(@age_of(id), now)
   @to_events(notices)
 }
 
@@ -686,8 +683,7 @@ pub fn LockTable.finish(edit self, id: Id, now: MonotonicTime) -> List<Event> fa
   owner = @age_of(id)
   @ages.swap_remove(id)
   @ids.swap_remove(owner)
-  @arbiter.release_all(owner)
-  notices = @arbiter.settle(now)
+  notices = @arbiter.release_all(owner, now)
   @to_events(notices)
 }
 

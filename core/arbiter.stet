@@ -2,17 +2,18 @@
 //
 // A request is granted whole, with all of its locks and their intention locks, or not at all. So
 // one that waits holds nothing new, and there is nothing to undo if it's given up.
+//
+// Each public method that edits makes a whole call: along with its own change, it times out what is
+// due, and then grants what is ready. The private ones are the steps of those calls.
 
-import ./lock_tree { Lock, LockTree, conflict, entangle, mode_at, mode_on, rules_out }
+import ./lock_tree { Lock, LockTree, conflict, entangle }
 import ./marks { Age, is_within }
-import ./obstacles {
-  Place, blocks, find_obstacle, has_blocker_at, is_ahead_of, is_blocked_at, needs, is_obstacle,
-}
+import ./modes { Mode }
+import ./obstacles { blocks, find_obstacle, is_ahead_of, is_blocked_at }
 import ./queue { Queue }
 import ./requests { Request, held_after }
 import ./resources { Resource }
 import ./waker { Waker }
-import ./modes { Access, Mode, are_compatible }
 
 pub type Notice = granted(Age) | timed_out(Age) | must_abort(Age)
 
@@ -43,6 +44,9 @@ pub type Arbiter {
     if @held.has_set_aside(who) { @wounded.has(who) }
   }
 
+  // No call leaves anyone waiting for nothing.
+  claim every pub method { @is_settled() }
+
   // No wakeup is lost.
   claim every who: Age { @waker.keeps_track_of(who, @held, @queue) }
 
@@ -62,8 +66,7 @@ pub fn Arbiter.new() -> Arbiter {
   Arbiter { held: LockTree(), queue: Queue(), wounded: Set(), waker: Waker() }
 }
 
-// Makes a whole call of a request, with the timeouts before it and the grants after it. Its owner
-// mustn't be waiting or wounded.
+// Grants a request, queues it or times it out. Its owner mustn't be waiting or wounded.
 pub fn Arbiter.request(
   edit self,
   request: Request,
@@ -71,35 +74,15 @@ pub fn Arbiter.request(
   now: MonotonicTime,
 ) -> List<Notice> {
   require @queue.get(request.owner) is none and not @wounded.has(request.owner)
-  claim @is_settled()
-  claim every who: Age, node: Resource {
-    @held.get(who, node) == held_after(
+  claim every who: Age { who == request.owner or @serves(old self, result, who, now) }
+  claim @wounds_only_for(old self, request)
+  claim every node: Resource {
+    @held.get(request.owner, node) == held_after(
       old @held,
-      who,
+      request.owner,
       node,
-      if result.count_of(:granted(who)) == 0 {
-        none
-      } else if who == request.owner {
-        request
-      } else {
-        (old @queue).get(who)
-      },
+      if result.count_of(:granted(request.owner)) == 0 { none } else { request },
     )
-  }
-
-  claim every who: Age {
-    if (old @wounded).has(who) {
-      @wounded.has(who)
-    } else if @wounded.has(who) {
-      holds_up_an_older(old @held, who, request) and @queue.get(request.owner) == request
-    }
-  }
-
-  claim every who: Age { who == request.owner or @answers(old self, result, who, now) }
-  claim every who: Age {
-    if who != request.owner and result.count_of(:granted(who)) > 0 {
-      (old @queue).get(who) is some(wanted) and covers(@held, wanted)
-    }
   }
 
   claim result.count_of(:must_abort(request.owner)) == 0 and not @wounded.has(request.owner)
@@ -122,6 +105,95 @@ pub fn Arbiter.request(
   notices
 }
 
+// Timeouts come first, so that nothing is granted after its deadline.
+pub fn Arbiter.advance(edit self, now: MonotonicTime) -> List<Notice> {
+  claim every who: Age { @serves(old self, result, who, now) }
+  claim identical(@wounded, old @wounded)
+
+  var notices = List<Notice>()
+  @expire(now, edit notices)
+  @grant_ready(edit notices)
+  notices
+}
+
+// The request goes before the timeouts, so it gets no answer even if it's overdue.
+pub fn Arbiter.cancel(edit self, owner: Age, now: MonotonicTime) -> List<Notice> {
+  @withdraw(owner)
+  @advance(now)
+}
+
+pub fn Arbiter.release(
+  edit self,
+  owner: Age,
+  resource: [Text],
+  now: MonotonicTime,
+) -> List<Notice> {
+  @drop_lock(owner, resource)
+  @advance(now)
+}
+
+// This cancels any request too.
+pub fn Arbiter.release_all(edit self, owner: Age, now: MonotonicTime) -> List<Notice> {
+  @drop_all(owner)
+  @advance(now)
+}
+
+// The move comes last, so that the receiver isn't in the way of an overdue request. Whoever waited
+// for the lock still does, and is younger than the receiver, so it wakes nobody and wounds nobody.
+pub fn Arbiter.hand_over(edit self, lock: Lock, receiver: Age, now: MonotonicTime) -> List<Notice> {
+  proved require @can_move(lock, receiver)
+  proved require every wanted: Lock {
+    if @queue.is_live(wanted, now) and conflict(Lock { ..lock, owner: receiver }, wanted) {
+      receiver < wanted.owner
+    }
+  }
+
+  claim every who: Age { @answers(old self, result, who, now) }
+  claim identical(@wounded, old @wounded)
+  claim every who: Age, node: Resource {
+    if who == receiver and node == lock.resource {
+      @held.get(who, node) == lock.access
+    } else if who == lock.owner and node == lock.resource {
+      @held.get(who, node) is none
+    } else {
+      @holds_as_told(old self, result, who, node)
+    }
+  }
+
+  notices = @advance(now)
+  spec before = self
+  @held.remove(lock.owner, lock.resource)
+  @held.put(Lock { ..lock, owner: receiver })
+
+  // Whatever was in a waiter's way still is, though it may have a new owner.
+  prove @held.has(Lock { ..lock, owner: receiver })
+  prove every other: Lock {
+    if before.held.has(other) { @held.has(other) or other == lock }
+  }
+
+  prove every who: Age, node: Resource, mode: Mode {
+    if who != receiver and is_blocked_at(before.held, @queue, who, node, mode) {
+      is_blocked_at(@held, @queue, who, node, mode)
+    }
+  }
+
+  notices
+}
+
+// Returns the transactions that are in a lock's way, once each and oldest first.
+pub fn Arbiter.blockers(self, lock: Lock) -> List<Age> {
+  claim every who: Age {
+    result.has(who) == any other: Lock { other.owner == who and blocks(@held, @queue, other, lock) }
+  }
+
+  claim every at in 1..result.size { result[at - 1] < result[at] }
+
+  var found = @held.rivals(lock) + @queue.rivals_ahead(lock)
+  found.sort()
+  found.dedup()
+  found
+}
+
 // Grants a request, or else queues it and wounds the younger holders in its way.
 fn Arbiter.admit(
   edit self,
@@ -140,14 +212,7 @@ fn Arbiter.admit(
     )
   }
 
-  claim every who: Age {
-    if (old @wounded).has(who) {
-      @wounded.has(who)
-    } else if @wounded.has(who) {
-      holds_up_an_older(old @held, who, request) and @queue.get(request.owner) == request
-    }
-  }
-
+  claim @wounds_only_for(old self, request)
   claim every who: Age {
     who == request.owner or @wounded.has(who) or @queue.treats_alike(old @queue, who)
   }
@@ -222,7 +287,123 @@ fn Arbiter.admit(
   @waker.note_queued(request, obstacle)
 }
 
-pub fn Arbiter.release(edit self, owner: Age, resource: [Text]) {
+// Wounds the younger holders in the way of any of a request's locks, and tells the youngest first.
+// A request only has to do this once. While it waits, no younger one can get a lock in its way.
+fn Arbiter.wound_for(edit self, request: Request, edit notices: List<Notice>) {
+  claim every who: Age, node: Resource { @held.get(who, node) == (old @held).get(who, node) }
+  claim every who: Age {
+    @wounded.has(who) == ((old @wounded).has(who) or holds_up_an_older(old @held, who, request))
+  }
+
+  claim every who: Age {
+    @queue.get(who) == if @wounded.has(who) { none } else { (old @queue).get(who) }
+  }
+
+  claim every who: Age { @wounded.has(who) or @queue.treats_alike(old @queue, who) }
+  claim every notice: Notice {
+    added(old notices, notices, notice)
+      == Int(notice is :must_abort(who) and @wounded.has(who) and not (old @wounded).has(who))
+  }
+
+  var victims = List<Age>()
+  for at, lock in request.locks {
+    invariant every who: Age, node: Resource { @held.get(who, node) == (old @held).get(who, node) }
+    invariant every who: Age {
+      if (old @wounded).has(who) { @wounded.has(who) }
+    }
+
+    invariant every who: Age {
+      if @wounded.has(who) {
+        (old @wounded).has(who) or holds_up_an_older(old @held, who, request)
+      }
+    }
+
+    invariant every i: Int, other: Lock {
+      if 0 <= i < at
+          and (old @held).has(other)
+          and other.owner > request.owner
+          and conflict(request.locks[i], other) {
+        @wounded.has(other.owner)
+      }
+    }
+
+    @wound_younger_rivals(lock, edit victims)
+  }
+
+  victims.sort()
+  for at, victim in reverse victims {
+    invariant every notice: Notice {
+      added(old notices, notices, notice)
+        == if notice is :must_abort(who) { victims[at..].count_of(who) } else { 0 }
+    }
+
+    notices.push(:must_abort(victim))
+  }
+}
+
+fn Arbiter.wound_younger_rivals(edit self, lock: Lock, edit victims: List<Age>) {
+  claim every who: Age, node: Resource { @held.get(who, node) == (old @held).get(who, node) }
+  claim every who: Age {
+    @wounded.has(who) == ((old @wounded).has(who) or is_younger_rival(@held, who, lock))
+  }
+
+  claim every who: Age {
+    @queue.get(who) == if @wounded.has(who) { none } else { (old @queue).get(who) }
+  }
+
+  claim every who: Age { @wounded.has(who) or @queue.treats_alike(old @queue, who) }
+  claim every who: Age {
+    victims.count_of(who) - (old victims).count_of(who)
+      == Int(@wounded.has(who) and not (old @wounded).has(who))
+  }
+
+  var limit: Age? = none
+  while @held.youngest_rival(lock, older_than: limit, skips_aside: true) is some(rival)
+      and rival.owner > lock.owner {
+    decreases if limit is some(age) { age - lock.owner } else { 1 << 64 }
+    invariant every who: Age, node: Resource { @held.get(who, node) == (old @held).get(who, node) }
+    invariant every who: Age {
+      if (old @wounded).has(who) { @wounded.has(who) }
+    }
+
+    invariant every who: Age {
+      if @wounded.has(who) {
+        (old @wounded).has(who) or is_younger_rival(old @held, who, lock)
+      }
+    }
+
+    invariant every other: Lock {
+      if (old @held).has(other) and conflict(lock, other) and not is_within(other.owner, limit) {
+        @wounded.has(other.owner)
+      }
+    }
+
+    limit = rival.owner
+    if @wounded.has(rival.owner) {
+      // It may be slow to abort, and every request until then would find it here again.
+      @held.set_aside(rival, lock)
+      continue
+    }
+
+    @wound(rival.owner)
+    victims.push(rival.owner)
+  }
+}
+
+// A victim keeps its locks, but stops waiting, so that no cycle of waits can pass through it.
+fn Arbiter.wound(edit self, victim: Age) {
+  claim identical(@held, old @held)
+  claim every who: Age {
+    @wounded.has(who) == (who == victim or (old @wounded).has(who))
+  }
+
+  claim every who: Age { who == victim or @queue.treats_alike(old @queue, who) }
+
+  @withdraw(victim)
+  @wounded.add(victim)
+}
+
+fn Arbiter.drop_lock(edit self, owner: Age, resource: [Text]) {
   claim every who: Age, node: Resource {
     @held.get(who, node)
       == if who == owner and node == resource { none } else { (old @held).get(who, node) }
@@ -235,89 +416,8 @@ pub fn Arbiter.release(edit self, owner: Age, resource: [Text]) {
   @waker.note_released(Lock { owner, resource, access })
 }
 
-// Makes a whole call of a hand-over. The timeouts come first, so that the receiver isn't in the way
-// of an overdue request.
-pub fn Arbiter.hand_over(edit self, lock: Lock, receiver: Age, now: MonotonicTime) -> List<Notice> {
-  proved require @can_move(lock, receiver)
-  proved require every wanted: Lock {
-    if @queue.is_live(wanted, now) and conflict(Lock { ..lock, owner: receiver }, wanted) {
-      receiver < wanted.owner
-    }
-  }
-
-  claim @is_settled() and identical(@wounded, old @wounded)
-  claim every who: Age, node: Resource {
-    @held.get(who, node)
-      == if who == receiver and node == lock.resource {
-        some(lock.access)
-      } else if who == lock.owner and node == lock.resource {
-        none
-      } else {
-        held_after(
-          old @held,
-          who,
-          node,
-          if result.count_of(:granted(who)) == 0 { none } else { (old @queue).get(who) },
-        )
-      }
-  }
-
-  claim every who: Age { @answers(old self, result, who, now) }
-  claim every who: Age {
-    if result.count_of(:granted(who)) > 0 {
-      (old @queue).get(who) is some(request) and covers(@held, request)
-    }
-  }
-
-  var notices = List<Notice>()
-  @expire(now, edit notices)
-  @move(lock, receiver)
-  @grant_ready(edit notices)
-  notices
-}
-
-// Whoever waited for the lock still does, and is younger than the receiver. So this wakes nobody
-// and wounds nobody.
-fn Arbiter.move(edit self, lock: Lock, receiver: Age) {
-  proved require @can_move(lock, receiver)
-  proved require every wanted: Lock {
-    if @queue.has(wanted) and conflict(Lock { ..lock, owner: receiver }, wanted) {
-      receiver < wanted.owner
-    }
-  }
-
-  claim every who: Age, node: Resource {
-    @held.get(who, node)
-      == if who == receiver and node == lock.resource {
-        some(lock.access)
-      } else if who == lock.owner and node == lock.resource {
-        none
-      } else {
-        (old @held).get(who, node)
-      }
-  }
-
-  claim identical(@wounded, old @wounded) and identical(@queue, old @queue)
-  claim identical(@waker, old @waker)
-
-  @held.remove(lock.owner, lock.resource)
-  @held.put(Lock { ..lock, owner: receiver })
-
-  // Whatever was in a waiter's way still is, though it may have a new owner.
-  prove @held.has(Lock { ..lock, owner: receiver })
-  prove every other: Lock {
-    if (old @held).has(other) { @held.has(other) or other == lock }
-  }
-
-  prove every who: Age, node: Resource, mode: Mode {
-    if who != receiver and is_blocked_at(old @held, @queue, who, node, mode) {
-      is_blocked_at(@held, @queue, who, node, mode)
-    }
-  }
-}
-
 // Drops a transaction's request and all of its locks, which heals any wound.
-pub fn Arbiter.release_all(edit self, owner: Age) {
+fn Arbiter.drop_all(edit self, owner: Age) {
   claim every who: Age, node: Resource {
     @held.get(who, node) == if who == owner { none } else { (old @held).get(who, node) }
   }
@@ -338,7 +438,7 @@ pub fn Arbiter.release_all(edit self, owner: Age) {
 }
 
 // Drops a transaction's request, if it has one.
-pub fn Arbiter.withdraw(edit self, owner: Age) {
+fn Arbiter.withdraw(edit self, owner: Age) {
   claim identical(@held, old @held) and identical(@wounded, old @wounded)
   claim every who: Age {
     @queue.get(who) == if who == owner { none } else { (old @queue).get(who) }
@@ -352,45 +452,6 @@ pub fn Arbiter.withdraw(edit self, owner: Age) {
 
   request = @queue.remove(owner) else return
   @waker.note_withdrawn(request)
-}
-
-// Ends a call. Timeouts come first, so that nothing is granted after its deadline.
-pub fn Arbiter.settle(edit self, now: MonotonicTime) -> List<Notice> {
-  claim @is_settled() and identical(@wounded, old @wounded)
-  claim every who: Age, node: Resource {
-    @held.get(who, node) == held_after(
-      old @held,
-      who,
-      node,
-      if result.count_of(:granted(who)) == 0 { none } else { (old @queue).get(who) },
-    )
-  }
-
-  claim every who: Age { @answers(old self, result, who, now) }
-  claim every who: Age {
-    if result.count_of(:granted(who)) > 0 {
-      (old @queue).get(who) is some(request) and covers(@held, request)
-    }
-  }
-
-  var notices = List<Notice>()
-  @expire(now, edit notices)
-  @grant_ready(edit notices)
-  notices
-}
-
-// Returns the transactions that are in a lock's way, once each and oldest first.
-pub fn Arbiter.blockers(self, lock: Lock) -> List<Age> {
-  claim every who: Age {
-    result.has(who) == any other: Lock { other.owner == who and blocks(@held, @queue, other, lock) }
-  }
-
-  claim every at in 1..result.size { result[at - 1] < result[at] }
-
-  var found = @held.rivals(lock) + @queue.rivals_ahead(lock)
-  found.sort()
-  found.dedup()
-  found
 }
 
 // Drops each request whose deadline has come, earliest first.
@@ -518,122 +579,6 @@ fn Arbiter.grant_ready(edit self, edit notices: List<Notice>) {
   }
 }
 
-// Wounds the younger holders in the way of any of a request's locks, and tells the youngest first.
-// A request only has to do this once. While it waits, no younger one can get a lock in its way.
-fn Arbiter.wound_for(edit self, request: Request, edit notices: List<Notice>) {
-  claim every who: Age, node: Resource { @held.get(who, node) == (old @held).get(who, node) }
-  claim every who: Age {
-    @wounded.has(who) == ((old @wounded).has(who) or holds_up_an_older(old @held, who, request))
-  }
-
-  claim every who: Age {
-    @queue.get(who) == if @wounded.has(who) { none } else { (old @queue).get(who) }
-  }
-
-  claim every who: Age { @wounded.has(who) or @queue.treats_alike(old @queue, who) }
-  claim every notice: Notice {
-    added(old notices, notices, notice)
-      == Int(notice is :must_abort(who) and @wounded.has(who) and not (old @wounded).has(who))
-  }
-
-  var victims = List<Age>()
-  for at, lock in request.locks {
-    invariant every who: Age, node: Resource { @held.get(who, node) == (old @held).get(who, node) }
-    invariant every who: Age {
-      if (old @wounded).has(who) { @wounded.has(who) }
-    }
-
-    invariant every who: Age {
-      if @wounded.has(who) {
-        (old @wounded).has(who) or holds_up_an_older(old @held, who, request)
-      }
-    }
-
-    invariant every i: Int, other: Lock {
-      if 0 <= i < at
-          and (old @held).has(other)
-          and other.owner > request.owner
-          and conflict(request.locks[i], other) {
-        @wounded.has(other.owner)
-      }
-    }
-
-    @wound_younger_rivals(lock, edit victims)
-  }
-
-  victims.sort()
-  for at, victim in reverse victims {
-    invariant every notice: Notice {
-      added(old notices, notices, notice)
-        == if notice is :must_abort(who) { victims[at..].count_of(who) } else { 0 }
-    }
-
-    notices.push(:must_abort(victim))
-  }
-}
-
-fn Arbiter.wound_younger_rivals(edit self, lock: Lock, edit victims: List<Age>) {
-  claim every who: Age, node: Resource { @held.get(who, node) == (old @held).get(who, node) }
-  claim every who: Age {
-    @wounded.has(who) == ((old @wounded).has(who) or is_younger_rival(@held, who, lock))
-  }
-
-  claim every who: Age {
-    @queue.get(who) == if @wounded.has(who) { none } else { (old @queue).get(who) }
-  }
-
-  claim every who: Age { @wounded.has(who) or @queue.treats_alike(old @queue, who) }
-  claim every who: Age {
-    victims.count_of(who) - (old victims).count_of(who)
-      == Int(@wounded.has(who) and not (old @wounded).has(who))
-  }
-
-  var limit: Age? = none
-  while @held.youngest_rival(lock, older_than: limit, skips_aside: true) is some(rival)
-      and rival.owner > lock.owner {
-    decreases if limit is some(age) { age - lock.owner } else { 1 << 64 }
-    invariant every who: Age, node: Resource { @held.get(who, node) == (old @held).get(who, node) }
-    invariant every who: Age {
-      if (old @wounded).has(who) { @wounded.has(who) }
-    }
-
-    invariant every who: Age {
-      if @wounded.has(who) {
-        (old @wounded).has(who) or is_younger_rival(old @held, who, lock)
-      }
-    }
-
-    invariant every other: Lock {
-      if (old @held).has(other) and conflict(lock, other) and not is_within(other.owner, limit) {
-        @wounded.has(other.owner)
-      }
-    }
-
-    limit = rival.owner
-    if @wounded.has(rival.owner) {
-      // It may be slow to abort, and every request until then would find it here again.
-      @held.set_aside(rival, lock)
-      continue
-    }
-
-    @wound(rival.owner)
-    victims.push(rival.owner)
-  }
-}
-
-// A victim keeps its locks, but stops waiting, so that no cycle of waits can pass through it.
-fn Arbiter.wound(edit self, victim: Age) {
-  claim identical(@held, old @held)
-  claim every who: Age {
-    @wounded.has(who) == (who == victim or (old @wounded).has(who))
-  }
-
-  claim every who: Age { who == victim or @queue.treats_alike(old @queue, who) }
-
-  @withdraw(victim)
-  @wounded.add(victim)
-}
-
 // Whoever a request kept asleep is just as blocked by its locks, so this wakes nobody.
 fn grant_queued(edit held: LockTree, edit queue: Queue, owner: Age, edit notices: List<Notice>) {
   proved require queue.get(owner) is not none
@@ -691,6 +636,45 @@ pub spec fn is_younger_rival(held: LockTree, who: Age, lock: Lock) -> Bool {
 pub spec fn holds_up_an_older(held: LockTree, who: Age, request: Request) -> Bool {
   who > request.owner and any wanted: Lock, other: Lock {
     request.has(wanted) and held.has(other) and other.owner == who and conflict(wanted, other)
+  }
+}
+
+// Whether a call tells a transaction what became of it, and leaves it holding what it was told.
+pub spec fn Arbiter.serves(
+  self,
+  before: Arbiter,
+  notices: [Notice],
+  who: Age,
+  now: MonotonicTime,
+) -> Bool {
+  @answers(before, notices, who, now)
+    and every node: Resource { @holds_as_told(before, notices, who, node) }
+}
+
+// Whether a transaction holds what it did on a node, with what it waited for if that was granted.
+pub spec fn Arbiter.holds_as_told(
+  self,
+  before: Arbiter,
+  notices: [Notice],
+  who: Age,
+  node: Resource,
+) -> Bool {
+  @held.get(who, node) == held_after(
+    before.held,
+    who,
+    node,
+    if notices.count_of(:granted(who)) == 0 { none } else { before.queue.get(who) },
+  )
+}
+
+// Whether every wound has lasted, and each new one is of a younger holder that a request waits for.
+pub spec fn Arbiter.wounds_only_for(self, before: Arbiter, request: Request) -> Bool {
+  every who: Age {
+    if before.wounded.has(who) {
+      @wounded.has(who)
+    } else if @wounded.has(who) {
+      holds_up_an_older(before.held, who, request) and @queue.get(request.owner) == request
+    }
   }
 }
 

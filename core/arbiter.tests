@@ -1,4 +1,5 @@
 import random
+import ./modes { Access }
 import ./requests { Need }
 
 const now = MonotonicTime.distant_past()
@@ -9,11 +10,11 @@ fn Arbiter.ask(edit self, owner: Age, resource: [Text], access: Access) {
 
 // Ends a transaction, and returns how many waiters that woke.
 fn Arbiter.leave(edit self, owner: Age) -> Int {
-  @release_all(owner)
+  @drop_all(owner)
   @waker.wake_cleared(@held, @queue)
   var woken = 0, wakeups = copy @waker.wakeups
   while wakeups.pop_awake() is not none { woken += 1 }
-  _ = @settle(now)
+  _ = @advance(now)
   woken
 }
 
@@ -82,8 +83,7 @@ test "nothing is kept once every lock has been released" (seed: u64) {
   for _ in 0..9 {
     for owner in 0..8 {
       if arbiter.wounded.has(owner) { _ = arbiter.leave(owner) }
-      for path in paths { arbiter.release(owner, path) }
-      _ = arbiter.settle(now)
+      for path in paths { _ = arbiter.release(owner, path, now) }
     }
   }
 
