@@ -6,6 +6,8 @@
 // Each public method that edits makes a whole call: along with its own change, it times out what is
 // due, and then grants what is ready. The private ones are the steps of those calls.
 
+part arbiter_terms
+
 import ./lock_tree { Lock, LockTree, conflict, entangle }
 import ./marks { Age, is_within }
 import ./modes { Mode }
@@ -622,142 +624,4 @@ fn grant(edit held: LockTree, request: Request, edit notices: List<Notice>) {
 
   request.add_to(edit held)
   notices.push(:granted(request.owner))
-}
-
-// The claims are written in these terms.
-
-pub spec fn is_younger_rival(held: LockTree, who: Age, lock: Lock) -> Bool {
-  who > lock.owner and any other: Lock {
-    held.has(other) and other.owner == who and conflict(lock, other)
-  }
-}
-
-// Whether a transaction is younger than a request's owner, and holds something in its way.
-pub spec fn holds_up_an_older(held: LockTree, who: Age, request: Request) -> Bool {
-  who > request.owner and any wanted: Lock, other: Lock {
-    request.has(wanted) and held.has(other) and other.owner == who and conflict(wanted, other)
-  }
-}
-
-// Whether a call tells a transaction what became of it, and leaves it holding what it was told.
-pub spec fn Arbiter.serves(
-  self,
-  before: Arbiter,
-  notices: [Notice],
-  who: Age,
-  now: MonotonicTime,
-) -> Bool {
-  @answers(before, notices, who, now)
-    and every node: Resource { @holds_as_told(before, notices, who, node) }
-}
-
-// Whether a transaction holds what it did on a node, with what it waited for if that was granted.
-pub spec fn Arbiter.holds_as_told(
-  self,
-  before: Arbiter,
-  notices: [Notice],
-  who: Age,
-  node: Resource,
-) -> Bool {
-  @held.get(who, node) == held_after(
-    before.held,
-    who,
-    node,
-    if notices.count_of(:granted(who)) == 0 { none } else { before.queue.get(who) },
-  )
-}
-
-// Whether every wound has lasted, and each new one is of a younger holder that a request waits for.
-pub spec fn Arbiter.wounds_only_for(self, before: Arbiter, request: Request) -> Bool {
-  every who: Age {
-    if before.wounded.has(who) {
-      @wounded.has(who)
-    } else if @wounded.has(who) {
-      holds_up_an_older(before.held, who, request) and @queue.get(request.owner) == request
-    }
-  }
-}
-
-// Whether a call's notices tell a transaction, once, just what became of it.
-pub spec fn Arbiter.answers(
-  self,
-  before: Arbiter,
-  notices: [Notice],
-  who: Age,
-  now: MonotonicTime,
-) -> Bool {
-  is_overdue = is_due(before.queue.deadline(who), now)
-  is_granted = has_left(before.queue, @queue, who) and not is_overdue and not @wounded.has(who)
-  notices.count_of(:granted(who)) == Int(is_granted)
-    and notices.count_of(:timed_out(who)) == Int(is_overdue)
-    and notices.count_of(:must_abort(who)) == Int(@wounded.has(who) and not before.wounded.has(who))
-    and (@queue.get(who) is none or (not is_overdue and @queue.treats_alike(before.queue, who)))
-}
-
-// Whether a new request was rightly answered once, or else waits until a deadline that hasn't come.
-pub spec fn Arbiter.has_taken(
-  self,
-  request: Request,
-  deadline: MonotonicTime?,
-  now: MonotonicTime,
-  grants: Int,
-  timeouts: Int,
-) -> Bool {
-  if @queue.get(request.owner) is not none {
-    grants == 0
-      and timeouts == 0
-      and @queue.get(request.owner) == request
-      and @queue.deadline(request.owner) == deadline
-      and not is_due(deadline, now)
-  } else if timeouts == 0 {
-    grants == 1 and covers(@held, request)
-  } else {
-    grants == 0 and timeouts == 1 and is_due(deadline, now) and @must_wait(request)
-  }
-}
-
-// How many times a notice was added.
-spec fn added(before: [Notice], after: [Notice], notice: Notice) -> Int {
-  after.count_of(notice) - before.count_of(notice)
-}
-
-pub spec fn has_left(before: Queue, after: Queue, who: Age) -> Bool {
-  before.get(who) is not none and after.get(who) is none
-}
-
-pub spec fn is_due(deadline: MonotonicTime?, now: MonotonicTime) -> Bool {
-  deadline is some(time) and time <= now
-}
-
-// Whether a request's owner holds each of its locks, or a stronger one on the same resource.
-pub spec fn covers(held: LockTree, request: Request) -> Bool {
-  every node: Resource {
-    if request.get(node) is some(access) {
-      held.get(request.owner, node) == access or held.get(request.owner, node) == :exclusive
-    }
-  }
-}
-
-// Whether a lock is held, neither side is waiting, and the giver would keep none that conflicts.
-pub spec fn Arbiter.can_move(self, lock: Lock, receiver: Age) -> Bool {
-  @held.has(lock)
-    and @queue.get(lock.owner) is none
-    and @queue.get(receiver) is none
-    and (receiver == lock.owner
-      or every other: Lock { not (@held.has(other) and entangle(lock, other)) })
-}
-
-pub spec fn Arbiter.is_blocked(self, wanted: Lock) -> Bool {
-  any other: Lock { blocks(@held, @queue, other, wanted) }
-}
-
-pub spec fn Arbiter.must_wait(self, request: Request) -> Bool {
-  any wanted: Lock { request.has(wanted) and @is_blocked(wanted) }
-}
-
-// Nobody waits unless something is in the way.
-pub spec fn Arbiter.is_settled(self) -> Bool {
-  every who: Age {
-    if @queue.get(who) is some(request) { @must_wait(request) }
-  }
 }
