@@ -120,6 +120,10 @@ pub fn Arbiter.advance(edit self, now: MonotonicTime) -> List<Notice> {
 
 // The request goes before the timeouts, so it gets no answer even if it's overdue.
 pub fn Arbiter.cancel(edit self, owner: Age, now: MonotonicTime) -> List<Notice> {
+  claim every who: Age { who == owner or @serves(old self, result, who, now) }
+  claim identical(@wounded, old @wounded) and @has_withdrawn(owner, result)
+  claim every node: Resource { @held.get(owner, node) == (old @held).get(owner, node) }
+
   @withdraw(owner)
   @advance(now)
 }
@@ -130,12 +134,37 @@ pub fn Arbiter.release(
   resource: [Text],
   now: MonotonicTime,
 ) -> List<Notice> {
-  @drop_lock(owner, resource)
+  claim every who: Age { @answers(old self, result, who, now) }
+  claim identical(@wounded, old @wounded)
+  claim every who: Age, node: Resource {
+    (who == owner and node == resource) or @holds_as_told(old self, result, who, node)
+  }
+
+  // The lock is gone, unless a request for it was waiting and is granted in this call.
+  claim @held.get(owner, resource)
+    == if result.count_of(:granted(owner)) > 0 and (old @queue).get(owner) is some(request) {
+      request.get(resource)
+    } else {
+      none
+    }
+
+  if @held.get(owner, resource) is some(access) {
+    @held.remove(owner, resource)
+    @waker.note_released(Lock { owner, resource, access })
+  }
+
   @advance(now)
 }
 
-// This cancels any request too.
+// This cancels any request too, and heals any wound.
 pub fn Arbiter.release_all(edit self, owner: Age, now: MonotonicTime) -> List<Notice> {
+  claim every who: Age { who == owner or @serves(old self, result, who, now) }
+  claim every who: Age {
+    @wounded.has(who) == (who != owner and (old @wounded).has(who))
+  }
+
+  claim @has_withdrawn(owner, result) and every node: Resource { @held.get(owner, node) is none }
+
   @drop_all(owner)
   @advance(now)
 }
@@ -405,19 +434,6 @@ fn Arbiter.wound(edit self, victim: Age) {
   @wounded.add(victim)
 }
 
-fn Arbiter.drop_lock(edit self, owner: Age, resource: [Text]) {
-  claim every who: Age, node: Resource {
-    @held.get(who, node)
-      == if who == owner and node == resource { none } else { (old @held).get(who, node) }
-  }
-
-  claim identical(@wounded, old @wounded) and identical(@queue, old @queue)
-
-  access = @held.get(owner, resource) else return
-  @held.remove(owner, resource)
-  @waker.note_released(Lock { owner, resource, access })
-}
-
 // Drops a transaction's request and all of its locks, which heals any wound.
 fn Arbiter.drop_all(edit self, owner: Age) {
   claim every who: Age, node: Resource {
@@ -436,7 +452,17 @@ fn Arbiter.drop_all(edit self, owner: Age) {
 
   @withdraw(owner)
   @wounded.swap_remove(owner)
-  @waker.note_all_released(owner, @held.remove_all(owner))
+  spec was_held = @held
+  owned = @held.remove_all(owner)
+
+  // Whatever was in someone's way still is, unless it was one of these locks.
+  prove every other: Lock {
+    if was_held.has(other) {
+      @held.has(other) or (other.owner == owner and owned.get(other.resource) == other.access)
+    }
+  }
+
+  @waker.note_all_released(owner, owned)
 }
 
 // Drops a transaction's request, if it has one.

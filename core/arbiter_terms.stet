@@ -71,6 +71,14 @@ pub spec fn Arbiter.answers(
     and (@queue.get(who) is none or (not is_overdue and @queue.treats_alike(before.queue, who)))
 }
 
+// Whether a transaction is left with no request, and is told nothing.
+pub spec fn Arbiter.has_withdrawn(self, who: Age, notices: [Notice]) -> Bool {
+  @queue.get(who) is none
+    and notices.count_of(:granted(who)) == 0
+    and notices.count_of(:timed_out(who)) == 0
+    and notices.count_of(:must_abort(who)) == 0
+}
+
 // Whether a new request was rightly answered once, or else waits until a deadline that hasn't come.
 pub spec fn Arbiter.has_taken(
   self,

@@ -45,6 +45,14 @@ pub fn Waker.note_withdrawn(edit self, request: Request) {
 pub fn Waker.note_released(edit self, take lock: Lock) { @dropped.push(lock) }
 
 pub fn Waker.note_all_released(edit self, owner: Age, owned: Map<Resource, Access>) {
+  claim identical(@wakeups, old @wakeups)
+  claim every lock: Lock {
+    if (old @dropped).has(lock)
+        or (lock.owner == owner and owned.get(lock.resource) == lock.access) {
+      @dropped.has(lock) or every who: Age { @wakeups.obstacle_of(who) is none }
+    }
+  }
+
   if not @wakeups.has_sleepers() { return }
   @dropped.append(owned.map((resource, access) => Lock { owner, resource, access }))
 }
