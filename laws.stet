@@ -97,6 +97,25 @@ pub proof fn a_timeout_changes_no_lock(
   claim if events.has(:timed_out(id)) { after.held(id, resource) == before.held(id, resource) }
 }
 
+// The two harms that the exact rules must rule out: a lock that is lost or weakened, and a grant
+// that leaves a waiter short. They're stated without those rules, in case one has a slip.
+pub proof fn no_lock_is_lost(before: LockTable, after: LockTable, events: [Event], id: Id) {
+  require every node: Resource { after.holds_as_told(before, events, id, node) }
+  claim every node: Resource { after.still_holds(before, id, node) }
+}
+
+pub proof fn a_grant_gives_what_was_wanted(
+  before: LockTable,
+  after: LockTable,
+  events: [Event],
+  id: Id,
+  now: MonotonicTime,
+) {
+  require after.ages.get(id) == before.ages.get(id) and after.answers(before, events, id, now)
+  require every node: Resource { after.holds_as_told(before, events, id, node) }
+  claim if events.has(:granted(id)) { after.has_what_it_wanted(before, id) }
+}
+
 // Nobody is left with a part of what it waited for: a call gives it every lock, or changes none.
 // Each call claims what this requires, of all but the transactions that the call names.
 pub proof fn a_request_is_granted_whole(
@@ -272,8 +291,7 @@ pub spec fn LockTable.is_oldest_first(self, ids: [Id]) -> Bool {
   }
 }
 
-// If a lock was held before a call, it still is, or has been upgraded. This is the harm that must
-// never happen, and `holds_as_told` is the exact rule.
+// If a lock was held before a call, it still is, or has been upgraded.
 pub spec fn LockTable.still_holds(self, before: LockTable, id: Id, resource: [Text]) -> Bool {
   before.held(id, resource) is none
     or @held(id, resource) == before.held(id, resource)

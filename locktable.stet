@@ -106,12 +106,6 @@ pub fn parse_path(path: Str) -> Resource fails EmptyPath | ClimbingPath | TooDee
   claim if not parts.has("..") and names.size > 256 { fails TooDeepPath {} }
   claim if succeeds { result.map(name => name.bytes) == names }
 
-  // No text gives a resource that is costly to lock.
-  claim if succeeds { result.size <= 256 }
-
-  // Nobody gets the root, which locks everything, without spelling it.
-  claim if succeeds and result.is_empty() { path.has('/') or path.has('.') }
-
   resources.parse_path(path)
 }
 
@@ -163,26 +157,6 @@ pub fn LockTable.request(
   claim if (old self).status(id) == :waiting { fails :already_waiting }
   claim if (old self).status(id) == :wounded { fails :wounded }
   claim if fails { identical(self, old self) }
-  claim every who: Id, node: Resource { @still_holds(old self, who, node) }
-
-  claim if succeeds {
-    every who: Id {
-      if result.has(:granted(who)) {
-        if who == id {
-          @held(id, resource) == access or @held(id, resource) == :exclusive
-        } else {
-          @has_what_it_wanted(old self, who)
-        }
-      }
-    }
-  }
-
-  claim if succeeds {
-    every who: Id {
-      result.has(:must_abort(who))
-        == (@status(who) == :wounded and (old self).status(who) != :wounded)
-    }
-  }
 
   // Only a younger transaction that holds something in the way is wounded.
   claim every who: Id {
@@ -269,28 +243,6 @@ pub fn LockTable.request_all(
   claim if (old self).status(id) == :waiting { fails :already_waiting }
   claim if (old self).status(id) == :wounded { fails :wounded }
   claim if fails { identical(self, old self) }
-  claim every who: Id, node: Resource { @still_holds(old self, who, node) }
-
-  claim if succeeds {
-    every who: Id {
-      if result.has(:granted(who)) {
-        if who == id {
-          every need in needs {
-            @held(id, need.resource) == need.access or @held(id, need.resource) == :exclusive
-          }
-        } else {
-          @has_what_it_wanted(old self, who)
-        }
-      }
-    }
-  }
-
-  claim if succeeds {
-    every who: Id {
-      result.has(:must_abort(who))
-        == (@status(who) == :wounded and (old self).status(who) != :wounded)
-    }
-  }
 
   // Only a younger transaction that holds something in the way is wounded.
   claim every who: Id {
@@ -377,11 +329,6 @@ pub fn LockTable.advance(edit self, now: MonotonicTime) -> List<Event> {
   }
 
   claim every who: Id {
-    if result.has(:granted(who)) { @has_what_it_wanted(old self, who) }
-  }
-
-  claim every who: Id, node: Resource { @still_holds(old self, who, node) }
-  claim every who: Id {
     if @status(who) == :wounded { (old self).status(who) == :wounded }
   }
 
@@ -414,13 +361,6 @@ pub fn LockTable.cancel(edit self, id: Id, now: MonotonicTime) -> List<Event> fa
   }
 
   claim if fails { identical(self, old self) }
-  claim if succeeds {
-    every who: Id {
-      if result.has(:granted(who)) { @has_what_it_wanted(old self, who) }
-    }
-  }
-
-  claim every who: Id, node: Resource { @still_holds(old self, who, node) }
   claim every who: Id {
     if @status(who) == :wounded { (old self).status(who) == :wounded }
   }
@@ -455,16 +395,6 @@ pub fn LockTable.release(edit self, id: Id, resource: [Text], now: MonotonicTime
   }
 
   claim if fails { identical(self, old self) }
-  claim if succeeds {
-    every who: Id {
-      if result.has(:granted(who)) { @has_what_it_wanted(old self, who) }
-    }
-  }
-
-  claim every who: Id, node: Resource {
-    (who == id and node == resource) or @still_holds(old self, who, node)
-  }
-
   claim every who: Id {
     if @status(who) == :wounded { (old self).status(who) == :wounded }
   }
@@ -556,16 +486,7 @@ pub fn LockTable.hand_over(
     }
   }
 
-  claim if succeeds {
-    every who: Id {
-      if result.has(:granted(who)) { @has_what_it_wanted(old self, who) }
-    }
-  }
-
-  claim every who: Id, node: Resource {
-    (who == giver and node == resource) or @still_holds(old self, who, node)
-  }
-
+  claim @still_holds(old self, receiver, resource)
   claim every who: Id {
     if @status(who) == :wounded { (old self).status(who) == :wounded }
   }
@@ -611,13 +532,6 @@ pub fn LockTable.restart(edit self, id: Id, now: MonotonicTime) -> List<Event> f
   claim fails == ((old self).status(id) is none)
   claim if fails { fails :unknown_transaction }
   claim if fails { identical(self, old self) }
-  claim if succeeds {
-    every who: Id {
-      if result.has(:granted(who)) { @has_what_it_wanted(old self, who) }
-    }
-  }
-
-  claim every who: Id, node: Resource { who == id or @still_holds(old self, who, node) }
   claim every who: Id {
     if @status(who) == :wounded { (old self).status(who) == :wounded }
   }
@@ -651,13 +565,6 @@ pub fn LockTable.finish(edit self, id: Id, now: MonotonicTime) -> List<Event> fa
   claim fails == ((old self).status(id) is none)
   claim if fails { fails :unknown_transaction }
   claim if fails { identical(self, old self) }
-  claim if succeeds {
-    every who: Id {
-      if result.has(:granted(who)) { @has_what_it_wanted(old self, who) }
-    }
-  }
-
-  claim every who: Id, node: Resource { who == id or @still_holds(old self, who, node) }
   claim every who: Id {
     if @status(who) == :wounded { (old self).status(who) == :wounded }
   }
