@@ -310,6 +310,20 @@ pub spec fn LockTable.stays_wounded(self, before: LockTable, id: Id) -> Bool {
   before.status(id) != :wounded or @status(id) == :wounded
 }
 
+// What a call that returns events owes to a transaction that it isn't about: to tell it just what
+// became of it, to change its locks only as it was told, and not to let it pass an older waiter.
+pub spec fn LockTable.serves(
+  self,
+  before: LockTable,
+  events: [Event],
+  id: Id,
+  now: MonotonicTime,
+) -> Bool {
+  @answers(before, events, id, now)
+    and @passed_nobody(events, id)
+    and every node: Resource { @holds_as_told(before, events, id, node) }
+}
+
 // Whether a call's events tell a transaction, once, just what became of it. So a request stays as
 // it is until its one answer comes, and no answer comes without a request.
 pub spec fn LockTable.answers(

@@ -2,6 +2,9 @@
 //
 // It never blocks and reads no clock. Each call returns events, which say who was granted a lock,
 // timed out or must abort, and the caller passes them on. A call that fails changes nothing.
+//
+// What all calls have in common is claimed below `LockTable`, and by `serves` in laws.stet, which
+// is what a call owes to everyone else. The rest of a call's claims are its own.
 
 pub module
 
@@ -87,8 +90,18 @@ pub type LockTable { ages: Map<Id, Age>, ids: Map<Age, Id>, arbiter: Arbiter }
         and @arbiter.queue.get(age) is none
         and not @arbiter.wounded.has(age))
   }
+  // A call that is refused changes nothing.
+  claim every pub method {
+    if fails { identical(self, old self) }
+  }
   // A transaction keeps its age from its `begin` to its `finish`.
   claim every pub method except [begin, finish] { identical(@ages, old @ages) }
+  // Only a request wounds anyone.
+  claim every pub method except [request, request_all] {
+    every who: Id {
+      if @status(who) == :wounded { (old self).status(who) == :wounded }
+    }
+  }
   // A wound lasts until its transaction's own `restart` or `finish`.
   claim every pub method except [restart, finish] {
     every who: Id { @stays_wounded(old self, who) }
@@ -122,12 +135,7 @@ pub fn LockTable.begin(edit self, id: Id, age: Age) fails Refusal {
     if old @ages.has(id) { fails :id_in_use } else { fails :age_in_use }
   }
 
-  claim if fails { identical(self, old self) }
   claim every who: Id, node: Resource { @held(who, node) == (old self).held(who, node) }
-  claim every who: Id {
-    if @status(who) == :wounded { (old self).status(who) == :wounded }
-  }
-
   claim if succeeds { @ages.get(id) == age and @status(id) == :running }
   claim every who: Id { who == id or @ages.get(who) == (old @ages).get(who) }
   claim identical(@arbiter, old @arbiter)
@@ -156,7 +164,6 @@ pub fn LockTable.request(
   claim if (old self).status(id) is none { fails :unknown_transaction }
   claim if (old self).status(id) == :waiting { fails :already_waiting }
   claim if (old self).status(id) == :wounded { fails :wounded }
-  claim if fails { identical(self, old self) }
 
   // Only a younger transaction that holds something in the way is wounded.
   claim every who: Id {
@@ -170,16 +177,10 @@ pub fn LockTable.request(
   }
 
   claim if succeeds {
-    every who: Id { who == id or @answers(old self, result, who, now) }
+    every who: Id { who == id or @serves(old self, result, who, now) }
   }
 
-  claim if succeeds {
-    every who: Id, node: Resource { who == id or @holds_as_told(old self, result, who, node) }
-  }
-
-  claim if succeeds {
-    every who: Id { @passed_nobody(result, who) }
-  }
+  claim if succeeds { @passed_nobody(result, id) }
 
   // It gains just the lock that it asked for, and only when that is reported as granted.
   claim if succeeds {
@@ -242,7 +243,6 @@ pub fn LockTable.request_all(
   claim if (old self).status(id) is none { fails :unknown_transaction }
   claim if (old self).status(id) == :waiting { fails :already_waiting }
   claim if (old self).status(id) == :wounded { fails :wounded }
-  claim if fails { identical(self, old self) }
 
   // Only a younger transaction that holds something in the way is wounded.
   claim every who: Id {
@@ -256,16 +256,10 @@ pub fn LockTable.request_all(
   }
 
   claim if succeeds {
-    every who: Id { who == id or @answers(old self, result, who, now) }
+    every who: Id { who == id or @serves(old self, result, who, now) }
   }
 
-  claim if succeeds {
-    every who: Id, node: Resource { who == id or @holds_as_told(old self, result, who, node) }
-  }
-
-  claim if succeeds {
-    every who: Id { @passed_nobody(result, who) }
-  }
+  claim if succeeds { @passed_nobody(result, id) }
 
   // It gains all of the locks that it asked for if that is reported as granted, and else none.
   claim if succeeds {
@@ -328,13 +322,7 @@ pub fn LockTable.advance(edit self, now: MonotonicTime) -> List<Event> {
       == (@ages.get(who) is some(age) and is_due((old @arbiter).queue.deadline(age), now))
   }
 
-  claim every who: Id {
-    if @status(who) == :wounded { (old self).status(who) == :wounded }
-  }
-
-  claim every who: Id { @answers(old self, result, who, now) }
-  claim every who: Id, node: Resource { @holds_as_told(old self, result, who, node) }
-  claim every who: Id { @passed_nobody(result, who) }
+  claim every who: Id { @serves(old self, result, who, now) }
 
   notices = @arbiter.advance(now)
   @to_events(notices)
@@ -360,24 +348,12 @@ pub fn LockTable.cancel(edit self, id: Id, now: MonotonicTime) -> List<Event> fa
     if (old self).status(id) is none { fails :unknown_transaction } else { fails :not_waiting }
   }
 
-  claim if fails { identical(self, old self) }
-  claim every who: Id {
-    if @status(who) == :wounded { (old self).status(who) == :wounded }
-  }
-
   claim if succeeds {
-    every who: Id { who == id or @answers(old self, result, who, now) }
+    every who: Id { who == id or @serves(old self, result, who, now) }
   }
 
   claim if succeeds { @status(id) != :waiting and not mentions(result, id) }
-
-  claim if succeeds {
-    every who: Id, node: Resource { @holds_as_told(old self, result, who, node) }
-  }
-
-  claim if succeeds {
-    every who: Id { @passed_nobody(result, who) }
-  }
+  claim every node: Resource { @held(id, node) == (old self).held(id, node) }
 
   owner = @age_of(id)
   if @status(id) != :waiting { fail :not_waiting }
@@ -394,23 +370,15 @@ pub fn LockTable.release(edit self, id: Id, resource: [Text], now: MonotonicTime
     if (old self).status(id) is none { fails :unknown_transaction } else { fails :not_held }
   }
 
-  claim if fails { identical(self, old self) }
-  claim every who: Id {
-    if @status(who) == :wounded { (old self).status(who) == :wounded }
+  claim if succeeds {
+    every who: Id { who == id or @serves(old self, result, who, now) }
   }
 
+  // Its owner is served as the others are, but for this lock.
   claim if succeeds {
-    every who: Id { @answers(old self, result, who, now) }
-  }
-
-  claim if succeeds {
-    every who: Id, node: Resource {
-      (who == id and node == resource) or @holds_as_told(old self, result, who, node)
+    @answers(old self, result, id, now) and @passed_nobody(result, id) and every node: Resource {
+      node == resource or @holds_as_told(old self, result, id, node)
     }
-  }
-
-  claim if succeeds {
-    every who: Id { @passed_nobody(result, who) }
   }
 
   // The lock is gone, unless a request for it was waiting and is granted in this call.
@@ -455,10 +423,17 @@ pub fn LockTable.hand_over(
   claim if are_ready and would_conflict { fails :would_conflict }
   claim if are_ready and not would_conflict and would_pass { fails :would_pass_waiter }
 
-  // The lock is never free: the receiver has it, or nothing has changed.
-  claim if fails { identical(self, old self) }
+  // The lock is never free: unless the call is refused, the receiver has it.
   claim if succeeds {
     @held(receiver, resource) == had and (giver == receiver or @held(giver, resource) is none)
+  }
+
+  // The receiver had nothing stronger there, and no other lock of either changes.
+  claim @still_holds(old self, receiver, resource)
+  claim every who: Id, node: Resource {
+    if (who == giver or who == receiver) and node != resource {
+      @held(who, node) == (old self).held(who, node)
+    }
   }
 
   // Nobody who was waiting for it gets in.
@@ -486,24 +461,10 @@ pub fn LockTable.hand_over(
     }
   }
 
-  claim @still_holds(old self, receiver, resource)
-  claim every who: Id {
-    if @status(who) == :wounded { (old self).status(who) == :wounded }
-  }
-
   claim if succeeds {
-    every who: Id { @answers(old self, result, who, now) }
-  }
-
-  claim if succeeds {
-    every who: Id, node: Resource {
-      ((who == giver or who == receiver) and node == resource)
-        or @holds_as_told(old self, result, who, node)
+    every who: Id {
+      who == giver or who == receiver or @serves(old self, result, who, now)
     }
-  }
-
-  claim if succeeds {
-    every who: Id { @passed_nobody(result, who) }
   }
 
   owner = @age_of_running(giver)
@@ -531,28 +492,14 @@ pub fn LockTable.hand_over(
 pub fn LockTable.restart(edit self, id: Id, now: MonotonicTime) -> List<Event> fails Refusal {
   claim fails == ((old self).status(id) is none)
   claim if fails { fails :unknown_transaction }
-  claim if fails { identical(self, old self) }
-  claim every who: Id {
-    if @status(who) == :wounded { (old self).status(who) == :wounded }
-  }
-
   claim every who: Id { who == id or @stays_wounded(old self, who) }
   claim if succeeds {
     @status(id) == :running and every node: Resource { @held(id, node) is none }
   }
 
-  claim if succeeds {
-    every who: Id { who == id or @answers(old self, result, who, now) }
-  }
-
   claim if succeeds { not mentions(result, id) }
-
   claim if succeeds {
-    every who: Id, node: Resource { who == id or @holds_as_told(old self, result, who, node) }
-  }
-
-  claim if succeeds {
-    every who: Id { @passed_nobody(result, who) }
+    every who: Id { who == id or @serves(old self, result, who, now) }
   }
 
   notices = @arbiter.release_all(@age_of(id), now)
@@ -564,27 +511,13 @@ pub fn LockTable.restart(edit self, id: Id, now: MonotonicTime) -> List<Event> f
 pub fn LockTable.finish(edit self, id: Id, now: MonotonicTime) -> List<Event> fails Refusal {
   claim fails == ((old self).status(id) is none)
   claim if fails { fails :unknown_transaction }
-  claim if fails { identical(self, old self) }
-  claim every who: Id {
-    if @status(who) == :wounded { (old self).status(who) == :wounded }
-  }
-
   claim every who: Id { who == id or @stays_wounded(old self, who) }
   claim every who: Id { who == id or @ages.get(who) == (old @ages).get(who) }
   claim @status(id) is none
 
-  claim if succeeds {
-    every who: Id { who == id or @answers(old self, result, who, now) }
-  }
-
   claim if succeeds { not mentions(result, id) }
-
   claim if succeeds {
-    every who: Id, node: Resource { who == id or @holds_as_told(old self, result, who, node) }
-  }
-
-  claim if succeeds {
-    every who: Id { @passed_nobody(result, who) }
+    every who: Id { who == id or @serves(old self, result, who, now) }
   }
 
   owner = @age_of(id)
