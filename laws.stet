@@ -346,6 +346,87 @@ pub spec fn LockTable.answers(
         and every node: Resource { @wanted(id, node) == before.wanted(id, node) }))
 }
 
+// What a request owes to its own transaction, whether it's for one lock or for a list.
+pub spec fn LockTable.takes_request(
+  self,
+  before: LockTable,
+  events: [Event],
+  id: Id,
+  needs: [Need],
+  deadline: MonotonicTime?,
+  now: MonotonicTime,
+) -> Bool {
+  @answers_or_queues(events, id, needs, deadline, now)
+    and @gains_all_or_none(before, events, id, needs)
+    and @wounds_only_rivals(before, id, needs)
+    and @passed_nobody(events, id)
+}
+
+// Whether a request is answered once, or else all of it waits, until a deadline that hasn't come.
+// It only times out at once if it won't wait, and something is in the way of one of its locks.
+pub spec fn LockTable.answers_or_queues(
+  self,
+  events: [Event],
+  id: Id,
+  needs: [Need],
+  deadline: MonotonicTime?,
+  now: MonotonicTime,
+) -> Bool {
+  events.count_of(:granted(id)) + events.count_of(:timed_out(id)) == Int(@status(id) == :running)
+    and not events.has(:must_abort(id))
+    and (@status(id) == :running
+      or (@status(id) == :waiting
+        and @deadline(id) == deadline
+        and not is_due(deadline, now)
+        and every node: Resource { @wanted(id, node) == asked(needs, node) }))
+    and (not events.has(:timed_out(id))
+      or (is_due(deadline, now) and any node: Resource {
+        asked(needs, node) is some(access) and @is_blocked(id, node, access)
+      }))
+}
+
+// Whether a transaction gains just the locks that it asked for if that is reported as granted, and
+// else none.
+pub spec fn LockTable.gains_all_or_none(
+  self,
+  before: LockTable,
+  events: [Event],
+  id: Id,
+  needs: [Need],
+) -> Bool {
+  every node: Resource {
+    @held(id, node)
+      == if events.has(:granted(id)) and asked(needs, node) is some(access) {
+        stronger(before.held(id, node), access)
+      } else {
+        before.held(id, node)
+      }
+  }
+}
+
+// Whether a request only wounds if it has to wait, and then only the younger holders in its way.
+pub spec fn LockTable.wounds_only_rivals(self, before: LockTable, id: Id, needs: [Need]) -> Bool {
+  every who: Id {
+    if @status(who) == :wounded and before.status(who) != :wounded {
+      @status(id) == :waiting and @ages[who] > @ages[id] and any mine: Resource, theirs: Resource {
+        asked(needs, mine) is some(access)
+          and excludes(before.held(who, theirs), access)
+          and (theirs.is_prefix_of(mine) or mine.is_prefix_of(theirs))
+      }
+    }
+  }
+}
+
+// The refusal of a call that needs a transaction to be running, if it isn't.
+pub spec fn LockTable.why_not_running(self, id: Id) -> Refusal? {
+  status = @status(id) else return :unknown_transaction
+  match status {
+    :running => none
+    :waiting => :already_waiting
+    :wounded => :wounded
+  }
+}
+
 pub spec fn mentions(events: [Event], id: Id) -> Bool {
   events.count_of(:granted(id)) > 0
     or events.count_of(:timed_out(id)) > 0

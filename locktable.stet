@@ -160,67 +160,15 @@ pub fn LockTable.request(
   now: MonotonicTime,
   timeout: Duration? = none,
 ) -> List<Event> fails Refusal {
-  claim fails == ((old self).status(id) != :running)
-  claim if (old self).status(id) is none { fails :unknown_transaction }
-  claim if (old self).status(id) == :waiting { fails :already_waiting }
-  claim if (old self).status(id) == :wounded { fails :wounded }
+  spec deadline = timeout.map(wait => now + wait)
 
-  // Only a younger transaction that holds something in the way is wounded.
-  claim every who: Id {
-    if @status(who) == :wounded and (old self).status(who) != :wounded {
-      @ages[who] > @ages[id] and any node: Resource {
-        (old self).held(who, node) is some(had)
-          and (had == :exclusive or access == :exclusive)
-          and (node.is_prefix_of(resource) or resource.is_prefix_of(node))
-      }
-    }
+  claim if (old self).why_not_running(id) is some(why) { fails why } else { succeeds }
+  claim if succeeds {
+    @takes_request(old self, result, id, [Need { resource, access }], deadline, now)
   }
 
   claim if succeeds {
     every who: Id { who == id or @serves(old self, result, who, now) }
-  }
-
-  claim if succeeds { @passed_nobody(result, id) }
-
-  // It gains just the lock that it asked for, and only when that is reported as granted.
-  claim if succeeds {
-    every node: Resource {
-      @held(id, node)
-        == if node == resource and result.has(:granted(id)) {
-          stronger((old self).held(id, node), access)
-        } else {
-          (old self).held(id, node)
-        }
-    }
-  }
-
-  // The request is answered once, or else it waits, until a deadline that hasn't come.
-  spec deadline = timeout.map(wait => now + wait)
-
-  claim if succeeds {
-    result.count_of(:granted(id)) + result.count_of(:timed_out(id)) == Int(@status(id) == :running)
-      and not result.has(:must_abort(id))
-  }
-
-  claim if succeeds and @status(id) != :running {
-    @status(id) == :waiting
-      and @deadline(id) == deadline
-      and not is_due(deadline, now)
-      and every node: Resource {
-        @wanted(id, node) == if node == resource { access } else { none }
-      }
-  }
-
-  // It only times out at once if it won't wait, and something is in its way.
-  claim if succeeds and result.has(:timed_out(id)) {
-    is_due(deadline, now) and @is_blocked(id, resource, access)
-  }
-
-  // Nobody is wounded unless it does wait.
-  claim if succeeds {
-    every who: Id {
-      if result.has(:must_abort(who)) { @status(id) == :waiting }
-    }
   }
 
   request = Request.single(Lock { owner: @age_of_running(id), resource, access })
@@ -239,67 +187,13 @@ pub fn LockTable.request_all(
   now: MonotonicTime,
   timeout: Duration? = none,
 ) -> List<Event> fails Refusal {
-  claim fails == ((old self).status(id) != :running)
-  claim if (old self).status(id) is none { fails :unknown_transaction }
-  claim if (old self).status(id) == :waiting { fails :already_waiting }
-  claim if (old self).status(id) == :wounded { fails :wounded }
+  spec deadline = timeout.map(wait => now + wait)
 
-  // Only a younger transaction that holds something in the way is wounded.
-  claim every who: Id {
-    if @status(who) == :wounded and (old self).status(who) != :wounded {
-      @ages[who] > @ages[id] and any mine: Resource, theirs: Resource {
-        asked(needs, mine) is some(access)
-          and excludes((old self).held(who, theirs), access)
-          and (theirs.is_prefix_of(mine) or mine.is_prefix_of(theirs))
-      }
-    }
-  }
+  claim if (old self).why_not_running(id) is some(why) { fails why } else { succeeds }
+  claim if succeeds { @takes_request(old self, result, id, needs, deadline, now) }
 
   claim if succeeds {
     every who: Id { who == id or @serves(old self, result, who, now) }
-  }
-
-  claim if succeeds { @passed_nobody(result, id) }
-
-  // It gains all of the locks that it asked for if that is reported as granted, and else none.
-  claim if succeeds {
-    every node: Resource {
-      @held(id, node)
-        == if result.has(:granted(id)) and asked(needs, node) is some(access) {
-          stronger((old self).held(id, node), access)
-        } else {
-          (old self).held(id, node)
-        }
-    }
-  }
-
-  // The request is answered once, or else all of it waits, until a deadline that hasn't come.
-  spec deadline = timeout.map(wait => now + wait)
-
-  claim if succeeds {
-    result.count_of(:granted(id)) + result.count_of(:timed_out(id)) == Int(@status(id) == :running)
-      and not result.has(:must_abort(id))
-  }
-
-  claim if succeeds and @status(id) != :running {
-    @status(id) == :waiting
-      and @deadline(id) == deadline
-      and not is_due(deadline, now)
-      and every node: Resource { @wanted(id, node) == asked(needs, node) }
-  }
-
-  // It only times out at once if it won't wait, and something is in the way of one of its locks.
-  claim if succeeds and result.has(:timed_out(id)) {
-    is_due(deadline, now) and any node: Resource {
-      asked(needs, node) is some(access) and @is_blocked(id, node, access)
-    }
-  }
-
-  // Nobody is wounded unless it does wait.
-  claim if succeeds {
-    every who: Id {
-      if result.has(:must_abort(who)) { @status(id) == :waiting }
-    }
   }
 
   request = Request(@age_of_running(id), needs)
@@ -413,13 +307,9 @@ pub fn LockTable.hand_over(
     had is some(access) and (old self).has_older_waiter(receiver, resource, access, now)
 
   claim fails == (not are_ready or would_conflict or would_pass)
-  claim if (old self).status(giver) is none { fails :unknown_transaction }
-  claim if (old self).status(giver) == :waiting { fails :already_waiting }
-  claim if (old self).status(giver) == :wounded { fails :wounded }
+  claim if (old self).why_not_running(giver) is some(why) { fails why }
   claim if (old self).status(giver) == :running and had is none { fails :not_held }
-  claim if can_give and (old self).status(receiver) is none { fails :unknown_transaction }
-  claim if can_give and (old self).status(receiver) == :waiting { fails :already_waiting }
-  claim if can_give and (old self).status(receiver) == :wounded { fails :wounded }
+  claim if can_give and (old self).why_not_running(receiver) is some(why) { fails why }
   claim if are_ready and would_conflict { fails :would_conflict }
   claim if are_ready and not would_conflict and would_pass { fails :would_pass_waiter }
 
