@@ -24,6 +24,14 @@ pub proof fn holders_never_conflict(
 
 pub proof fn nobody_waits_for_nothing(locks: LockTable, waiter: Id) {
   claim (locks.status(waiter) == :waiting) == any other: Id { locks.waits_for(waiter, other) }
+
+  prove every wanted: Lock, lock: Lock {
+    if locks.ages.get(waiter) == wanted.owner
+        and locks.arbiter.queue.has(wanted)
+        and blocks(locks.arbiter.held, locks.arbiter.queue, lock, wanted) {
+      locks.ids.get(lock.owner) is some(other) and locks.waits_for(waiter, other)
+    }
+  }
 }
 
 // The laws speak of `waits_for`. This says what that means, in terms of paths alone.
@@ -128,115 +136,6 @@ pub proof fn a_request_is_granted_whole(
   claim every node: Resource, other: Resource {
     if after.held(id, node) != before.held(id, node) and before.wanted(id, other) is some(access) {
       after.held(id, other) == access or after.held(id, other) == :exclusive
-    }
-  }
-}
-
-// These two say in terms of ids and paths what the arbiter says in terms of ages and locks.
-proof fn standing_between_is_blocking(locks: LockTable, other: Id, waiter: Id, wanted: Lock) {
-  require locks.ages.get(waiter) == wanted.owner
-  claim locks.stands_between(other, waiter, wanted.resource, wanted.access) == any lock: Lock {
-    locks.ages.get(other) == lock.owner
-      and blocks(locks.arbiter.held, locks.arbiter.queue, lock, wanted)
-  }
-
-  if locks.ages.get(other) is some(owner) {
-    prove every theirs: Resource {
-      if locks.held(other, theirs) is some(access) {
-        locks.arbiter.held.has(Lock { owner, resource: theirs, access })
-      }
-    }
-
-    prove every theirs: Resource {
-      if locks.wanted(other, theirs) is some(access) {
-        locks.arbiter.queue.has(Lock { owner, resource: theirs, access })
-      }
-    }
-
-    prove every lock: Lock {
-      if lock.owner == owner and blocks(locks.arbiter.held, locks.arbiter.queue, lock, wanted) {
-        excludes(locks.held(other, lock.resource), wanted.access)
-          or (excludes(locks.wanted(other, lock.resource), wanted.access) and owner < wanted.owner)
-      }
-    }
-  }
-}
-
-proof fn rivals_hold_conflicts(locks: LockTable, request: Request) {
-  claim every who: Id {
-    if locks.ages.get(who) is some(age) and holds_up_an_older(locks.arbiter.held, age, request) {
-      any mine: Resource, theirs: Resource {
-        request.get(mine) is some(access)
-          and excludes(locks.held(who, theirs), access)
-          and (theirs.is_prefix_of(mine) or mine.is_prefix_of(theirs))
-      }
-    }
-  }
-
-  prove every who: Id, wanted: Lock, other: Lock {
-    if request.has(wanted)
-        and locks.arbiter.held.has(other)
-        and locks.ages.get(who) == other.owner {
-      request.get(wanted.resource) == wanted.access
-        and locks.held(who, other.resource) == other.access
-    }
-  }
-}
-
-// These two do the same for the reasons to refuse a hand-over.
-proof fn a_kept_conflict_is_entangled(locks: LockTable, giver: Id, lock: Lock) {
-  require locks.ages.get(giver) == lock.owner and locks.arbiter.held.has(lock)
-  claim locks.would_keep_a_conflict(giver, lock.resource)
-    == any other: Lock { locks.arbiter.held.has(other) and entangle(lock, other) }
-
-  prove every kept: Resource {
-    if locks.held(giver, kept) is some(access) {
-      locks.arbiter.held.has(Lock { owner: lock.owner, resource: kept, access })
-    }
-  }
-
-  prove every other: Lock {
-    if locks.arbiter.held.has(other) and entangle(lock, other) {
-      excludes(locks.held(giver, other.resource), lock.access)
-    }
-  }
-}
-
-proof fn an_older_waiter_is_a_live_rival(locks: LockTable, id: Id, lock: Lock, now: MonotonicTime) {
-  require locks.ages.get(id) == lock.owner
-  claim locks.has_older_waiter(id, lock.resource, lock.access, now) == any other: Lock {
-    locks.arbiter.queue.is_live(other, now) and other.owner < lock.owner and conflict(lock, other)
-  }
-
-  prove every waiter: Id, theirs: Resource {
-    if locks.wanted(waiter, theirs) is some(access) and not is_due(locks.deadline(waiter), now) {
-      locks.arbiter.queue.is_live(Lock { owner: locks.ages[waiter], resource: theirs, access }, now)
-    }
-  }
-
-  prove every other: Lock {
-    if locks.arbiter.queue.is_live(other, now) {
-      locks.ids.get(other.owner) is some(waiter)
-        and locks.ages[waiter] == other.owner
-        and locks.wanted(waiter, other.resource) == other.access
-        and not is_due(locks.deadline(waiter), now)
-    }
-  }
-}
-
-proof fn a_held_lock_keeps_waiters_out(before: LockTable, after: LockTable, lock: Lock) {
-  require after.arbiter.held.has(lock) and before.arbiter.queue.get(lock.owner) is none
-  require identical(before.ages, after.ages)
-  claim every who: Id, node: Resource {
-    if excludes(before.wanted(who, node), lock.access)
-        and (node.is_prefix_of(lock.resource) or lock.resource.is_prefix_of(node)) {
-      not after.has_what_it_wanted(before, who)
-    }
-  }
-
-  prove every who: Id, node: Resource {
-    if after.held(who, node) is some(access) {
-      after.arbiter.held.has(Lock { owner: after.ages[who], resource: node, access })
     }
   }
 }

@@ -13,7 +13,7 @@ pub module
 must only panic explicitly
 must terminate
 
-part laws
+part laws, lemmas
 
 import ./core/arbiter { Arbiter, Notice, covers, holds_up_an_older, is_due }
 import ./core/lock_tree { Lock, conflict, entangle, mode_on }
@@ -160,21 +160,20 @@ pub fn LockTable.request(
   now: MonotonicTime,
   timeout: Duration? = none,
 ) -> List<Event> fails Refusal {
+  spec needs = [Need { resource, access }]
   spec deadline = timeout.map(wait => now + wait)
 
   claim if (old self).why_not_running(id) is some(why) { fails why } else { succeeds }
-  claim if succeeds {
-    @takes_request(old self, result, id, [Need { resource, access }], deadline, now)
-  }
-
+  claim if succeeds { @takes_request(old self, result, id, needs, deadline, now) }
   claim if succeeds {
     every who: Id { who == id or @serves(old self, result, who, now) }
   }
 
   request = Request.single(Lock { owner: @age_of_running(id), resource, access })
-  proof rivals_hold_conflicts(self, request)
   notices = @arbiter.request(request, timeout.map(wait => now + wait), now)
-  @to_events(notices)
+  events = @to_events(notices)
+  proof a_request_is_taken(old self, self, notices, events, id, needs, request, deadline, now)
+  events
 }
 
 // Asks for several locks in one request, which gets one answer, as `request` does. It takes none of
@@ -197,16 +196,10 @@ pub fn LockTable.request_all(
   }
 
   request = Request(@age_of_running(id), needs)
-  proof rivals_hold_conflicts(self, request)
   notices = @arbiter.request(request, timeout.map(wait => now + wait), now)
-
-  // Just the newly wounded are told to abort.
-  prove every age: Age {
-    notices.count_of(:must_abort(age))
-      == Int(@arbiter.wounded.has(age) and not (old @arbiter).wounded.has(age))
-  }
-
-  @to_events(notices)
+  events = @to_events(notices)
+  proof a_request_is_taken(old self, self, notices, events, id, needs, request, deadline, now)
+  events
 }
 
 // Times out the requests whose deadlines have come, as every call that is given the time does.
@@ -219,7 +212,9 @@ pub fn LockTable.advance(edit self, now: MonotonicTime) -> List<Event> {
   claim every who: Id { @serves(old self, result, who, now) }
 
   notices = @arbiter.advance(now)
-  @to_events(notices)
+  events = @to_events(notices)
+  proof events_tell_what_notices_do(old self, self, notices, events, now)
+  events
 }
 
 // Returns when `advance` next has something to do.
@@ -252,7 +247,9 @@ pub fn LockTable.cancel(edit self, id: Id, now: MonotonicTime) -> List<Event> fa
   owner = @age_of(id)
   if @status(id) != :waiting { fail :not_waiting }
   notices = @arbiter.cancel(owner, now)
-  @to_events(notices)
+  events = @to_events(notices)
+  proof events_tell_what_notices_do(old self, self, notices, events, now)
+  events
 }
 
 // Releases one lock early, with the intention locks that only it needed. Locks that the transaction
@@ -284,7 +281,9 @@ pub fn LockTable.release(edit self, id: Id, resource: [Text], now: MonotonicTime
   owner = @age_of(id)
   if @held(id, resource) is none { fail :not_held }
   notices = @arbiter.release(owner, resource, now)
-  @to_events(notices)
+  events = @to_events(notices)
+  proof events_tell_what_notices_do(old self, self, notices, events, now)
+  events
 }
 
 // Moves a lock from one running transaction to another, shared or exclusive as it is, so that it's
@@ -373,8 +372,14 @@ pub fn LockTable.hand_over(
   }
 
   notices = @arbiter.hand_over(lock, moved.owner, now)
-  proof a_held_lock_keeps_waiters_out(old self, self, moved)
-  @to_events(notices)
+  events = @to_events(notices)
+  proof events_tell_what_notices_do(old self, self, notices, events, now)
+  prove every who: Id {
+    who == giver or who == receiver or @serves(old self, events, who, now)
+  }
+
+  proof a_held_lock_keeps_waiters_out(old self, self, events, moved)
+  events
 }
 
 // Starts a transaction again after an abort. It loses its locks, its request and its wound, but
@@ -393,7 +398,9 @@ pub fn LockTable.restart(edit self, id: Id, now: MonotonicTime) -> List<Event> f
   }
 
   notices = @arbiter.release_all(@age_of(id), now)
-  @to_events(notices)
+  events = @to_events(notices)
+  proof events_tell_what_notices_do(old self, self, notices, events, now)
+  events
 }
 
 // Ends a transaction, whether it committed or aborted. This releases its locks and withdraws its
@@ -414,7 +421,9 @@ pub fn LockTable.finish(edit self, id: Id, now: MonotonicTime) -> List<Event> fa
   @ages.swap_remove(id)
   @ids.swap_remove(owner)
   notices = @arbiter.release_all(owner, now)
-  @to_events(notices)
+  events = @to_events(notices)
+  proof events_tell_what_notices_do(old self, self, notices, events, now)
+  events
 }
 
 // Returns none if the transaction hasn't begun, or has finished.
@@ -523,20 +532,7 @@ fn LockTable.to_events(self, notices: [Notice]) -> List<Event> {
         and notices.count_of(:must_abort(age)) == 0)
   }
 
-  claim every id: Id {
-    result.count_of(:granted(id))
-      == if @ages.get(id) is some(age) { notices.count_of(:granted(age)) } else { 0 }
-  }
-
-  claim every id: Id {
-    result.count_of(:timed_out(id))
-      == if @ages.get(id) is some(age) { notices.count_of(:timed_out(age)) } else { 0 }
-  }
-
-  claim every id: Id {
-    result.count_of(:must_abort(id))
-      == if @ages.get(id) is some(age) { notices.count_of(:must_abort(age)) } else { 0 }
-  }
+  claim @are_by_id(result, notices)
 
   notices.map(notice => match notice {
     :granted(age) => Event.granted(@ids[age])

@@ -77,24 +77,7 @@ pub fn Arbiter.request(
 ) -> List<Notice> {
   require @queue.get(request.owner) is none and not @wounded.has(request.owner)
   claim every who: Age { who == request.owner or @serves(old self, result, who, now) }
-  claim @wounds_only_for(old self, request)
-  claim every node: Resource {
-    @held.get(request.owner, node) == held_after(
-      old @held,
-      request.owner,
-      node,
-      if result.count_of(:granted(request.owner)) == 0 { none } else { request },
-    )
-  }
-
-  claim result.count_of(:must_abort(request.owner)) == 0 and not @wounded.has(request.owner)
-  claim @has_taken(
-    request,
-    deadline,
-    now,
-    result.count_of(:granted(request.owner)),
-    result.count_of(:timed_out(request.owner)),
-  )
+  claim @takes_request(old self, result, request, deadline, now)
 
   var notices = List<Notice>()
   @expire(now, edit notices)
@@ -259,7 +242,7 @@ fn Arbiter.admit(
         and added(old notices, notices, :timed_out(who)) == 0)
   }
 
-  claim @has_taken(
+  claim @answers_or_queues(
     request,
     deadline,
     now,

@@ -79,8 +79,30 @@ pub spec fn Arbiter.has_withdrawn(self, who: Age, notices: [Notice]) -> Bool {
     and notices.count_of(:must_abort(who)) == 0
 }
 
+// Whether a call answers or queues its request, gives its owner just what it reports, and only
+// wounds for it.
+pub spec fn Arbiter.takes_request(
+  self,
+  before: Arbiter,
+  notices: [Notice],
+  request: Request,
+  deadline: MonotonicTime?,
+  now: MonotonicTime,
+) -> Bool {
+  owner = request.owner
+  grants = notices.count_of(:granted(owner))
+  @answers_or_queues(request, deadline, now, grants, notices.count_of(:timed_out(owner)))
+    and @wounds_only_for(before, request)
+    and notices.count_of(:must_abort(owner)) == 0
+    and not @wounded.has(owner)
+    and every node: Resource {
+      @held.get(owner, node)
+        == held_after(before.held, owner, node, if grants == 0 { none } else { request })
+    }
+}
+
 // Whether a new request was rightly answered once, or else waits until a deadline that hasn't come.
-pub spec fn Arbiter.has_taken(
+pub spec fn Arbiter.answers_or_queues(
   self,
   request: Request,
   deadline: MonotonicTime?,
