@@ -9,7 +9,7 @@
 part arbiter_terms
 
 import ./lock_tree { Lock, LockTree, conflict, entangle }
-import ./marks { Age, is_within }
+import ./marks { Age, ages_within, is_within }
 import ./modes { Mode }
 import ./obstacles { blocks, find_obstacle, is_ahead_of, is_blocked_at }
 import ./queue { Queue }
@@ -374,7 +374,7 @@ fn Arbiter.wound_younger_rivals(edit self, lock: Lock, edit victims: List<Age>) 
   var limit: Age? = none
   while @held.youngest_rival(lock, older_than: limit, skips_aside: true) is some(rival)
       and rival.owner > lock.owner {
-    decreases if limit is some(age) { age - lock.owner } else { 1 << 64 }
+    decreases ages_within(limit)
     invariant every who: Age, node: Resource { @held.get(who, node) == (old @held).get(who, node) }
     invariant every who: Age {
       if (old @wounded).has(who) { @wounded.has(who) }

@@ -6,7 +6,7 @@
 // how it's used.
 
 import ./lock_tree { Lock, LockTree, mode_at }
-import ./marks { Age, Marks }
+import ./marks { Age, Marks, ages_within }
 import ./modes { Mode, are_compatible }
 import ./obstacles { Place, blocks, find_obstacle, has_blocker_at, is_obstacle }
 import ./queue { Queue }
@@ -140,7 +140,7 @@ fn next_unchecked(
 fn Checklists.reopen(edit self, resource: [Text], mode: Mode, newcomer: Age) {
   var limit: Age? = none
   while @clear.youngest(resource, mode, newcomer, limit) is some(waiter) and waiter > newcomer {
-    decreases if limit is some(age) { age - newcomer } else { 1 << 64 }
+    decreases ages_within(limit)
 
     limit = waiter
     @clear.remove(resource, mode, waiter)

@@ -1,7 +1,7 @@
 // A set of locks, with the intention locks that they take on their ancestors. Those let it find a
 // conflict by looking along one path, however many locks there are below or beside it.
 
-import ./marks { Age, Marks, is_within }
+import ./marks { Age, Marks, ages_within, is_within }
 import ./modes { Access, Mode, are_compatible, direct_mode, intention_mode }
 import ./resources { Resource }
 
@@ -131,7 +131,8 @@ pub fn LockTree.remove_all(edit self, owner: Age) -> ignorable Map<Resource, Acc
   owned
 }
 
-// Sets a rival's marks aside where it meets a lock. It holds just what it did.
+// Sets a wounded rival's marks aside where it meets a lock, so that later searches for whom to
+// wound don't each step over it there. It holds just what it did, and blocks just whom it did.
 pub fn LockTree.set_aside(edit self, rival: Rival, lock: Lock) {
   require rival.depth <= lock.resource.size
   claim every who: Age, node: Resource { @get(who, node) == (old self).get(who, node) }
@@ -152,7 +153,7 @@ pub fn LockTree.rivals(self, lock: Lock, older_than: Age? = none) -> List<Age> {
 
   var found = List<Age>(), limit = older_than
   while @youngest_rival(lock, limit) is some(rival) {
-    decreases if limit is some(age) { age + (1 << 63) } else { 1 << 64 }
+    decreases ages_within(limit)
     invariant every who: Age {
       if is_within(who, limit) { is_within(who, older_than) }
     }
@@ -169,7 +170,9 @@ pub fn LockTree.rivals(self, lock: Lock, older_than: Age? = none) -> List<Age> {
   found
 }
 
-// Returns the youngest of a lock's rivals that is older than the limit, if there is one.
+// Returns the youngest of a lock's rivals that is older than the limit, if there is one. Only
+// the search for whom to wound passes `skips_aside`, which leaves out the wounded who are set
+// aside.
 pub fn LockTree.youngest_rival(
   self,
   lock: Lock,
@@ -381,8 +384,13 @@ pub spec fn LockTree.obstructs(self, owner: Age, lock: Lock, node: [Text]) -> Bo
   }
 }
 
-// The mark is named by `every`, which only covers values that code can hold. A lemma's parameters
-// have no such limit, and an importer's proof can't pass those to `count`.
+// Every mark comes from a lock.
+//
+// Don't turn `owner`, `node` and `mode` into parameters. This package's own proofs would still
+// pass, but no program that adds it could be released. There, a lemma's list parameter may be
+// larger than any that code can hold, so it can't be passed to `Marks.count`, which is code. An
+// `every` only covers the values that code can hold. The gate doesn't notice this, so run
+// slow/release.sh after any change here.
 proof fn marks_have_locks(tree: LockTree) {
   claim every owner: Age, node: Resource, mode: Mode {
     if tree.marks.count(node, mode, owner) > 0 {

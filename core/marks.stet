@@ -1,5 +1,10 @@
 // Who has which mode on each resource. A lock leaves one mark on its resource, and one on each of
 // that resource's ancestors.
+//
+// The marks that get set aside are a wounded holder's. It may be slow to abort, and until then each
+// request that looks for holders to wound would step over it again, which takes quadratic time if
+// there are many of both. So that search passes `skips_aside`. No other may, since the wounded are
+// still in everyone's way.
 
 import sorted { SortedMap }
 import ./modes { Mode }
@@ -12,7 +17,7 @@ pub type Age = Int
 // How many marks each transaction has. One with none is left out.
 type Counts = SortedMap<Age, Int>
 
-// A mark that has been set aside still counts, but a search can skip all of those at no cost.
+// The marks that are aside are kept apart, so that a search can skip all of them at no cost.
 data Owners { active: Counts = SortedMap.new(), aside: Counts = SortedMap.new() }
 
 // There is a map for each mode, since a check only looks at the modes that it conflicts with.
@@ -95,7 +100,7 @@ pub fn Marks.set_aside(edit self, resource: [Text], mode: Mode, owner: Age) {
 }
 
 // Returns the youngest transaction with this mark, other than `except`, that is older than the
-// limit if there is one.
+// limit if there is one. With `skips_aside`, it leaves out the wounded whose mark is aside.
 pub fn Marks.youngest(
   self,
   resource: [Text],
@@ -170,6 +175,16 @@ fn youngest_of(counts: Counts, older_than: Age?) -> Age? {
 
 pub spec fn is_within(age: Age, older_than: Age?) -> Bool {
   if older_than is some(limit) { age < limit } else { true }
+}
+
+// How many ages are older than the limit, or how many there are at all if there is none. A loop
+// that goes from younger to older ends because this falls at each step, and can't fall below zero.
+pub spec fn ages_within(older_than: Age?) -> Int {
+  if older_than is some(limit) {
+    limit - Int.min_value()
+  } else {
+    Int.max_value() - Int.min_value() + 1
+  }
 }
 
 pub spec fn Marks.is_aside(self, resource: [Text], mode: Mode, owner: Age) -> Bool {

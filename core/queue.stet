@@ -2,7 +2,7 @@
 
 import sorted { SortedMap }
 import ./lock_tree { Lock, LockTree, Rival, collide_at, conflict, mode_on, rules_out }
-import ./marks { Age }
+import ./marks { Age, ages_within }
 import ./modes { Mode }
 import ./requests { Request }
 import ./resources { Resource }
@@ -123,7 +123,7 @@ pub fn Queue.has_live_rival_ahead(self, lock: Lock, now: MonotonicTime) -> Bool 
 
   var limit = lock.owner
   while @wanted.youngest_rival(lock, older_than: limit) is some(rival) {
-    decreases limit + (1 << 63)
+    decreases ages_within(limit)
     invariant limit <= lock.owner
     invariant every other: Lock {
       not (@is_live(other, now) and limit <= other.owner < lock.owner and conflict(lock, other))
