@@ -175,22 +175,10 @@ pub fn Arbiter.hand_over(edit self, lock: Lock, receiver: Age, now: MonotonicTim
   }
 
   notices = @advance(now)
-  spec before = self
+  spec before = @held
   @held.remove(lock.owner, lock.resource)
   @held.put(Lock { ..lock, owner: receiver })
-
-  // Whatever was in a waiter's way still is, though it may have a new owner.
-  prove @held.has(Lock { ..lock, owner: receiver })
-  prove every other: Lock {
-    if before.held.has(other) { @held.has(other) or other == lock }
-  }
-
-  prove every who: Age, node: Resource, mode: Mode {
-    if who != receiver and is_blocked_at(before.held, @queue, who, node, mode) {
-      is_blocked_at(@held, @queue, who, node, mode)
-    }
-  }
-
+  proof a_move_clears_nothing(before, @held, @queue, lock, receiver)
   notices
 }
 
@@ -253,24 +241,7 @@ fn Arbiter.admit(
   obstacle = find_obstacle(@held, @queue, request) else {
     grant(edit @held, request, edit notices)
     @waker.note_granted(request)
-
-    // The new locks are just the request's, and whatever was in someone's way still is.
-    prove every other: Lock {
-      if @held.has(other) { (old @held).has(other) or request.has(other) }
-    }
-
-    prove every other: Lock {
-      if (old @held).has(other) {
-        @held.has(other) or @held.has(Lock { ..other, access: :exclusive })
-      }
-    }
-
-    prove every who: Age, node: Resource, mode: Mode {
-      if is_blocked_at(old @held, @queue, who, node, mode) {
-        is_blocked_at(@held, @queue, who, node, mode)
-      }
-    }
-
+    proof a_grant_clears_nothing(old @held, @held, @queue, request)
     return
   }
 
@@ -286,18 +257,7 @@ fn Arbiter.admit(
   prove is_blocked_at(@held, @queue, request.owner, obstacle.resource, obstacle.mode)
   spec before = @queue
   @queue.put(request, deadline)
-
-  // The queue has just gained the request's locks, so whatever was in someone's way still is.
-  prove every other: Lock {
-    @queue.has(other) == (before.has(other) or request.has(other))
-  }
-
-  prove every who: Age, node: Resource, mode: Mode {
-    if is_blocked_at(@held, before, who, node, mode) {
-      is_blocked_at(@held, @queue, who, node, mode)
-    }
-  }
-
+  proof a_request_clears_nothing(@held, before, @queue, request)
   @waker.note_queued(request, obstacle)
 }
 
@@ -522,10 +482,6 @@ fn Arbiter.grant_ready(edit self, edit notices: List<Notice>) {
       node,
       if @queue.get(who) is none { (old @queue).get(who) } else { none },
     )
-  }
-
-  claim every who: Age {
-    if (old @queue).get(who) is some(request) and @queue.get(who) is none { covers(@held, request) }
   }
 
   // A grant never clears the way for another.

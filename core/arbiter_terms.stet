@@ -1,4 +1,4 @@
-// The terms in which the arbiter's claims are written. None of this is compiled.
+// The terms in which the arbiter's claims are written, and its lemmas. None of this is compiled.
 
 part of arbiter
 
@@ -166,5 +166,62 @@ pub spec fn Arbiter.must_wait(self, request: Request) -> Bool {
 pub spec fn Arbiter.is_settled(self) -> Bool {
   every who: Age {
     if @queue.get(who) is some(request) { @must_wait(request) }
+  }
+}
+
+// After each of these three changes, whatever was in a waiter's way still is. So the waker can let
+// everyone sleep on.
+
+proof fn a_grant_clears_nothing(before: LockTree, after: LockTree, queue: Queue, request: Request) {
+  require every who: Age, node: Resource {
+    after.get(who, node)
+      == held_after(before, who, node, if who == request.owner { request } else { none })
+  }
+
+  claim every other: Lock {
+    if after.has(other) { before.has(other) or request.has(other) }
+  }
+
+  claim every who: Age, node: Resource, mode: Mode {
+    if is_blocked_at(before, queue, who, node, mode) {
+      is_blocked_at(after, queue, who, node, mode)
+    }
+  }
+
+  prove every other: Lock {
+    if before.has(other) {
+      after.has(other) or after.has(Lock { ..other, access: :exclusive })
+    }
+  }
+}
+
+proof fn a_request_clears_nothing(held: LockTree, before: Queue, after: Queue, request: Request) {
+  require before.get(request.owner) is none and after.get(request.owner) == request
+  require every who: Age { who == request.owner or after.get(who) == before.get(who) }
+  claim every other: Lock {
+    after.has(other) == (before.has(other) or request.has(other))
+  }
+
+  claim every who: Age, node: Resource, mode: Mode {
+    if is_blocked_at(held, before, who, node, mode) { is_blocked_at(held, after, who, node, mode) }
+  }
+}
+
+proof fn a_move_clears_nothing(
+  before: LockTree,
+  after: LockTree,
+  queue: Queue,
+  lock: Lock,
+  receiver: Age,
+) {
+  require after.has(Lock { ..lock, owner: receiver })
+  require every other: Lock {
+    if before.has(other) { after.has(other) or other == lock }
+  }
+
+  claim every who: Age, node: Resource, mode: Mode {
+    if who != receiver and is_blocked_at(before, queue, who, node, mode) {
+      is_blocked_at(after, queue, who, node, mode)
+    }
   }
 }
