@@ -64,17 +64,7 @@ pub fn Waker.wake_cleared(edit self, held: LockTree, queue: Queue) {
   claim every who: Age { @keeps_track_of(who, held, queue) }
   claim @is_up_to_date() and woke_only_the_cleared(old @wakeups, @wakeups, held, queue)
 
-  for at, lock in @dropped {
-    invariant every who: Age, i: Int {
-      if 0 <= i < at
-          and @wakeups.obstacle_of(who) is some(obstacle)
-          and rules_out(@dropped[i], obstacle.resource, obstacle.mode) {
-        is_blocked_at(held, queue, who, obstacle.resource, obstacle.mode)
-      }
-    }
-
-    wake_along(edit @wakeups, held, queue, lock)
-  }
+  for lock in @dropped { wake_along(edit @wakeups, held, queue, lock) }
 
   @dropped = []
 }
