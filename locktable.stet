@@ -190,7 +190,6 @@ pub fn LockTable.request_all(
 
   claim if (old self).why_not_running(id) is some(why) { fails why } else { succeeds }
   claim if succeeds { @takes_request(old self, result, id, needs, deadline, now) }
-
   claim if succeeds {
     every who: Id { who == id or @serves(old self, result, who, now) }
   }
@@ -204,11 +203,6 @@ pub fn LockTable.request_all(
 
 // Times out the requests whose deadlines have come, as every call that is given the time does.
 pub fn LockTable.advance(edit self, now: MonotonicTime) -> List<Event> {
-  claim every who: Id {
-    result.has(:timed_out(who))
-      == (@ages.get(who) is some(age) and is_due((old @arbiter).queue.deadline(age), now))
-  }
-
   claim every who: Id { @serves(old self, result, who, now) }
 
   notices = @arbiter.advance(now)

@@ -44,6 +44,7 @@ pub fn Waker.note_withdrawn(edit self, request: Request) {
 
 pub fn Waker.note_released(edit self, take lock: Lock) { @dropped.push(lock) }
 
+// Notes all of a transaction's locks, unless nobody is asleep who could be woken for them.
 pub fn Waker.note_all_released(edit self, owner: Age, owned: Map<Resource, Access>) {
   claim identical(@wakeups, old @wakeups)
   claim every lock: Lock {
@@ -62,10 +63,9 @@ pub fn Waker.wake_cleared(edit self, held: LockTree, queue: Queue) {
   proved require every who: Age { @keeps_track_of(who, held, queue) }
   proved require no_waiter_holds_up_an_older(held, queue)
   claim every who: Age { @keeps_track_of(who, held, queue) }
-  claim @is_up_to_date() and woke_only_the_cleared(old @wakeups, @wakeups, held, queue)
+  claim @dropped.is_empty() and woke_only_the_cleared(old @wakeups, @wakeups, held, queue)
 
   for lock in @dropped { wake_along(edit @wakeups, held, queue, lock) }
-
   @dropped = []
 }
 
@@ -170,9 +170,6 @@ pub spec fn Waker.keeps_track_of(self, who: Age, held: LockTree, queue: Queue) -
 pub spec fn Waker.has_forgotten(self, who: Age) -> Bool {
   not @wakeups.is_awake(who) and @wakeups.obstacle_of(who) is none
 }
-
-// Whether it has looked along the path of each lock that was dropped.
-pub spec fn Waker.is_up_to_date(self) -> Bool { @dropped.is_empty() }
 
 spec fn any_rules_out(locks: [Lock], node: [Text], mode: Mode) -> Bool {
   any lock: Lock { locks.has(lock) and rules_out(lock, node, mode) }

@@ -1,5 +1,4 @@
-// Which waiters are asleep, each on one obstacle, and which are awake. waker.stet says how it's
-// used.
+// Which waiters are awake, and which obstacle each of the others sleeps on. See waker.stet.
 
 import sorted { SortedMap }
 import ./marks { Age, Marks }
