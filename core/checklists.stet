@@ -12,9 +12,10 @@ import ./obstacles { Place, blocks, find_obstacle, has_blocker_at, is_obstacle }
 import ./queue { Queue }
 import ./requests { Request }
 
-// How far round its places a waiter has come. Speed needs both shapes: a list may have a million
-// places, so it can't afford to look at them all in each round, while a single lock has so few that
-// looking again costs less than keeping track of which are clear.
+// How far round its places a waiter has come. Speed needs both shapes. A list may have a million
+// places, so it can't afford to look at them all in each round. A single lock has so few that
+// looking again costs less than keeping track of which are clear: with a list's shape, bench/ ran a
+// quarter more instructions, and waiters that are woken again and again ran nearly twice as many.
 type Checklist =
   // A single lock's places are its path, and this is the depth at which it last slept.
   | path(Size)
