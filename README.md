@@ -1,15 +1,22 @@
 # locktable
 
-A lock table for nested resources, such as a database's tables and rows or a build's folders.
-Transactions ask for shared or exclusive locks, and the table takes the intention locks on their
-ancestors. It avoids deadlock by wound-wait: an older transaction tells the younger holders in its
-way to abort, and a younger one waits.
+This package decides who may use which parts of a hierarchy, and who must wait. A storage engine can
+guard its tables and rows with it, and a build scheduler its folders.
 
-It never blocks and reads no clock. You pass in the time, and each call returns who was granted a
-lock, timed out or must abort.
+A transaction is any piece of work that takes locks. It asks for a shared lock to read a resource,
+or an exclusive one to write it, and that lock covers everything below the resource too. The table
+prevents deadlock by a rule called wound-wait. An older transaction *wounds* the younger holders in
+its way, which tells them to abort, while a younger one waits for its elders.
+
+The table never blocks and reads no clock. You pass in the time, and each call returns events that
+say who was granted a lock, timed out or must abort. Your program passes those on.
 
 ## Using it
-Add it with `stet add PATH/TO/THIS/FOLDER local/locktable`.
+Add the package with `stet add PATH/TO/THIS/FOLDER local/locktable`. Then, for each transaction:
+1. Call `begin` with an id of your choice and an age. A lower age is older.
+2. Call `request` for each lock, and wait for the event that answers it.
+3. If the transaction is told to abort, undo its work, call `restart`, and try again.
+4. Call `finish` when it's done, which releases its locks.
 
 ```stet
 import local/locktable { LockTable }
@@ -34,38 +41,35 @@ fn main() {
 [granted(1)]
 ```
 
-demo/main.stet is a longer story, with an upgrade and a timeout (`stet run demo/main.stet`).
+demo/main.stet tells a longer story, with an upgrade and a timeout (`stet run demo/main.stet`).
 tests/concurrent.tests shows tasks that share a table and sleep until they're answered.
 
+### Calls
 | Call | What it does |
 |-|-|
-| `begin(id, age)` | Adds a transaction. No other unfinished one may have that id or that age. If it's working for another, see "A job and its helper" for its age. |
-| `request(id, resource, access, now, timeout)` | Asks for a `:shared` or `:exclusive` lock on a resource and all below it. To upgrade, ask again for `:exclusive`. With no timeout it waits as long as it takes, and with `0s` it doesn't wait. |
+| `begin(id, age)` | Adds a transaction. If it works for another, see "A job and its helper" for its age. |
+| `request(id, resource, access, now, timeout)` | Asks for a `:shared` or `:exclusive` lock on a resource and all below it. To upgrade, ask again for `:exclusive`. The timeout is optional. |
 | `request_all(id, needs, now, timeout)` | Asks for a list of locks in one request, and gets all of them or none. |
 | `cancel(id, now)` | Withdraws a waiting request. |
 | `release(id, resource, now)` | Releases one lock early. |
 | `hand_over(giver, receiver, resource, now)` | Moves one lock to another transaction, without freeing it in between. |
-| `restart(id, now)` | Releases everything for a retry, which keeps its age. |
+| `restart(id, now)` | Releases everything for a retry. The retry keeps its age, so newcomers can't keep aborting it. |
 | `finish(id, now)` | Releases everything and forgets the transaction, after a commit or an abort. |
-| `advance(now)` | Times out what is due. Call it when `next_deadline()` comes. |
-| `status(id)`, `held(id, resource)`, `modes(id, resource)` | Say whether a transaction is running, waiting or wounded, which lock it was granted, and all of its modes, with the intention ones. |
+| `advance(now)` | Times out the requests that are due. |
+| `next_deadline()` | Says when to call `advance` next. |
+| `status(id)` | Says whether a transaction is `:running`, `:waiting` or `:wounded`. It returns none for an unknown one. |
+| `held(id, resource)` | Returns the lock that a transaction was granted on just that resource. |
+| `modes(id, resource)` | Returns all of its modes there, with the intention ones (see "Modes"). |
 | `in_the_way(id)` | Returns each blocked lock of a waiting request, with the transactions in its way. |
 
-A resource is a list of names, compared byte for byte, and `[]` is the root. For folders,
-`locktable.parse_path("./src/lib/")` gives `["src", "lib"]`. It doesn't follow links or fold case.
-`"/"` and `"."` are the root. It ignores a leading slash, so spell all paths from the same folder: a
-lock on `src` doesn't keep anyone out of `/project/src`.
+A transaction has one request at a time. The request is granted once no other transaction holds a
+conflicting lock and no older one is waiting for one. Until then it takes nothing, not even
+intention locks. So the line goes by age: an older request goes ahead of a younger one that is only
+waiting, and doesn't wound it.
 
-| It fails with | For a path that |
-|-|-|
-| `EmptyPath` | Is `""`, as from an unset variable. |
-| `ClimbingPath` | Has `..` as a name, however deep it is. |
-| `TooDeepPath` | Has more than 256 names, once the empty ones and `.` are dropped. |
-
-A resource that you build as a list has no limit on its depth.
-
-Each call that takes `now` returns a list of events, which may be about any transaction, so pass
-them all on, in order. A call that's refused fails with a `Refusal`, and changes nothing.
+### Events
+Each call that takes `now` returns a list of events. They may be about any transaction, so pass them
+all on, in order.
 
 | Event | What the transaction should know |
 |-|-|
@@ -73,17 +77,60 @@ them all on, in order. A call that's refused fails with a `Refusal`, and changes
 | `:timed_out(id)` | Its request was dropped. It keeps what it held, such as the shared lock that it tried to upgrade. |
 | `:must_abort(id)` | It's wounded: any waiting request was dropped, and new ones are refused. It keeps its locks until you call `restart` or `finish`. This can come at any time, and not just while it waits. |
 
-A transaction has one request at a time. The request is granted once no other transaction holds a
-conflicting lock and no older one is waiting for one. Until then it takes nothing, not even
-intention locks.
+### Refusals
+A call that's refused fails with a `Refusal`, and changes nothing. Printing one gives its reason.
 
-An overdue request still counts as waiting until a call times it out. Until then, asking again is
-refused with `:already_waiting`, and so is a hand-over to or from its owner. So if you keep your own
-timer, call `advance` or `cancel` before you ask again.
+| Refusal | When it happens |
+|-|-|
+| `:id_in_use` | `begin` was given the id of a transaction that hasn't finished. |
+| `:age_in_use` | `begin` was given the age of a transaction that hasn't finished. |
+| `:unknown_transaction` | The transaction hasn't begun, or has finished. |
+| `:already_waiting` | A transaction that is waiting made a request, or was on either side of a hand-over. |
+| `:wounded` | A transaction that was told to abort made a request, or was on either side of a hand-over. |
+| `:not_waiting` | `cancel` found no request to withdraw. |
+| `:not_held` | `release` or `hand_over` named a resource on which the transaction wasn't granted a lock. An intention lock doesn't count. |
+| `:would_conflict` | The giver of a lock has another above or below it, and one of the two is exclusive. |
+| `:would_pass_waiter` | Someone older than the receiver of a lock is waiting for a conflicting one, and isn't overdue. |
+
+### Timeouts
+With no timeout, a request waits as long as it takes, and with `0s` it doesn't wait at all. Any call
+that takes `now` times out the requests that are due, so call `advance` when `next_deadline()` comes
+in case no other call does.
+
+An overdue request still counts as waiting until a call times it out. Until then, `in_the_way` takes
+it into account, asking again is refused with `:already_waiting`, and so is a hand-over to or from
+its owner. So if you keep your own timer, call `advance` or `cancel` before you ask again.
 
 If you ask again after a timeout, wait longer each time. A request that has timed out keeps no place
 in line, so with a timeout that is shorter than an abort takes, even the oldest transaction can
 wound the same others over and over, and never get its lock.
+
+### Resources and paths
+A resource is a list of names, which are compared byte for byte, and `[]` is the root. For folders,
+`locktable.parse_path("./src/lib/")` gives `["src", "lib"]`, and both `"/"` and `"."` give the root.
+It doesn't follow links or fold case. It ignores a leading slash, so spell all paths from the same
+folder: a lock on `src` doesn't keep anyone out of `/project/src`.
+
+| Failure | When `parse_path` fails with it |
+|-|-|
+| `EmptyPath` | The path is `""`, as from an unset variable. |
+| `ClimbingPath` | The path has `..` as a name, however deep it is. |
+| `TooDeepPath` | The path has more than 256 names, once the empty ones and `.` are dropped. |
+
+A resource that you build as a list has no limit on its depth, but a deep one is costly (see
+"Speed").
+
+### Modes
+You only ask for `:shared` or `:exclusive`. When a lock is granted, the table also takes an
+intention lock on each ancestor of its resource, which is how a writer of one row keeps out a reader
+of the whole table. So `modes` can return any of four modes.
+
+| Mode | What the transaction has | What others can have there too |
+|-|-|-|
+| `:intention_shared` | It has a shared lock somewhere below. | They can have any mode but `:exclusive`. |
+| `:intention_exclusive` | It has an exclusive lock somewhere below. | They can have either intention mode. |
+| `:shared` | It may read this resource and all below it. | They can have `:shared` or `:intention_shared`. |
+| `:exclusive` | It may write this resource and all below it. | They can have nothing. |
 
 ## Several locks at once
 A build job knows its inputs and its output before it starts. If it asks for them together, it holds
@@ -136,14 +183,12 @@ older ones waiting for one, oldest first. It's empty if the transaction is unkno
 `hand_over` lets a lock follow the work. A helper can pass a half-made file to the job that will
 finish it, or a job can give a folder to its helper, and no waiting reader gets in between.
 
-Both have to be running, and the receiver may be older or younger. The move has no event, so tell
-the receiver yourself. Besides the refusals of a request and of a release, it has two of its own,
-after which the giver still has the lock:
+Both have to be running, and the receiver may be older or younger. The lock stays shared or
+exclusive, as it was. The move has no event, so tell the receiver yourself.
 
-| Refusal | Why | What to do |
-|-|-|-|
-| `:would_conflict` | The giver has another lock above or below this one, and one of the two is exclusive. | Release the other first. |
-| `:would_pass_waiter` | Someone older than the receiver is waiting for a conflicting lock, and isn't overdue. | Have the giver do the work, or pick a receiver that is older than the waiter. |
+If the call is refused, the giver still has the lock. After `:would_conflict`, release the giver's
+other lock first. After `:would_pass_waiter`, have the giver do the work, or pick a receiver that is
+older than the waiter.
 
 ## A job and its helper
 **Space your jobs' ages apart, and give a helper an age just after its job's.** With jobs at 10, 20
@@ -209,9 +254,9 @@ The table doesn't know whose helper a transaction is, so two limits remain:
 
 ## What's proved
 These hold for any transactions, paths, times and order of calls, with any mix of lists, single
-requests and hand-overs. See laws.stet, and the claims in locktable.stet.
+requests and hand-overs. They are stated in laws.stet, and by the claims in locktable.stet.
 
-Locks
+### Locks
 - Two transactions never hold conflicting locks, even when one holds an ancestor of the other's
   resource.
 - Apart from hand-overs, a transaction only gains or upgrades the locks that it asked for.
@@ -225,7 +270,7 @@ Locks
   wounds nobody, and has no event for the giver or the receiver.
 - `modes` gives the modes of just the locks that are held, with their intention locks.
 
-Answers
+### Answers
 - A request gets one answer at once, or else it waits, unchanged, until one call reports that it was
   granted, timed out or must abort. Only its owner's `cancel`, `restart` or `finish` ends a wait
   with no event, and no grant or timeout is reported without a request.
@@ -234,7 +279,7 @@ Answers
   gives the earliest deadline.
 - A request with a timeout of `0s` only times out if something is in its way.
 
-Waits and wounds
+### Waits and wounds
 - Nobody waits unless a held lock or an older request conflicts with theirs.
 - No chain of waits forms a cycle. Each wait is for an older transaction, or for a wounded one,
   which waits for nothing.
@@ -246,9 +291,10 @@ Waits and wounds
   its request that are blocked, each with just the transactions in its way, once each, oldest first.
 - A transaction has the age that `begin` was given, until its `finish`.
 
-Calls
-- A call is refused only for a transaction or a lock that isn't in the right state for it, or for
-  one of `hand_over`'s two reasons above. Its `Refusal` says which, and it changes nothing.
+### Refusals, paths and panics
+- A call is refused only for a transaction or a lock that isn't in the right state for it, or for a
+  hand-over that would conflict or would pass a waiter. Its `Refusal` says which, and it changes
+  nothing.
 - `parse_path` gives just the names between the slashes, without the empty ones and `.`. It refuses
   just the paths that are empty, have `..` as a name or have more than 256 names, and its failure
   says which.
@@ -273,41 +319,40 @@ Calls
   indexes. That checks the order of a call's events and of `modes`, and that `in_the_way` gives each
   lock once, in the order first named.
 - Tasks that share a table are simulated, with timeouts, lists and hand-overs, and without.
-- Nothing is left in the indexes once the locks have gone.
-- A new tool that adds the package can be released, with every call in it. slow/release.sh checks
-  that, and takes minutes, so the gate doesn't run it. test/readme.sh runs the examples above.
-- The costs below are measured, and not proved.
+- Tests check that nothing is left in the indexes once the locks have gone.
+- slow/release.sh checks that a new tool which adds the package can be released, with every call in
+  it. It takes minutes, so `stet test` doesn't run it. Run it after any change to the code or its
+  proofs.
+- test/readme.sh checks that the examples above print what is shown.
+- The costs under "Speed" are measured, and not proved. The step that wakes waiters is proved to
+  pick only those whose way is clear at one resource, but how often that happens is only tested.
 
 ## Speed
-A conflict is found by looking along one path, however many locks there are, and a release only
-wakes those who waited at a resource where it has cleared the way. With a million transactions or
-locks, three names deep, each takes 1 to 10 µs from start to finish, and up to 2 KB
-(bench/main.stet).
+A call's time hardly depends on how many locks there are. The table finds a conflict by looking
+along one path, and a release only wakes those who waited at a resource where it has cleared the
+way. With a million transactions or locks, three names deep, each takes 1 to 10 µs from start to
+finish, and up to 2 KB. bench/main.stet measures that.
 
-A list has no limit, and takes about as long as asking for its locks one by one. That holds in
-whatever order their holders leave, and if older requests keep taking the ones that are free. 50,000
-writers and a list that outwaits them took 0.6 s in all, and a million took 13 s and 2 GB.
-`in_the_way` takes a step for each lock of the request and each id in its answer.
+- A list can have any number of locks, and takes about as long as asking for them one by one,
+  however the others in its way come and go. A million writers and a list that outwaits them take
+  about 13 s and 2 GB in all.
+- Waiters that stay blocked at one resource don't slow the requests that come and go ahead of them.
+  One that is blocked elsewhere too may first be woken once for each resource and mode that it
+  needs.
+- A hand-over looks along one path and wakes nobody, however many are waiting for the lock.
+- `in_the_way` takes a step for each lock of the request and each id in its answer.
 
-A request that replaces another in line, by a wound or a timeout, isn't slowed by the waiters that
-stay blocked at the same resource. 20,000 such writers ahead of 20,000 readers took 0.05 to 0.2 s,
-and a million of each took 4 to 10 s. A waiter that is blocked elsewhere too may first be woken once
-for each resource and mode that it needs.
-
-A hand-over looks along one path and wakes nobody, however many are waiting for the lock.
-
-Four things cost more:
-- A request that has to wait takes a step for each holder that it wounds. One that is already
-  wounded is met just once more at each resource, however many requests come before it aborts.
-- A hand-over takes a step for each overdue waiter that it would pass. If it's refused, they aren't
-  timed out, so call `advance` before you try again.
-- A lock's time and memory grow with the square of its path's depth. One lock takes about 1 MB at
-  the 256 names that `parse_path` allows, 20 MB at 1,000, and 2 GB at 10,000. If you build a
-  resource as a list from input that you don't trust, limit its depth yourself.
-- Older requests that keep coming can wake the same waiters again and again, at a step for each
-  waiter each time, if there is no one resource where those stay blocked. The step that wakes them
-  is proved to pick only those whose way is clear at one resource, but how often that happens is
-  only tested. Each of these took 5 to 10 s with 4,000 waiters and 4,000 requests, and the time
-  grows with the two multiplied:
-  - Readers of a table, behind writers of a row and of the whole database by turns.
-  - Lists of the same two files, behind writers of one and the other by turns.
+### What costs more
+- **Many wounds.** A request that has to wait takes a step for each holder that it wounds. One that
+  is already wounded is met just once more at each resource, however many requests come before it
+  aborts.
+- **Overdue waiters.** A hand-over takes a step for each overdue waiter that it would pass. If it's
+  refused, they aren't timed out, so call `advance` before you try again.
+- **Deep resources.** A lock's time and memory grow with the square of its depth. One lock takes
+  about 1 MB at the 256 names that `parse_path` allows, 20 MB at 1,000, and 2 GB at 10,000. If you
+  build a resource as a list from input that you don't trust, limit its depth yourself.
+- **Waiters whose obstacle keeps moving.** If there is no one resource where they stay blocked, each
+  older request that comes can wake them all again. The time then grows with the number of waiters
+  times the number of requests. With 4,000 of each, these two loads take 5 to 10 s:
+  - Readers of a table wait behind writers of a row and of the whole database by turns.
+  - Lists of the same two files wait behind writers of one and the other by turns.
